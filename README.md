@@ -1,0 +1,2 @@
+# recordmerge
+Merges two edited copies of a nested value against their original.
