@@ -1,0 +1,96 @@
+// The trees that are merged, and how they're read from JSON and written back.
+
+import decimal { Unbounded }
+import json { Json }
+
+// An exact decimal of any size, so 1.50 equals 1.5 and a long id is never rounded.
+pub type Number = Unbounded
+
+// Two records are equal if they have the same fields, in any order.
+pub type Value =
+  | null
+  | bool(Bool)
+  | number(Number)
+  | text(Text)
+  | list(List<Value>)
+  | record(Map<Text, Value>)
+
+// A Number clamps an exponent near 2^56, which would change the value without saying so.
+const max_places = 1 << 55
+
+// `options` holds the JSON reader's limits, such as how deeply the text may be nested.
+pub fn Value.from_json(source: Str, options: json.Options = json.Options {}) -> Value
+    fails json.Error {
+  read_node(json.parse_with(source, options).root())
+}
+
+fn read_node(node: json.Node) -> Value fails json.Error {
+  match node.value() {
+    :null => :null
+    :bool(flag) => :bool(flag)
+    :number(written) => :number(read_number(written) else fail node.error("is out of range"))
+    :text(text) => :text(text)
+    :list(items) => :list(items.map(item => read_node(item)))
+    :object(members) => {
+      var fields = Map<Text, Value>()
+      for member in members { fields[member.name] = read_node(member.value) }
+      :record(fields)
+    }
+    :raw => fail node.error("is nested too deeply")
+    :missing => panic("only nodes that exist are read")
+  }
+}
+
+fn read_number(written: Str) -> Number? {
+  number = try Unbounded.read(written)
+  (whole_digits, fraction_digits) = number.size()
+  if max(whole_digits, fraction_digits) < max_places { number } else { none }
+}
+
+pub fn Value.json(self) -> Text {
+  var out = ""
+  @write_json(edit out)
+  out
+}
+
+fn Value.write_json(self, edit out: Text) {
+  match self {
+    :null => out.add("null")
+    :bool(flag) => out.add("{flag}")
+    :number(number) => out.add(number.text())
+    :text(text) => json.quote_into(edit out, text)
+    :list(items) => {
+      out.push('[')
+      for at, item in items {
+        if at > 0 { out.push(',') }
+        item.write_json(edit out)
+      }
+
+      out.push(']')
+    }
+    :record(fields) => {
+      out.push('{')
+      for at in 0..fields.size {
+        if at > 0 { out.push(',') }
+        json.quote_into(edit out, fields.key_at(at))
+        out.push(':')
+        fields.value_at(at).write_json(edit out)
+      }
+
+      out.push('}')
+    }
+  }
+}
+
+pub Value is Shown {
+  fn text(self) -> Text { @json() }
+}
+
+// Converts a value of the caller's own type, by way of its JSON.
+pub fn Value.of<T: Json>(typed: T, options: json.Options = json.Options {}) -> Value
+    fails json.Error {
+  Value.from_json(json.encode(typed), options)
+}
+
+// Converts back to the caller's own type, which also checks that type's rules.
+pub fn Value.decode<T: Json + Owned>(self) -> T fails json.Error { json.decode<T>(@json()) }

@@ -1,0 +1,37 @@
+test "JSON reads back as it was written" {
+  source = each(
+    `null`,
+    `[true,false,-12.5,"a \"b\"\né",[],{}]`,
+    `{"z":1,"a":{"":[null]}}`,
+    `9007199254740993000000001`,
+    `1e999999999`,
+  )
+
+  expect Value.from_json(source).json() == source
+}
+
+test "neither the spelling of a number nor the order of fields makes a difference" {
+  expect Value.from_json(`{"a": 1.50, "b": -0}`) == Value.from_json(`{"b": 0, "a": 15e-1}`)
+  expect Value.from_json(`[1, 2]`) != Value.from_json(`[2, 1]`)
+  expect Value.from_json(`{"a": null}`) != Value.from_json(`{}`)
+}
+
+test "JSON that can't be kept exactly is refused" {
+  source = each(`{"a": 1, "a": 2}`, `1e99999999999999999999`, `1e-99999999999999999999`, `[1,`, "")
+  expect Value.from_json(source) fails json.Error { .. }
+}
+
+test "the caller chooses how deep JSON may be" {
+  deep = "[".repeat(150) + "]".repeat(150)
+  expect Value.from_json(deep) fails json.Error { .. }
+  expect Value.from_json(deep, json.Options { max_depth: 150 }).json() == deep
+}
+
+data Customer is Json { name: Text, tags: List<Text> }
+
+test "a caller's own type converts to a value and back" {
+  customer = Customer { name: "Ada", tags: ["vip"] }
+  expect Value.of(customer) == Value.from_json(`{"name": "Ada", "tags": ["vip"]}`)
+  expect Value.of(customer).decode<Customer>() == customer
+  expect Value.from_json(`{"name": 7}`).decode<Customer>() fails json.Error { .. }
+}
