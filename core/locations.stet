@@ -1,0 +1,30 @@
+// Where a value is in a tree, and how that's written as a path.
+
+import json
+
+pub type Step = field(Text)
+
+// A name with any other byte is written in quotes, so that no two places have the same path.
+const name_bytes = ascii_set_where(c => c >= ' ' and not `.,*="[]()`.has(c))
+
+// The root's path is empty.
+pub fn path_of(steps: [Step]) -> Text {
+  var path = ""
+  for step in steps {
+    if not path.is_empty() { path.push('.') }
+    match step {
+      :field(name) => path.add(written_name(name))
+    }
+  }
+
+  path
+}
+
+fn written_name(name: Str) -> Text {
+  is_bare = not name.is_empty() and name.bytes.all(byte => byte >= 128 or name_bytes.has(byte))
+  if is_bare { name } else { json.quote(name) }
+}
+
+expect path_of([]) == ""
+expect path_of([:field("home"), :field("straße 2")]) == "home.straße 2"
+expect path_of([:field("a.b"), :field(""), :field("*")]) == `"a.b".""."*"`
