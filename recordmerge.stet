@@ -13,9 +13,23 @@ pub type Number = values.Number
 pub type Step = locations.Step
 pub type Conflict = conflicts.Conflict
 pub type ConflictKind = conflicts.ConflictKind
+pub type Choice = conflicts.Choice
+pub type Refusal = conflicts.Refusal
 
-// The merged tree and its conflicts, which are keyed by their paths.
-pub type Merge { outcome: Outcome, found: Map<Text, Conflict> }
+// The merged tree, its conflicts, and the choices that have been made. Both maps are keyed by path.
+pub type Merge { outcome: Outcome, found: Map<Text, Conflict>, choices: Map<Text, Choice> }
+
+pub data CannotSettle { path: Text, refusal: Refusal }
+
+CannotSettle is Shown {
+  fn text(self) -> Text { "can't settle '{@path}': {@refusal.reason}" }
+}
+
+pub data Unsettled { paths: List<Text> }
+
+Unsettled is Shown {
+  fn text(self) -> Text { "conflicts are still open at {@paths}" }
+}
 
 // Merges all that can be merged. What can't is in the result's `conflicts`.
 pub fn merge(original: Value, ours: Value, theirs: Value) -> Merge {
@@ -26,11 +40,33 @@ pub fn merge(original: Value, ours: Value, theirs: Value) -> Merge {
     if found.put(conflict.path, conflict) is not none { panic("no two conflicts have one path") }
   }
 
-  Merge { outcome, found }
+  Merge { outcome, found, choices: Map() }
 }
 
-// Returns the conflicts, in the order of the merged tree.
-pub fn Merge.conflicts(self) -> List<Conflict> { @found.values() }
+// Returns the conflicts that are still open, in the order of the merged tree.
+pub fn Merge.conflicts(self) -> List<Conflict> {
+  @found.values().filter(conflict => not @choices.has(conflict.path))
+}
 
-// Returns the merged tree, which has the original wherever there's a conflict.
-pub fn Merge.draft(self) -> Value { @outcome.build() else panic("the root is never removed") }
+// Whether there's a conflict at this path that hasn't been settled.
+pub fn Merge.is_open(self, path: Str) -> Bool { @found.has(path) and not @choices.has(path) }
+
+// Settles the conflict at this path. Settling it again replaces the earlier choice.
+pub fn Merge.settle(edit self, path: Str, take choice: Choice) fails CannotSettle {
+  conflict = @found.get(path) else fail CannotSettle { path, refusal: :no_such_conflict }
+  if conflict.refusal(choice) is some(refusal) { fail CannotSettle { path, refusal } }
+  @choices[path] = choice
+}
+
+// Returns the merged tree so far, which has the original wherever a conflict is still open.
+pub fn Merge.draft(self) -> Value {
+  var steps = List<Step>()
+  @outcome.build(edit steps, @choices) else panic("the root is never removed")
+}
+
+// Returns the merged tree, once every conflict has been settled.
+pub fn Merge.finish(self) -> Value fails Unsettled {
+  paths = @found.keys().filter(path => @is_open(path))
+  if not paths.is_empty() { fail Unsettled { paths } }
+  @draft()
+}

@@ -1,4 +1,4 @@
-// What the two sides disagree about.
+// What the two sides disagree about, and the ways to settle it.
 
 import ./locations { Step }
 import ./values { Value }
@@ -27,6 +27,29 @@ pub fn Dispute.at(self, steps: [Step]) -> Conflict {
     ours: @ours,
     theirs: @theirs,
   }
+}
+
+// Choosing a version that has nothing at the path removes the value, as `remove` does.
+pub type Choice = ours | theirs | original | value(Value) | remove
+
+pub fn Dispute.settled_by(self, choice: Choice) -> Value? {
+  match choice {
+    :ours => @ours
+    :theirs => @theirs
+    :original => @original
+    :value(value) => value
+    :remove => none
+  }
+}
+
+// Returns why this choice can't settle the conflict, or none if it can.
+pub fn Conflict.refusal(self, choice: Choice) -> Refusal? {
+  if choice is :remove and @steps.is_empty() { :removes_root } else { none }
+}
+
+pub table Refusal  | reason: Str {
+  no_such_conflict | "there's no conflict there"
+  removes_root     | "the whole value can't be removed"
 }
 
 pub Conflict is Shown {

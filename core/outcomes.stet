@@ -1,6 +1,6 @@
 // What comparing three versions came to, as a tree that still has its conflicts in it.
 
-import ./conflicts { Conflict, Dispute }
+import ./conflicts { Choice, Conflict, Dispute }
 import ./locations { Step }
 import ./values { Value }
 
@@ -22,15 +22,15 @@ pub fn Outcome.list_conflicts(self, edit steps: List<Step>, edit found: List<Con
   }
 }
 
-// Builds the merged value, which has the original wherever there's a conflict.
-pub fn Outcome.build(self) -> Value? {
+// Builds the merged value. `choices` is keyed by path, and a conflict with none keeps the original.
+pub fn Outcome.build(self, edit steps: List<Step>, choices: Map<Text, Choice>) -> Value? {
   match self {
     :decided(value) => value
-    :disputed(dispute) => dispute.original
+    :disputed(dispute) => dispute.settled_by(choice_at(steps, choices))
     :record(parts) => {
       var fields = Map<Text, Value>()
       for part in parts {
-        value = part.outcome.build() else continue
+        value = part.build(edit steps, choices) else continue
         match part.step {
           :field(name) => fields[name] = value
         }
@@ -39,4 +39,15 @@ pub fn Outcome.build(self) -> Value? {
       Value.record(fields)
     }
   }
+}
+
+fn Part.build(self, edit steps: List<Step>, choices: Map<Text, Choice>) -> Value? {
+  steps.push(@step)
+  value = @outcome.build(edit steps, choices)
+  _ = steps.pop()
+  value
+}
+
+fn choice_at(steps: [Step], choices: Map<Text, Choice>) -> Choice {
+  choices.get(locations.path_of(steps)) else :original
 }
