@@ -4,8 +4,10 @@ import json
 
 pub type Step = field(Text)
 
-// A name with any other byte is written in quotes, so that no two places have the same path.
-const name_bytes = ascii_set_where(c => c >= ' ' and not `.,*="[]()`.has(c))
+// A name with any other character is written in quotes, so that no two places have the same path.
+pub fn needs_no_quotes(c: Char) -> Bool {
+  c >= ' ' and c is not ('.' | ',' | '*' | '=' | '"' | '[' | ']' | '(' | ')')
+}
 
 // The root's path is empty.
 pub fn path_of(steps: [Step]) -> Text {
@@ -21,7 +23,7 @@ pub fn path_of(steps: [Step]) -> Text {
 }
 
 fn written_name(name: Str) -> Text {
-  is_bare = not name.is_empty() and name.bytes.all(byte => byte >= 128 or name_bytes.has(byte))
+  is_bare = not name.is_empty() and name.chars.all(c => needs_no_quotes(c))
   if is_bare { name } else { json.quote(name) }
 }
 

@@ -1,0 +1,60 @@
+// The paths that policies are declared for, such as `stock.*.count`.
+
+import json
+import scan
+import ./locations
+
+pub type Segment = field(Text) | any_field
+
+// The empty pattern is the root's.
+pub type Pattern = List<Segment>
+
+pub fn parse(path: Str) -> Pattern? {
+  var input = scan.new(path), pattern = Pattern()
+  while not input.is_at_end() {
+    if not pattern.is_empty() and not input.eat(".") { return none }
+    pattern.push(if input.eat("*") { :any_field } else { :field(try parse_name(edit input)) })
+  }
+
+  pattern
+}
+
+fn parse_name(edit input: scan.Scanner) -> Text? {
+  start = input.offset()
+  if not input.eat(`"`) {
+    name = input.eat_chars_while(c => locations.needs_no_quotes(c))
+    return if name.is_empty() { none } else { name }
+  }
+
+  while not input.eat(`"`) {
+    _ = input.eat(`\`)  // An escaped quote doesn't end the name.
+    _ = try input.next()
+  }
+
+  json.unquote(input.text_since(start))
+}
+
+pub fn Segment.matches_field(self, name: Str) -> Bool {
+  match self {
+    :field(own_name) => own_name == name
+    :any_field => true
+  }
+}
+
+// Whether some place matches both patterns.
+pub fn overlap(a: [Segment], b: [Segment]) -> Bool { a.size == b.size and encloses(a, b) }
+
+// Whether some place that matches `inner` is at or inside one that matches `outer`.
+pub fn encloses(outer: [Segment], inner: [Segment]) -> Bool {
+  if outer.size > inner.size { return false }
+  for at, segment in outer {
+    is_shared = match inner[at] {
+      :field(name) => segment.matches_field(name)
+      :any_field => true
+    }
+
+    if not is_shared { return false }
+  }
+
+  true
+}

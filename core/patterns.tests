@@ -1,0 +1,22 @@
+test "a pattern is names and stars, joined by dots" {
+  expect parse("") == []
+  expect parse(`a b.*."c.\"d"."*"`) == [:field("a b"), :any_field, :field(`c."d`), :field("*")]
+}
+
+test "a malformed pattern is refused" {
+  expect parse(each(".", "a.", ".a", "a..b", "a*", "**", "a,b", `"a`, `"a\"`, `"a"b`, `"\q"`))
+    is none
+}
+
+test "any fields' path can be used as their pattern" (names: List<Text>) {
+  path = locations.path_of(names.map(name => locations.Step.field(name)))
+  expect parse(path) == names.map(name => Segment.field(name))
+}
+
+test "patterns overlap if one place matches both" {
+  expect overlap(try parse("*.b"), try parse("a.*"))
+  expect not overlap(try parse("*.b"), try parse("a.c"))
+  expect not overlap(try parse("a"), try parse("a.b"))
+  expect encloses(try parse("a"), try parse("*.b"))
+    and not encloses(try parse("a.b"), try parse("a"))
+}
