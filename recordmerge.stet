@@ -6,10 +6,15 @@ import ./core/compare { compare }
 import ./core/conflicts
 import ./core/locations
 import ./core/outcomes { Outcome }
+import ./core/policies as policy_module
 import ./core/values
 
 pub type Value = values.Value
 pub type Number = values.Number
+pub type Policy = policy_module.Policy
+pub type Policies = policy_module.Policies
+pub type BadPolicy = policy_module.BadPolicy
+pub type PolicyProblem = policy_module.PolicyProblem
 pub type Step = locations.Step
 pub type Conflict = conflicts.Conflict
 pub type ConflictKind = conflicts.ConflictKind
@@ -32,8 +37,8 @@ Unsettled is Shown {
 }
 
 // Merges all that can be merged. What can't is in the result's `conflicts`.
-pub fn merge(original: Value, ours: Value, theirs: Value) -> Merge {
-  outcome = compare(original, ours, theirs)
+pub fn merge(original: Value, ours: Value, theirs: Value, policies: Policies) -> Merge {
+  outcome = compare(policies, original, ours, theirs)
   var steps = List<Step>(), listed = List<Conflict>(), found = Map<Text, Conflict>()
   outcome.list_conflicts(edit steps, edit listed)
   for conflict in take listed {

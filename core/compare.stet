@@ -1,7 +1,9 @@
 // Compares three versions of a value, and decides all that can be decided without asking.
 
 import ./conflicts { ConflictKind, Dispute }
+import ./locations { Step }
 import ./outcomes { Outcome, Part }
+import ./policies { Policies }
 import ./values { Value }
 
 type Fields = Map<Text, Value>
@@ -9,15 +11,21 @@ type Fields = Map<Text, Value>
 const no_fields: Fields = Map()
 
 // A version is none if it has nothing at this place.
-pub fn compare(original: read Value?, ours: read Value?, theirs: read Value?) -> Outcome {
+pub fn compare(
+  policies: Policies,
+  original: read Value?,
+  ours: read Value?,
+  theirs: read Value?,
+) -> Outcome {
   if theirs == original { return :decided(ours) }
   if ours == original { return :decided(theirs) }
 
-  if ours is some(:record(our_fields)) and theirs is some(:record(their_fields)) {
-    return :record(compare_fields(fields_of(original), our_fields, their_fields))
+  match policies.treatment() {
+    :usual if ours is some(:record(our_fields)) and theirs is some(:record(their_fields)) => {
+      :record(compare_fields(policies, fields_of(original), our_fields, their_fields))
+    }
+    :usual | :unit => compare_whole(original, ours, theirs)
   }
-
-  compare_whole(original, ours, theirs)
 }
 
 // Takes one side's value as it is, or neither.
@@ -41,10 +49,35 @@ fn fields_of(original: read Value?) -> read Fields {
 }
 
 // A field that only the original has was deleted by both sides, so it needs no part.
-fn compare_fields(original: Fields, ours: Fields, theirs: Fields) -> List<Part> {
-  names = ours.keys() + theirs.keys().filter(name => not ours.has(name))
-  names.map(name => Part {
-    step: :field(name),
-    outcome: compare(original.get(name), ours.get(name), theirs.get(name)),
+fn compare_fields(
+  policies: Policies,
+  original: Fields,
+  ours: Fields,
+  theirs: Fields,
+) -> List<Part> {
+  var steps = Set<Step>()
+  for name in ours.keys() + theirs.keys() {
+    steps.add(if policies.tied_with(name) is some(names) { :fields(names) } else { :field(name) })
+  }
+
+  steps.map(step => {
+    outcome = match step {
+      :field(name) => {
+        compare(policies.for_field(name), original.get(name), ours.get(name), theirs.get(name))
+      }
+      :fields(names) => compare_whole(only(original, names), only(ours, names), only(theirs, names))
+    }
+
+    Part { step, outcome }
   })
+}
+
+// Gathers fields that travel together into one value, which is none if they're all missing.
+fn only(fields: Fields, names: [Text]) -> Value? {
+  var found = Fields()
+  for name in names {
+    if fields.get(name) is some(value) { found[name] = value }
+  }
+
+  if found.is_empty() { none } else { :record(found) }
 }

@@ -5,7 +5,8 @@ import ./values { Value }
 
 pub type ConflictKind = both_changed | deleted_and_edited
 
-// A version is none if it has nothing at this path.
+// A version is none if it has nothing at this path. For fields that travel together, it's a record
+// of those that it has.
 pub data Conflict {
   path: Text,
   steps: List<Step>,
@@ -44,12 +45,22 @@ pub fn Dispute.settled_by(self, choice: Choice) -> Value? {
 
 // Returns why this choice can't settle the conflict, or none if it can.
 pub fn Conflict.refusal(self, choice: Choice) -> Refusal? {
-  if choice is :remove and @steps.is_empty() { :removes_root } else { none }
+  last_step = @steps.last() else return if choice is :remove { :removes_root } else { none }
+  :value(value) = choice else return none
+  match last_step {
+    :field(_) => none
+    :fields(names) => if has_only(value, names) { none } else { :not_these_fields }
+  }
+}
+
+fn has_only(value: Value, names: [Text]) -> Bool {
+  value is :record(fields) and fields.all((name, _) => names.has(name))
 }
 
 pub table Refusal  | reason: Str {
   no_such_conflict | "there's no conflict there"
   removes_root     | "the whole value can't be removed"
+  not_these_fields | "the value has to be a record that has only the unit's fields"
 }
 
 pub Conflict is Shown {

@@ -2,7 +2,10 @@
 
 import json
 
-pub type Step = field(Text)
+pub type Step =
+  | field(Text)
+  // Several fields of a record that travel together. It's always the last step.
+  | fields(List<Text>)
 
 // A name with any other character is written in quotes, so that no two places have the same path.
 pub fn needs_no_quotes(c: Char) -> Bool {
@@ -16,6 +19,7 @@ pub fn path_of(steps: [Step]) -> Text {
     if not path.is_empty() { path.push('.') }
     match step {
       :field(name) => path.add(written_name(name))
+      :fields(names) => path.add("({names.map(name => written_name(name)).join(",")})")
     }
   }
 
@@ -30,3 +34,4 @@ fn written_name(name: Str) -> Text {
 expect path_of([]) == ""
 expect path_of([:field("home"), :field("straße 2")]) == "home.straße 2"
 expect path_of([:field("a.b"), :field(""), :field("*")]) == `"a.b".""."*"`
+expect path_of([:field("home"), :fields(["street", "a,b"])]) == `home.(street,"a,b")`

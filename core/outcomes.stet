@@ -33,6 +33,10 @@ pub fn Outcome.build(self, edit steps: List<Step>, choices: Map<Text, Choice>) -
         value = part.build(edit steps, choices) else continue
         match part.step {
           :field(name) => fields[name] = value
+          :fields(_) => {
+            :record(tied) = take value else panic("tied fields are always held in a record")
+            for name, field in take tied { fields[name] = field }
+          }
         }
       }
 
