@@ -4,6 +4,7 @@ import ./conflicts { ConflictKind, Dispute }
 import ./locations { Step }
 import ./outcomes { Outcome, Part }
 import ./policies { Policies }
+import ./tallies
 import ./values { Value }
 
 type Fields = Map<Text, Value>
@@ -20,11 +21,24 @@ pub fn compare(
   if theirs == original { return :decided(ours) }
   if ours == original { return :decided(theirs) }
 
+  if ours is some(our_value) and theirs is some(their_value) and ours != :null and theirs != :null {
+    if combine(policies, original, our_value, their_value) is some(outcome) { return outcome }
+
+    // Even equal changes are reported, since taking just one of them could lose a tally's count.
+    return :disputed(Dispute { kind: :misfit, original, ours, theirs })
+  }
+
+  compare_whole(original, ours, theirs)
+}
+
+// Merges a value that both sides changed and kept. Returns none if it doesn't suit its policy.
+fn combine(policies: Policies, original: read Value?, ours: Value, theirs: Value) -> Outcome? {
   match policies.treatment() {
-    :usual if ours is some(:record(our_fields)) and theirs is some(:record(their_fields)) => {
-      :record(compare_fields(policies, fields_of(original), our_fields, their_fields))
+    :usual if ours is :record(our_fields) and theirs is :record(their_fields) => {
+      Outcome.record(compare_fields(policies, fields_of(original), our_fields, their_fields))
     }
     :usual | :unit => compare_whole(original, ours, theirs)
+    :tally => Outcome.decided(try tallies.merge_tally(original, ours, theirs))
   }
 }
 

@@ -3,7 +3,11 @@
 import ./locations { Step }
 import ./values { Value }
 
-pub type ConflictKind = both_changed | deleted_and_edited
+pub type ConflictKind =
+  | both_changed
+  | deleted_and_edited
+  // Both sides changed the value, and a version of it doesn't suit its policy.
+  | misfit
 
 // A version is none if it has nothing at this path. For fields that travel together, it's a record
 // of those that it has.

@@ -8,10 +8,13 @@ pub type Policy =
   | unit(Text)
   // These fields of the record are taken together from one side.
   | together(Text, List<Text>)
+  // The number gets what each side added or took away.
+  | tally(Text)
 
 pub table PolicyProblem | reason: Str {
   malformed_path        | "its path is malformed"
   clash                 | "it contradicts an earlier policy for the same place"
+  tally_in_unit         | "a tally mixes both sides' changes, so it can't be part of a unit"
 }
 
 pub data BadPolicy { path: Text, problem: PolicyProblem }
@@ -21,7 +24,7 @@ pub BadPolicy is Shown {
 }
 
 // How a value is merged when both sides have changed it.
-pub type Treatment = usual | unit
+pub type Treatment = usual | unit | tally
 
 type Effect = treat(Treatment) | tie(List<Text>)
 
@@ -36,11 +39,16 @@ pub fn Policies.of(declared: [Policy]) -> Policies fails BadPolicy {
     (path, effect) = match policy {
       :unit(path) => (path, Effect.treat(:unit))
       :together(path, names) => (path, Effect.tie(names))
+      :tally(path) => (path, Effect.treat(:tally))
     }
 
     pattern = patterns.parse(path) else fail BadPolicy { path, problem: :malformed_path }
     rule = Rule { pattern, effect }
     if rules.any(earlier => clash(earlier, rule)) { fail BadPolicy { path, problem: :clash } }
+    if rules.any(earlier => earlier.holds_tally(rule) or rule.holds_tally(earlier)) {
+      fail BadPolicy { path, problem: :tally_in_unit }
+    }
+
     rules.push(rule)
   }
 
@@ -54,6 +62,15 @@ fn clash(a: Rule, b: Rule) -> Bool {
     (:treat(_), :treat(_)) => true
     (:tie(names), :tie(others)) => names.any(name => others.has(name))
     (:treat(_), :tie(_)) | (:tie(_), :treat(_)) => false
+  }
+}
+
+// Whether this rule makes a unit that the other rule's tally would be part of.
+fn Rule.holds_tally(self, other: Rule) -> Bool {
+  if other.effect is not :treat(:tally) { return false }
+  match @effect {
+    :treat(treatment) => treatment is :unit and patterns.encloses(@pattern, other.pattern)
+    :tie(names) => names.any(name => patterns.encloses(@pattern + [:field(name)], other.pattern))
   }
 }
 
