@@ -9,6 +9,8 @@ import ./core/outcomes { Outcome }
 import ./core/policies as policy_module
 import ./core/values
 
+pub type Scalar = values.Scalar
+
 pub type Value = values.Value
 pub type Number = values.Number
 pub type Policy = policy_module.Policy

@@ -4,6 +4,7 @@ import ./conflicts { ConflictKind, Dispute }
 import ./locations { Step }
 import ./outcomes { Outcome, Part }
 import ./policies { Policies }
+import ./sets
 import ./tallies
 import ./values { Value }
 
@@ -39,6 +40,7 @@ fn combine(policies: Policies, original: read Value?, ours: Value, theirs: Value
     }
     :usual | :unit => compare_whole(original, ours, theirs)
     :tally => Outcome.decided(try tallies.merge_tally(original, ours, theirs))
+    :set => Outcome.decided(try sets.merge_set(original, ours, theirs))
   }
 }
 

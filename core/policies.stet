@@ -10,6 +10,8 @@ pub type Policy =
   | together(Text, List<Text>)
   // The number gets what each side added or took away.
   | tally(Text)
+  // The list holds plain values, and gets what each side added or removed.
+  | set(Text)
 
 pub table PolicyProblem | reason: Str {
   malformed_path        | "its path is malformed"
@@ -24,7 +26,7 @@ pub BadPolicy is Shown {
 }
 
 // How a value is merged when both sides have changed it.
-pub type Treatment = usual | unit | tally
+pub type Treatment = usual | unit | tally | set
 
 type Effect = treat(Treatment) | tie(List<Text>)
 
@@ -40,6 +42,7 @@ pub fn Policies.of(declared: [Policy]) -> Policies fails BadPolicy {
       :unit(path) => (path, Effect.treat(:unit))
       :together(path, names) => (path, Effect.tie(names))
       :tally(path) => (path, Effect.treat(:tally))
+      :set(path) => (path, Effect.treat(:set))
     }
 
     pattern = patterns.parse(path) else fail BadPolicy { path, problem: :malformed_path }

@@ -15,6 +15,37 @@ pub type Value =
   | list(List<Value>)
   | record(Map<Text, Value>)
 
+// A value with nothing inside it. Unlike a Value, it can be the key of a Map or a Set.
+pub type Scalar = null | bool(Bool) | number(Number) | text(Text)
+
+pub fn Value.scalar(self) -> Scalar? {
+  match self {
+    :null => Scalar.null
+    :bool(flag) => Scalar.bool(flag)
+    :number(number) => Scalar.number(number)
+    :text(text) => Scalar.text(text)
+    :list(_) | :record(_) => none
+  }
+}
+
+pub fn Scalar.value(self) -> Value {
+  match self {
+    :null => :null
+    :bool(flag) => :bool(flag)
+    :number(number) => :number(number)
+    :text(text) => :text(text)
+  }
+}
+
+// A list that's missing or null has no items. Returns none for any other value that isn't a list.
+pub fn items_of(version: read Value?) -> [Value]? {
+  match version {
+    none | some(:null) => []
+    some(:list(items)) => items[..]
+    else => none
+  }
+}
+
 // A Number clamps an exponent near 2^56, which would change the value without saying so.
 const max_places = 1 << 55
 
