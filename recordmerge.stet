@@ -8,6 +8,9 @@ import ./core/locations
 import ./core/outcomes { Outcome }
 import ./core/policies as policy_module
 import ./core/values
+import ./core/identities
+
+pub type KeyField = identities.KeyField
 
 pub type Scalar = values.Scalar
 

@@ -1,8 +1,10 @@
 // Compares three versions of a value, and decides all that can be decided without asking.
 
 import ./conflicts { ConflictKind, Dispute }
+import ./identities { Identity, Index }
 import ./locations { Step }
-import ./outcomes { Outcome, Part }
+import ./ordering { Orders }
+import ./outcomes { ItemOrder, Lead, Outcome, Part }
 import ./policies { Policies }
 import ./sets
 import ./tallies
@@ -41,6 +43,12 @@ fn combine(policies: Policies, original: read Value?, ours: Value, theirs: Value
     :usual | :unit => compare_whole(original, ours, theirs)
     :tally => Outcome.decided(try tallies.merge_tally(original, ours, theirs))
     :set => Outcome.decided(try sets.merge_set(original, ours, theirs))
+    :keyed(keys) => compare_items(
+      policies.for_items(keys),
+      try identities.index(try values.items_of(original), keys),
+      try identities.index(try values.items_of(ours), keys),
+      try identities.index(try values.items_of(theirs), keys),
+    )
   }
 }
 
@@ -82,6 +90,7 @@ fn compare_fields(
         compare(policies.for_field(name), original.get(name), ours.get(name), theirs.get(name))
       }
       :fields(names) => compare_whole(only(original, names), only(ours, names), only(theirs, names))
+      :item(_) => panic("a record has no items")
     }
 
     Part { step, outcome }
@@ -96,4 +105,46 @@ fn only(fields: Fields, names: [Text]) -> Value? {
   }
 
   if found.is_empty() { none } else { :record(found) }
+}
+
+// `policies` are those for each item. One that only the original has was deleted by both sides.
+fn compare_items(policies: Policies, original: Index, ours: Index, theirs: Index) -> Outcome {
+  items = Set.of(ours.keys() + theirs.keys())
+  parts = items.map(item => Part {
+    step: :item(item),
+    outcome: compare(policies, original.get(item), ours.get(item), theirs.get(item)),
+  })
+
+  var orders = Orders {
+    original: positions(original, items),
+    ours: positions(ours, items),
+    theirs: positions(theirs, items),
+  }
+
+  orders.drop(at => parts[at].outcome is :decided(none))
+  lead: Lead = if orders.lead() is some(version) {
+    :decided(version)
+  } else {
+    :disputed(order_dispute(orders, items))
+  }
+
+  :list(parts, Box.of(ItemOrder { orders, lead }))
+}
+
+// Returns where each of a version's items is in `items`, in that version's order.
+fn positions(version: Index, items: Set<Identity>) -> Set<Int> {
+  Set.of(version.filter_map((identity, _) => items.position(identity)))
+}
+
+fn order_dispute(orders: Orders<Int>, items: Set<Identity>) -> Dispute {
+  Dispute {
+    kind: :order,
+    original: keys_in_order(orders.shared(:original), items),
+    ours: keys_in_order(orders.shared(:ours), items),
+    theirs: keys_in_order(orders.shared(:theirs), items),
+  }
+}
+
+fn keys_in_order(order: [Int], items: Set<Identity>) -> Value {
+  :list(order.map(at => identities.as_record(items.key_at(at))))
 }

@@ -1,5 +1,6 @@
 // What the two sides disagree about, and the ways to settle it.
 
+import ./identities
 import ./locations { Step }
 import ./values { Value }
 
@@ -8,6 +9,8 @@ pub type ConflictKind =
   | deleted_and_edited
   // Both sides changed the value, and a version of it doesn't suit its policy.
   | misfit
+  // The sides put a keyed list's items in different orders. Each version is a list of their keys.
+  | order
 
 // A version is none if it has nothing at this path. For fields that travel together, it's a record
 // of those that it has.
@@ -49,11 +52,16 @@ pub fn Dispute.settled_by(self, choice: Choice) -> Value? {
 
 // Returns why this choice can't settle the conflict, or none if it can.
 pub fn Conflict.refusal(self, choice: Choice) -> Refusal? {
+  if @kind is :order and choice is (:value(_) | :remove) { return :not_an_order }
   last_step = @steps.last() else return if choice is :remove { :removes_root } else { none }
   :value(value) = choice else return none
   match last_step {
     :field(_) => none
     :fields(names) => if has_only(value, names) { none } else { :not_these_fields }
+    :item(identity) => {
+      keys = identity.map(key => key.name)
+      if identities.identity_of(value, keys) == identity { none } else { :not_this_item }
+    }
   }
 }
 
@@ -65,6 +73,8 @@ pub table Refusal  | reason: Str {
   no_such_conflict | "there's no conflict there"
   removes_root     | "the whole value can't be removed"
   not_these_fields | "the value has to be a record that has only the unit's fields"
+  not_this_item    | "the value has to be a record with the item's own key"
+  not_an_order     | "an order has to be ours, theirs or the original"
 }
 
 pub Conflict is Shown {

@@ -1,11 +1,14 @@
 // Where a value is in a tree, and how that's written as a path.
 
 import json
+import ./identities { Identity }
 
 pub type Step =
   | field(Text)
   // Several fields of a record that travel together. It's always the last step.
   | fields(List<Text>)
+  // An item of a keyed list.
+  | item(Identity)
 
 // A name with any other character is written in quotes, so that no two places have the same path.
 pub fn needs_no_quotes(c: Char) -> Bool {
@@ -16,10 +19,14 @@ pub fn needs_no_quotes(c: Char) -> Bool {
 pub fn path_of(steps: [Step]) -> Text {
   var path = ""
   for step in steps {
-    if not path.is_empty() { path.push('.') }
+    if not path.is_empty() and step is not :item(_) { path.push('.') }
     match step {
       :field(name) => path.add(written_name(name))
       :fields(names) => path.add("({names.map(name => written_name(name)).join(",")})")
+      :item(identity) => {
+        keys = identity.map(key => "{written_name(key.name)}={key.value.value()}")
+        path.add("[{keys.join(",")}]")
+      }
     }
   }
 

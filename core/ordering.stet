@@ -32,9 +32,9 @@ pub fn Orders.lead(self) -> Version? {
 data Placed<K: Owned> { item: K, after: Int, rank: Int }
 
 // Removes items that the merge drops, so that they don't affect where the others go.
-pub fn Orders.drop(edit self, dropped: Set<K>) {
-  @ours.retain(item => not dropped.has(item))
-  @theirs.retain(item => not dropped.has(item))
+pub fn Orders.drop(edit self, is_dropped: fn(K) -> Bool) {
+  @ours.retain(item => not is_dropped(item))
+  @theirs.retain(item => not is_dropped(item))
 }
 
 // Returns each item that either side has, once.

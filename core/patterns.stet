@@ -1,10 +1,10 @@
-// The paths that policies are declared for, such as `stock.*.count`.
+// The paths that policies are declared for, such as `stock.*.count` or `phones[].calls`.
 
 import json
 import scan
 import ./locations
 
-pub type Segment = field(Text) | any_field
+pub type Segment = field(Text) | any_field | any_item
 
 // The empty pattern is the root's.
 pub type Pattern = List<Segment>
@@ -12,6 +12,11 @@ pub type Pattern = List<Segment>
 pub fn parse(path: Str) -> Pattern? {
   var input = scan.new(path), pattern = Pattern()
   while not input.is_at_end() {
+    if input.eat("[]") {
+      pattern.push(:any_item)
+      continue
+    }
+
     if not pattern.is_empty() and not input.eat(".") { return none }
     pattern.push(if input.eat("*") { :any_field } else { :field(try parse_name(edit input)) })
   }
@@ -38,6 +43,7 @@ pub fn Segment.matches_field(self, name: Str) -> Bool {
   match self {
     :field(own_name) => own_name == name
     :any_field => true
+    :any_item => false
   }
 }
 
@@ -50,7 +56,8 @@ pub fn encloses(outer: [Segment], inner: [Segment]) -> Bool {
   for at, segment in outer {
     is_shared = match inner[at] {
       :field(name) => segment.matches_field(name)
-      :any_field => true
+      :any_field => segment is not :any_item
+      :any_item => segment is :any_item
     }
 
     if not is_shared { return false }

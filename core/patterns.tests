@@ -3,6 +3,13 @@ test "a pattern is names and stars, joined by dots" {
   expect parse(`a b.*."c.\"d"."*"`) == [:field("a b"), :any_field, :field(`c."d`), :field("*")]
 }
 
+test "brackets stand for a list's items, which a star doesn't match" {
+  expect parse("[].a[]") == [:any_item, :field("a"), :any_item]
+  expect parse(each("a.[]", "a[]b", "a[0]")) is none
+  expect not overlap(try parse("a[]"), try parse("a.*"))
+    and not overlap(try parse("a.*"), try parse("a[]"))
+}
+
 test "a malformed pattern is refused" {
   expect parse(each(".", "a.", ".a", "a..b", "a*", "**", "a,b", `"a`, `"a\"`, `"a"b`, `"\q"`))
     is none

@@ -12,11 +12,15 @@ pub type Policy =
   | tally(Text)
   // The list holds plain values, and gets what each side added or removed.
   | set(Text)
+  // The list holds records, which are matched up by these fields.
+  | keyed(Text, List<Text>)
 
 pub table PolicyProblem | reason: Str {
   malformed_path        | "its path is malformed"
   clash                 | "it contradicts an earlier policy for the same place"
   tally_in_unit         | "a tally mixes both sides' changes, so it can't be part of a unit"
+  no_key                | "a keyed list needs at least one key field"
+  not_keyed             | "it's for the items of a list that isn't keyed"
 }
 
 pub data BadPolicy { path: Text, problem: PolicyProblem }
@@ -26,23 +30,27 @@ pub BadPolicy is Shown {
 }
 
 // How a value is merged when both sides have changed it.
-pub type Treatment = usual | unit | tally | set
+pub type Treatment = usual | unit | tally | set | keyed(List<Text>)
 
 type Effect = treat(Treatment) | tie(List<Text>)
 
 data Rule { pattern: Pattern, effect: Effect }
 
 // The policies for one value and all that's inside it. Their patterns start from that value.
-pub type Policies { rules: List<Rule> }
+// If it's an item of a keyed list, its key fields are exempt from them, so it keeps its identity.
+pub type Policies { rules: List<Rule>, key_fields: List<Text> = [] }
 
 pub fn Policies.of(declared: [Policy]) -> Policies fails BadPolicy {
   var rules = List<Rule>()
   for policy in declared {
-    (path, effect) = match policy {
-      :unit(path) => (path, Effect.treat(:unit))
-      :together(path, names) => (path, Effect.tie(names))
-      :tally(path) => (path, Effect.treat(:tally))
-      :set(path) => (path, Effect.treat(:set))
+    path = policy.path()
+    effect: Effect = match policy {
+      :unit(_) => :treat(:unit)
+      :together(_, names) => :tie(names)
+      :tally(_) => :treat(:tally)
+      :set(_) => :treat(:set)
+      :keyed(_, []) => fail BadPolicy { path, problem: :no_key }
+      :keyed(_, keys) => :treat(:keyed(keys))
     }
 
     pattern = patterns.parse(path) else fail BadPolicy { path, problem: :malformed_path }
@@ -55,7 +63,31 @@ pub fn Policies.of(declared: [Policy]) -> Policies fails BadPolicy {
     rules.push(rule)
   }
 
+  if rules.find_where(rule => not can_reach(rule.pattern, rules)) is some(at) {
+    fail BadPolicy { path: declared[at].path(), problem: :not_keyed }
+  }
+
   Policies { rules }
+}
+
+fn Policy.path(self) -> Str {
+  match self {
+    :unit(path) | :together(path, _) | :tally(path) | :set(path) | :keyed(path, _) => path
+  }
+}
+
+// A list that isn't keyed is merged whole, so a policy for its items would silently do nothing.
+fn can_reach(pattern: Pattern, rules: [Rule]) -> Bool {
+  for at, segment in pattern {
+    if segment is not :any_item { continue }
+    is_keyed = rules.any(rule => {
+      rule.effect is :treat(:keyed(_)) and patterns.overlap(rule.pattern, pattern[..at])
+    })
+
+    if not is_keyed { return false }
+  }
+
+  true
 }
 
 // With clashes refused, the order in which policies are declared makes no difference.
@@ -87,19 +119,28 @@ internal fn Policies.treatment(self) -> Treatment {
 
 // Returns the fields that travel with this one, itself included, or none if it travels alone.
 internal fn Policies.tied_with(self, name: Str) -> List<Text>? {
+  if @key_fields.has(name) { return none }
   for rule in @rules {
-    if rule.pattern.is_empty() and rule.effect is :tie(names) and names.has(name) { return names }
+    if rule.pattern.is_empty() and rule.effect is :tie(names) and names.has(name) {
+      return names.filter(other => not @key_fields.has(other))
+    }
   }
 
   none
 }
 
 internal fn Policies.for_field(self, name: Str) -> Policies {
+  if @key_fields.has(name) { return Policies { rules: [] } }
   applicable = @rules.filter_map(rule => {
     if (try rule.pattern.first()).matches_field(name) { rule.one_level_down() } else { none }
   })
 
   Policies { rules: applicable }
+}
+
+internal fn Policies.for_items(self, keys: [Text]) -> Policies {
+  applicable = @rules.filter(rule => rule.pattern.first() is some(:any_item))
+  Policies { rules: applicable.map(rule => rule.one_level_down()), key_fields: copy keys }
 }
 
 fn Rule.one_level_down(self) -> Rule { Rule { pattern: copy @pattern[1..], effect: @effect } }

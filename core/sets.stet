@@ -13,7 +13,7 @@ pub fn merge_set(original: read Value?, ours: Value, theirs: Value) -> Value? {
   }
 
   removed = orders.original.difference(orders.ours.intersection(orders.theirs))
-  orders.drop(removed)
+  orders.drop(member => removed.has(member))
 
   // A set's order is kept where that's possible, but isn't worth a conflict.
   Value.list(orders.arranged(orders.lead() else :ours).map(member => member.value()))
