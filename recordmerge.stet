@@ -28,6 +28,7 @@ pub type Refusal = conflicts.Refusal
 
 // The merged tree, its conflicts, and the choices that have been made. Both maps are keyed by path.
 pub type Merge { outcome: Outcome, found: Map<Text, Conflict>, choices: Map<Text, Choice> }
+  claim every path, conflict in @found { conflict.path == path }
 
 pub data CannotSettle { path: Text, refusal: Refusal }
 
@@ -55,6 +56,12 @@ pub fn merge(original: Value, ours: Value, theirs: Value, policies: Policies) ->
 
 // Returns the conflicts that are still open, in the order of the merged tree.
 pub fn Merge.conflicts(self) -> List<Conflict> {
+  claim every path, conflict in @found {
+    if @is_open(path) { any listed in result { identical(listed, conflict) } }
+  }
+
+  claim every conflict in result { @is_open(conflict.path) }
+
   @found.values().filter(conflict => not @choices.has(conflict.path))
 }
 
@@ -63,6 +70,17 @@ pub fn Merge.is_open(self, path: Str) -> Bool { @found.has(path) and not @choice
 
 // Settles the conflict at this path. Settling it again replaces the earlier choice.
 pub fn Merge.settle(edit self, path: Str, take choice: Choice) fails CannotSettle {
+  // It's refused only if there's no such conflict or the choice doesn't fit, and then does nothing.
+  claim succeeds == ((old @found).get(path) is some(conflict) and conflict.refusal(old choice) is none)
+  claim if fails { identical(self, old self) }
+
+  // It records this choice for this conflict, and touches nothing else.
+  claim if succeeds { not @is_open(path) and identical(@choices.get(path), some(old choice)) }
+  claim identical(self, Merge { ..old self, choices: @choices })
+  claim every other: Text {
+    other == path or identical(@choices.get(other), (old @choices).get(other))
+  }
+
   conflict = @found.get(path) else fail CannotSettle { path, refusal: :no_such_conflict }
   if conflict.refusal(choice) is some(refusal) { fail CannotSettle { path, refusal } }
   @choices[path] = choice
@@ -76,6 +94,8 @@ pub fn Merge.draft(self) -> Value {
 
 // Returns the merged tree, once every conflict has been settled.
 pub fn Merge.finish(self) -> Value fails Unsettled {
+  claim fails == any path, _ in @found { @is_open(path) }
+
   paths = @found.keys().filter(path => @is_open(path))
   if not paths.is_empty() { fail Unsettled { paths } }
   @draft()

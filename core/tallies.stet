@@ -30,6 +30,10 @@ fn add_changes(original: Number, ours: Number, theirs: Number) -> Number? {
 }
 
 fn with_both_changes(original: Integer, ours: Integer, theirs: Integer) -> Integer {
+  spec our_change = ours.value() - original.value()
+  spec their_change = theirs.value() - original.value()
+  claim result.value() == original.value() + our_change + their_change
+
   ours.add(theirs).sub(original)
 }
 
