@@ -2,7 +2,7 @@
 
 pub module
 
-import ./core/compare { compare }
+import ./core/compare { compare, keeps_promises }
 import ./core/conflicts
 import ./core/locations
 import ./core/outcomes { Outcome }
@@ -44,6 +44,11 @@ Unsettled is Shown {
 
 // Merges all that can be merged. What can't is in the result's `conflicts`.
 pub fn merge(original: Value, ours: Value, theirs: Value, policies: Policies) -> Merge {
+  claim keeps_promises(result.outcome, policies, original, ours, theirs)
+
+  // It lists as many conflicts as the comparison found, and all of them start out open.
+  claim result.found.size == result.outcome.dispute_count() and result.choices.is_empty()
+
   outcome = compare(policies, original, ours, theirs)
   var steps = List<Step>(), listed = List<Conflict>(), found = Map<Text, Conflict>()
   outcome.list_conflicts(edit steps, edit listed)
@@ -57,7 +62,9 @@ pub fn merge(original: Value, ours: Value, theirs: Value, policies: Policies) ->
 // Returns the conflicts that are still open, in the order of the merged tree.
 pub fn Merge.conflicts(self) -> List<Conflict> {
   claim every path, conflict in @found {
-    if @is_open(path) { any listed in result { identical(listed, conflict) } }
+    if @is_open(path) {
+      any listed in result { identical(listed, conflict) }
+    }
   }
 
   claim every conflict in result { @is_open(conflict.path) }
@@ -71,11 +78,15 @@ pub fn Merge.is_open(self, path: Str) -> Bool { @found.has(path) and not @choice
 // Settles the conflict at this path. Settling it again replaces the earlier choice.
 pub fn Merge.settle(edit self, path: Str, take choice: Choice) fails CannotSettle {
   // It's refused only if there's no such conflict or the choice doesn't fit, and then does nothing.
-  claim succeeds == ((old @found).get(path) is some(conflict) and conflict.refusal(old choice) is none)
+  claim succeeds
+    == ((old @found).get(path) is some(conflict) and conflict.refusal(old choice) is none)
   claim if fails { identical(self, old self) }
 
   // It records this choice for this conflict, and touches nothing else.
-  claim if succeeds { not @is_open(path) and identical(@choices.get(path), some(old choice)) }
+  claim if succeeds {
+    not @is_open(path) and identical(@choices.get(path), some(old choice))
+  }
+
   claim identical(self, Merge { ..old self, choices: @choices })
   claim every other: Text {
     other == path or identical(@choices.get(other), (old @choices).get(other))

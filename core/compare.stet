@@ -1,7 +1,9 @@
 // Compares three versions of a value, and decides all that can be decided without asking.
 
+part promises
+
 import ./conflicts { ConflictKind, Dispute }
-import ./identities { Identity, Index }
+import ./identities { Identity, Index, items_by_key }
 import ./locations { Step }
 import ./ordering { Orders }
 import ./outcomes { ItemOrder, Lead, Outcome, Part }
@@ -21,10 +23,15 @@ pub fn compare(
   ours: read Value?,
   theirs: read Value?,
 ) -> Outcome {
-  if theirs == original { return :decided(ours) }
-  if ours == original { return :decided(theirs) }
+  claim keeps_promises(result, policies, original, ours, theirs)
 
-  if ours is some(our_value) and theirs is some(their_value) and ours != :null and theirs != :null {
+  if same(theirs, original) { return :decided(ours) }
+  if same(ours, original) { return :decided(theirs) }
+
+  if ours is some(our_value)
+      and our_value is not :null
+      and theirs is some(their_value)
+      and their_value is not :null {
     if combine(policies, original, our_value, their_value) is some(outcome) { return outcome }
 
     // Even equal changes are reported, since taking just one of them could lose a tally's count.
@@ -36,6 +43,11 @@ pub fn compare(
 
 // Merges a value that both sides changed and kept. Returns none if it doesn't suit its policy.
 fn combine(policies: Policies, original: read Value?, ours: Value, theirs: Value) -> Outcome? {
+  claim if policies.treatment() is :unit { result is not none }
+  claim if result is some(outcome) {
+    is_merged_by_policy(outcome, policies, original, ours, theirs)
+  }
+
   match policies.treatment() {
     :usual if ours is :record(our_fields) and theirs is :record(their_fields) => {
       Outcome.record(compare_fields(policies, fields_of(original), our_fields, their_fields))
@@ -45,18 +57,18 @@ fn combine(policies: Policies, original: read Value?, ours: Value, theirs: Value
     :set => Outcome.decided(try sets.merge_set(original, ours, theirs))
     :keyed(keys) => compare_items(
       policies.for_items(keys),
-      try identities.index(try values.items_of(original), keys),
-      try identities.index(try values.items_of(ours), keys),
-      try identities.index(try values.items_of(theirs), keys),
+      try items_by_key(original, keys),
+      try items_by_key(ours, keys),
+      try items_by_key(theirs, keys),
     )
   }
 }
 
 // Takes one side's value as it is, or neither.
 fn compare_whole(original: read Value?, ours: read Value?, theirs: read Value?) -> Outcome {
-  if theirs == original { return :decided(ours) }
-  if ours == original { return :decided(theirs) }
-  if ours == theirs { return :decided(ours) }
+  if same(theirs, original) { return :decided(ours) }
+  if same(ours, original) { return :decided(theirs) }
+  if same(ours, theirs) { return :decided(ours) }
 
   kind: ConflictKind = if ours is none or theirs is none {
     :deleted_and_edited
@@ -66,6 +78,9 @@ fn compare_whole(original: read Value?, ours: read Value?, theirs: read Value?) 
 
   :disputed(Dispute { kind, original, ours, theirs })
 }
+
+// The claims say this in place of `==`, which the prover can't match up across uses on a tree.
+fn same(a: read Value?, b: read Value?) -> Bool { a == b }
 
 // If both sides put a record where there was none, each of them added all of its fields.
 fn fields_of(original: read Value?) -> read Fields {
@@ -79,12 +94,15 @@ fn compare_fields(
   ours: Fields,
   theirs: Fields,
 ) -> List<Part> {
-  var steps = Set<Step>()
-  for name in ours.keys() + theirs.keys() {
-    steps.add(if policies.tied_with(name) is some(names) { :fields(names) } else { :field(name) })
-  }
+  claim covers_fields(result, policies, ours) and covers_fields(result, policies, theirs)
+  claim every part in result { field_keeps_promises(part, policies, original, ours, theirs) }
 
-  steps.map(step => {
+  steps = steps_into(policies, ours, theirs)
+  var parts = List<Part>()
+  for at, step in steps {
+    invariant parts.size == at and every i in 0..at { parts[i].step == steps[i] }
+    invariant every part in parts { field_keeps_promises(part, policies, original, ours, theirs) }
+
     outcome = match step {
       :field(name) => {
         compare(policies.for_field(name), original.get(name), ours.get(name), theirs.get(name))
@@ -93,8 +111,24 @@ fn compare_fields(
       :item(_) => panic("a record has no items")
     }
 
-    Part { step, outcome }
-  })
+    parts.push(Part { step, outcome })
+  }
+
+  parts
+}
+
+fn steps_into(policies: Policies, ours: Fields, theirs: Fields) -> List<Step> {
+  claim every name, _ in ours { result.has(step_to(policies, name)) }
+  claim every name, _ in theirs { result.has(step_to(policies, name)) }
+  claim every step in result {
+    if step is :field(name) { policies.tied_with(name) is none }
+  }
+
+  Set.of((ours.keys() + theirs.keys()).map(name => step_to(policies, name))).keys()
+}
+
+fn step_to(policies: Policies, name: Str) -> Step {
+  if policies.tied_with(name) is some(names) { :fields(names) } else { :field(name) }
 }
 
 // Gathers fields that travel together into one value, which is none if they're all missing.
@@ -109,11 +143,25 @@ fn only(fields: Fields, names: [Text]) -> Value? {
 
 // `policies` are those for each item. One that only the original has was deleted by both sides.
 fn compare_items(policies: Policies, original: Index, ours: Index, theirs: Index) -> Outcome {
+  claim result is :list(parts, _) and items_keep_promises(parts, policies, original, ours, theirs)
+
   items = Set.of(ours.keys() + theirs.keys())
-  parts = items.map(item => Part {
-    step: :item(item),
-    outcome: compare(policies, original.get(item), ours.get(item), theirs.get(item)),
-  })
+  identities_in_order = items.keys()
+  var parts = List<Part>()
+  for at, item in identities_in_order {
+    invariant parts.size == at
+      and every i in 0..at { parts[i].step == :item(identities_in_order[i]) }
+    invariant every part in parts { item_keeps_promises(part, policies, original, ours, theirs) }
+
+    outcome = compare(policies, original.get(item), ours.get(item), theirs.get(item))
+    parts.push(Part { step: :item(item), outcome })
+  }
+
+  prove every item, _ in ours { identities_in_order.has(item) }
+  prove every item, _ in theirs { identities_in_order.has(item) }
+  prove covers_items(parts, ours)
+  prove covers_items(parts, theirs)
+  prove items_keep_promises(parts, policies, original, ours, theirs)
 
   var orders = Orders {
     original: positions(original, items),

@@ -23,12 +23,12 @@ pub fn identity_of(item: Value, keys: [Text]) -> Identity? {
 // A list's items in order, by their identities.
 pub type Index = Map<Identity, read Value>
 
-// Returns none if an item has no identity, or if two have the same one.
-pub fn index(items: [Value], keys: [Text]) -> Index? {
-  from items
+// Returns none if it isn't a list, if an item has no identity, or if two have the same one.
+pub fn items_by_key(version: read Value?, keys: [Text]) -> Index? {
+  from version
 
   var by_identity = Index()
-  for item in items {
+  for item in try values.items_of(version) {
     if by_identity.put(try identity_of(item, keys), item) is not none { return none }
   }
 

@@ -21,6 +21,8 @@ pub type Lead = decided(Version) | disputed(Dispute)
 
 // Adds each conflict to `found`. `steps` leads to this outcome, and is left as it was.
 pub fn Outcome.list_conflicts(self, edit steps: List<Step>, edit found: List<Conflict>) {
+  claim found.size == (old found).size + @dispute_count()
+
   match self {
     :decided(_) => {}
     :disputed(dispute) => found.push(dispute.at(steps))
@@ -33,10 +35,26 @@ pub fn Outcome.list_conflicts(self, edit steps: List<Step>, edit found: List<Con
 }
 
 fn list_conflicts_in(parts: [Part], edit steps: List<Step>, edit found: List<Conflict>) {
-  for part in parts {
+  claim found.size == (old found).size + parts.sum(part => part.outcome.dispute_count())
+
+  for at, part in parts {
+    invariant found.size == (old found).size + parts[..at].sum(done => done.outcome.dispute_count())
+
     steps.push(part.step)
     part.outcome.list_conflicts(edit steps, edit found)
     _ = steps.pop()
+  }
+}
+
+pub spec fn Outcome.dispute_count(self) -> Int {
+  match self {
+    :decided(_) => 0
+    :disputed(_) => 1
+    :record(parts) => parts.sum(part => part.outcome.dispute_count())
+    :list(parts, order) => {
+      parts.sum(part => part.outcome.dispute_count())
+        + if order.lead is :disputed(_) { 1 } else { 0 }
+    }
   }
 }
 
