@@ -101,6 +101,8 @@ fn compare_fields(
   var parts = List<Part>()
   for at, step in steps {
     invariant parts.size == at and every i in 0..at { parts[i].step == steps[i] }
+
+    // This is the induction: each part gets its promises from `compare`, one level down.
     invariant every part in parts { field_keeps_promises(part, policies, original, ours, theirs) }
 
     outcome = match step {

@@ -37,9 +37,7 @@ pub fn Outcome.list_conflicts(self, edit steps: List<Step>, edit found: List<Con
 fn list_conflicts_in(parts: [Part], edit steps: List<Step>, edit found: List<Conflict>) {
   claim found.size == (old found).size + parts.sum(part => part.outcome.dispute_count())
 
-  for at, part in parts {
-    invariant found.size == (old found).size + parts[..at].sum(done => done.outcome.dispute_count())
-
+  for part in parts {
     steps.push(part.step)
     part.outcome.list_conflicts(edit steps, edit found)
     _ = steps.pop()
