@@ -1,0 +1,44 @@
+// Merges trees that are far longer and deeper than a profile, and checks the results.
+
+import json
+import recordmerge { Policies, Value, merge }
+
+const item_count = 100_000
+
+// The JSON reader goes no deeper than this.
+const depth = 10_000
+
+fn stock(ids: [Int], count: Int, label: Str) -> Value {
+  items =
+    ids.map(id => json.object().int("id", id).int("count", count).text("label", label).finish())
+  Value.from_json(json.raw_list(items))
+}
+
+fn merge_long_list() {
+  ids = List.filled_by(item_count, id => id)
+  policies = Policies.of([:keyed("", ["id"]), :tally("[].count")])
+  var merged =
+    merge(stock(ids, 5, "a"), stock(ids, 6, "b"), stock(ids.reversed(), 7, "c"), policies)
+  conflicts = merged.conflicts()
+  if conflicts.size != item_count { panic("each label should conflict") }
+  for conflict in conflicts { merged.settle(conflict.path, :theirs) }
+  if merged.finish() != stock(ids.reversed(), 8, "c") { panic("the long list is wrong") }
+}
+
+fn nested(core: Int) -> Value {
+  source = `{"a":`.repeat(depth) + "{core}" + `}`.repeat(depth)
+  Value.from_json(source, json.Options { max_depth: depth })
+}
+
+fn merge_deep_record() {
+  var merged = merge(nested(0), nested(1), nested(2), Policies.of([]))
+  for conflict in merged.conflicts() { merged.settle(conflict.path, :ours) }
+  if merged.finish().json() != nested(1).json() { panic("the deep record is wrong") }
+}
+
+fn main() {
+  merge_long_list()
+  Log.line("merged {item_count} items")
+  merge_deep_record()
+  Log.line("merged {depth} levels")
+}
