@@ -32,6 +32,7 @@ pub fn compare(
       and our_value is not :null
       and theirs is some(their_value)
       and their_value is not :null {
+    // allow(may-not-terminate): each call of `compare` is a level deeper in the caller's trees.
     if combine(policies, original, our_value, their_value) is some(outcome) { return outcome }
 
     // Even equal changes are reported, since taking just one of them could lose a tally's count.

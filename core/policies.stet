@@ -105,7 +105,8 @@ fn Rule.holds_tally(self, other: Rule) -> Bool {
   if other.effect is not :treat(:tally) { return false }
   match @effect {
     :treat(treatment) => treatment is :unit and patterns.encloses(@pattern, other.pattern)
-    :tie(names) => names.any(name => patterns.encloses(@pattern + [:field(name)], other.pattern))
+    :tie(names) =>
+      names.any(name => patterns.encloses(copy @pattern + [:field(name)], other.pattern))
   }
 }
 

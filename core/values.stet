@@ -61,6 +61,7 @@ fn read_node(node: json.Node) -> Value fails json.Error {
     :bool(flag) => :bool(flag)
     :number(written) => :number(read_number(written) else fail node.error("is out of range"))
     :text(text) => :text(text)
+    // allow(may-not-terminate): each call is a level deeper in the text, which the reader limits.
     :list(items) => :list(items.map(item => read_node(item)))
     :object(members) => {
       var fields = Map<Text, Value>()
