@@ -4,23 +4,23 @@ pub module
 
 import ./core/compare { compare, keeps_promises }
 import ./core/conflicts
+import ./core/identities
 import ./core/locations
 import ./core/outcomes { Outcome }
 import ./core/policies as policy_module
 import ./core/values
-import ./core/identities
-
-pub type KeyField = identities.KeyField
-
-pub type Scalar = values.Scalar
 
 pub type Value = values.Value
 pub type Number = values.Number
+pub type Scalar = values.Scalar
+
 pub type Policy = policy_module.Policy
 pub type Policies = policy_module.Policies
 pub type BadPolicy = policy_module.BadPolicy
 pub type PolicyProblem = policy_module.PolicyProblem
+
 pub type Step = locations.Step
+pub type KeyField = identities.KeyField
 pub type Conflict = conflicts.Conflict
 pub type ConflictKind = conflicts.ConflictKind
 pub type Choice = conflicts.Choice
@@ -32,14 +32,16 @@ pub type Merge { outcome: Outcome, found: Map<Text, Conflict>, choices: Map<Text
 
 pub data CannotSettle { path: Text, refusal: Refusal }
 
-CannotSettle is Shown {
+pub CannotSettle is Shown {
   fn text(self) -> Text { "can't settle '{@path}': {@refusal.reason}" }
 }
 
 pub data Unsettled { paths: List<Text> }
 
-Unsettled is Shown {
-  fn text(self) -> Text { "conflicts are still open at {@paths}" }
+pub Unsettled is Shown {
+  fn text(self) -> Text {
+    "conflicts are still open at {@paths.map(path => "'{path}'").join(", ")}"
+  }
 }
 
 // Merges all that can be merged. What can't is in the result's `conflicts`.

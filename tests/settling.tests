@@ -46,3 +46,9 @@ test "the whole value can be chosen, but not removed" {
   merged.settle("", :theirs)
   expect merged.finish() == value(`2`)
 }
+
+test "each failure says what's wrong, and where" {
+  expect "{Unsettled { paths: ["a", "b.c"] }}" == "conflicts are still open at 'a', 'b.c'"
+  expect "{CannotSettle { path: "d", refusal: :no_such_conflict }}"
+    == "can't settle 'd': there's no conflict there"
+}
