@@ -12,3 +12,19 @@
 4. A tally ends up with what both of us added or took away, exactly.
 5. Settling one conflict changes nothing else, and a settlement that's refused changes nothing at all.
 6. I can't get a finished result while a conflict is still open.
+
+## Other rules
+- A record that both sides added, or an item that both added with one key, is merged field by field.
+- A tally, set or keyed list that's missing or null in the original starts from zero or empty.
+- Making a value null conflicts with the other side's edit of it, and its kind is `:both_changed`.
+- Changing an item's key deletes that item and adds another. A null key is no key, so its list is a misfit.
+- An item's key fields are exempt from policies, so `[].*` never adds up an id.
+- A value that doesn't suit its policy is taken as it is if only one side changed it. If both did, it's a misfit, even if they made the same change.
+- A tally is a misfit if lining up its three versions takes more than 5,000 digits.
+- JSON is refused if it repeats a field's name, or has a number whose exponent is about 2^55 or more either way.
+- An added item stays after the item that it followed, or at the start or the end if it was added there. Where both sides added to one gap, ours comes first.
+- An item that both sides added is an order conflict, unless they agree on the order of all the items that both have.
+- A set's order never conflicts: if the sides disagree, it's ours. A set that both sides changed loses any repeats.
+- Two different policies whose paths could match one place are refused, and so are a field in two different units, a tally inside a unit, and `[]` on a list that isn't keyed. Any other policy inside a unit has no effect.
+- A value of the caller's own has to keep an item's key, or have only a unit's fields. It isn't checked otherwise. The root can't be removed.
+- Settling a conflict again replaces the earlier choice.
