@@ -58,6 +58,12 @@ test "they can't be settled one by one, or with a value that reaches other field
   expect merged.finish() == value(`{"plan": "l", "price": 9, "note": "hi"}`)
 }
 
+test "settling them with an empty record leaves none of them" {
+  var merged = plan_conflict()
+  merged.settle("(plan,price)", :value(value(`{}`)))
+  expect merged.finish() == value(`{"note": "hi"}`)
+}
+
 test "adding one of them conflicts with deleting another" {
   merged = merge_json(`{"a": 1}`, `{}`, `{"a": 1, "b": 2}`, [:together("", ["a", "b"])])
   expect open_paths(merged) == ["(a,b)"] and merged.draft() == value(`{"a": 1}`)

@@ -1,0 +1,292 @@
+// Checks merges under random policies against a model that's written from README.md and NOTES.md.
+// Some of the values don't suit their policies, and conflicts are settled by every kind of choice.
+
+import recordmerge { CannotSettle, Choice, Conflict, ConflictKind, KeyField, Merge, Number }
+import recordmerge { Refusal, Step, Unsettled, Value, merge }
+import ./shapes { Author, Shape, joined, spellings }
+
+data Versions { original: Value?, ours: Value?, theirs: Value? }
+
+fn Versions.all(self) -> List<Value?> { [@original, @ours, @theirs] }
+
+fn Versions.map(self, f: fn(Value?) -> Value?) -> Versions {
+  Versions { original: f(@original), ours: f(@ours), theirs: f(@theirs) }
+}
+
+data Place { path: Text = "", steps: List<Step> = [] }
+
+fn Place.then(self, step: Step) -> Place {
+  path = match step {
+    :field(name) => joined(@path, spellings[name])
+    :fields(names) => joined(@path, "({names.map(name => spellings[name]).join(",")})")
+    :item(key) =>
+      "{@path}[{key.map(each => "{spellings[each.name]}={each.value.value()}").join(",")}]"
+  }
+
+  Place { path, steps: copy @steps + [step] }
+}
+
+fn is_gone(version: Value?) -> Bool { version is (none | some(:null)) }
+
+fn field(version: Value?, name: Str) -> Value? {
+  if version is some(:record(fields)) { fields.get(name) } else { none }
+}
+
+fn some_fields(version: Value?, names: [Text]) -> Value? {
+  found = names.filter_map(name => (name, try field(version, name)))
+  if found.is_empty() { none } else { :record(Map.of_pairs(found)) }
+}
+
+fn items(version: Value?) -> List<Value> {
+  if version is some(:list(all)) { all } else { [] }
+}
+
+fn is_plain(value: Value) -> Bool { value is not (:list(_) | :record(_)) }
+
+fn has_key(item: Value, keys: [Text]) -> Bool {
+  keys.all(name => field(item, name) is some(value) and is_plain(value) and value is not :null)
+}
+
+// The keys of a list's items, in order, each as a record.
+fn keys_of(version: Value?, keys: [Text]) -> List<Value> {
+  items(version).filter_map(item => some_fields(item, keys))
+}
+
+fn has_no_repeats(values: [Value]) -> Bool {
+  values.all(value => values.count(other => other == value) == 1)
+}
+
+fn suits(version: Value?, shape: Shape) -> Bool {
+  is_gone(version) or match shape {
+    :tally => version is some(:number(_))
+    :set => version is some(:list(all)) and all.all(member => is_plain(member))
+    :keyed(keys, _) => version is some(:list(all))
+      and all.all(item => has_key(item, keys))
+      and has_no_repeats(keys_of(version, keys))
+    else => true
+  }
+}
+
+type Count = Decimal(2)
+
+fn count(version: Value?) -> Count {
+  :number(number) = (version else Value.null) else return 0
+  number.to<Count>() else panic("the counts that are drawn have at most two places")
+}
+
+// Walks a merged tree beside its three versions, and gathers the conflicts that there should be.
+type Model { choices: Map<Text, Choice> = Map(), conflicts: List<Conflict> = [] }
+
+// Notes a conflict, and returns what has been chosen for it.
+fn Model.conflict(edit self, place: Place, kind: ConflictKind, versions: Versions) -> Value? {
+  Versions { original, ours, theirs } = versions
+  @conflicts.push(Conflict { path: place.path, steps: place.steps, kind, original, ours, theirs })
+  match @choices.get(place.path) else :original {
+    :original => original
+    :ours => ours
+    :theirs => theirs
+    :value(value) if place.steps.last() is some(:fields(names)) => some_fields(value, names)
+    :value(value) => value
+    :remove => none
+  }
+}
+
+// `keys` are the place's key fields, if it's an item.
+fn Model.check(
+  edit self,
+  result: Value?,
+  place: Place,
+  shape: Shape,
+  versions: Versions,
+  keys: [Text] = [],
+) {
+  Versions { original, ours, theirs } = versions
+  if theirs == original or ours == original {
+    expect result == if theirs == original { ours } else { theirs }
+  } else if is_gone(ours) or is_gone(theirs) {
+    @check_whole(result, place, versions)
+  } else if not versions.all().all(version => suits(version, shape)) {
+    expect result == @conflict(place, :misfit, versions)
+  } else if shape is :tally {
+    change = (count(ours) - count(original)) + (count(theirs) - count(original))
+    expect result == Value.number(Number.of(count(original) + change))
+  } else if shape is :set {
+    expect result is some(:list(members)) and has_no_repeats(members)
+    for member in (versions.all() + [result]).flat_map(version => items(version)) {
+      [was, in_ours, in_theirs] = versions.all().map(each => items(each).has(member)) else return
+      expect items(result).has(member) == if in_ours == was { in_theirs } else { in_ours }
+    }
+  } else if shape is :keyed(own_keys, item) {
+    @check_items(result, place, item, versions, own_keys)
+  } else if shape is not :unit and ours is some(:record(_)) and theirs is some(:record(_)) {
+    @check_fields(result, place, shape, versions, keys)
+  } else {
+    @check_whole(result, place, versions)
+  }
+}
+
+fn Model.check_whole(edit self, result: Value?, place: Place, versions: Versions) {
+  if versions.ours == versions.theirs {
+    expect result == versions.ours
+  } else if versions.ours is none or versions.theirs is none {
+    expect result == @conflict(place, :deleted_and_edited, versions)
+  } else {
+    expect result == @conflict(place, :both_changed, versions)
+  }
+}
+
+fn Model.check_fields(
+  edit self,
+  result: Value?,
+  place: Place,
+  shape: Shape,
+  versions: Versions,
+  keys: [Text],
+) {
+  expect result is some(:record(fields)) and fields.all((name, _) => spellings.has(name))
+  declared = if shape is :record(_, all) { copy all } else { [] }
+  groups = declared.map(group => group.filter(name => not keys.has(name)))
+  for group in groups {
+    tied = versions.map(version => some_fields(version, group))
+    @check(some_fields(result, group), place.then(:fields(group)), :unit, tied)
+  }
+
+  for name, _ in spellings {
+    if groups.any(group => group.has(name)) { continue }
+    own_shape = if keys.has(name) { :plain } else { shape.of_field(name) }
+    inner = versions.map(version => field(version, name))
+    @check(field(result, name), place.then(:field(name)), own_shape, inner)
+  }
+}
+
+fn item_with(version: Value?, key: Value, keys: [Text]) -> Value? {
+  items(version).first_where(item => some_fields(item, keys) == key)
+}
+
+fn Model.check_items(
+  edit self,
+  result: Value?,
+  place: Place,
+  shape: Shape,
+  versions: Versions,
+  keys: [Text],
+) {
+  expect result is some(:list(_)) and suits(result, :keyed(copy keys, Box.of(shape)))
+  var known = List<Value>()
+  for key in (versions.all() + [result]).flat_map(version => keys_of(version, keys)) {
+    known.push_unique(key)
+  }
+
+  for key in known {
+    step =
+      Step.item(keys.filter_map(name => KeyField { name, value: try field(key, name)?.scalar() }))
+    inner = versions.map(version => item_with(version, key, keys))
+    @check(item_with(result, key, keys), place.then(step), shape, inner, keys)
+  }
+
+  // The items that both sides have are in the order that a side changed them to, or the chosen one.
+  shared = known.filter(
+    key => keys_of(versions.ours, keys).has(key) and keys_of(versions.theirs, keys).has(key)
+  )
+  orders =
+    versions.map(version => Value.list(keys_of(version, keys).filter(key => shared.has(key))))
+  order = if orders.theirs == orders.original or orders.theirs == orders.ours {
+    orders.ours
+  } else if orders.ours == orders.original {
+    orders.theirs
+  } else {
+    @conflict(place, :order, orders)
+  }
+
+  kept = keys_of(result, keys)
+  expect kept.filter(key => items(order).has(key)) == items(order).filter(key => kept.has(key))
+}
+
+fn refusal_of(conflict: Conflict, choice: Choice) -> Refusal? {
+  if choice is (:ours | :theirs | :original) { return none }
+  if conflict.kind is :order { return :not_an_order }
+  match (conflict.steps.last(), choice) {
+    (none, :remove) => :removes_root
+    (some(:fields(names)), :value(value)) => {
+      fits = value == Value.record(Map()) or some_fields(value, names) == value
+      if fits { none } else { :not_these_fields }
+    }
+    (some(:item(key)), :value(value)) => {
+      fits = key.all(each => field(value, each.name) == each.value.value())
+      if fits { none } else { :not_this_item }
+    }
+    else => none
+  }
+}
+
+// A value of the caller's own is an edit of one of the versions, so it often fits.
+fn any_choice(edit author: Author, conflict: Conflict) -> Choice {
+  start = conflict.ours else conflict.theirs else Value.null
+  own = author.edited(start, :unit)
+  choices: List<Choice> = [:ours, :theirs, :original, :remove, :value(own), :value(own)]
+  choices[author.below(choices.size)]
+}
+
+fn expect_agreement(merged: Merge, shape: Shape, versions: Versions, choices: Map<Text, Choice>) {
+  var model = Model { choices }
+  model.check(merged.draft(), Place {}, shape, versions)
+  open = model.conflicts.filter(conflict => not choices.has(conflict.path))
+  expect merged.conflicts().sorted_by(each => each.path) == open.sorted_by(each => each.path)
+  if open.is_empty() {
+    expect merged.finish() == merged.draft()
+  } else {
+    expect merged.finish() fails Unsettled { .. }
+  }
+}
+
+fn try_settling(edit merged: Merge, path: Str, choice: Choice) -> Refusal? {
+  merged.settle(path, choice) catch CannotSettle(failure) { return failure.refusal }
+  none
+}
+
+// Merges and settles one random case, and returns the kinds of thing that happened in it.
+fn run_case(seed: u64) -> Set<Text> {
+  var author = Author.new(seed), choices = Map<Text, Choice>(), seen = Set<Text>()
+  shape = author.shape(1 + author.below(3))
+  original = author.value(shape)
+  (ours, theirs) = (author.edited(original, shape), author.edited(original, shape))
+  versions = Versions { original, ours, theirs }
+  var merged = merge(original, ours, theirs, author.policies(shape))
+  expect_agreement(merged, shape, versions, choices)
+
+  // The second round settles each conflict again.
+  found = merged.conflicts()
+  for conflict in copy found + found.reversed() {
+    choice = any_choice(edit author, conflict)
+    if refusal_of(conflict, choice) is some(refusal) {
+      expect try_settling(edit merged, conflict.path, choice) == refusal
+      seen.add(refusal.name)
+    } else {
+      merged.settle(conflict.path, choice)
+      choices[conflict.path] = choice
+      seen.add(conflict.kind.name)
+      if choice is :value(_) and conflict.steps.last() is some(:fields(_)) {
+        seen.add("own_fields")
+      }
+
+      if choice is :value(_) and conflict.steps.last() is some(:item(_)) { seen.add("own_item") }
+    }
+
+    expect_agreement(merged, shape, versions, choices)
+  }
+
+  seen
+}
+
+test "a merge agrees with the model under any policies, values and choices" (seed: u64) {
+  _ = run_case(seed)
+}
+
+test "fixed cases agree too, and reach every kind of conflict and refusal" {
+  var seen = Set<Text>()
+  for seed in 0..1000 { seen.add_all(run_case(u64(seed))) }
+  expect seen == Set.of([
+    "both_changed", "deleted_and_edited", "misfit", "order", "own_fields", "own_item",
+    "removes_root", "not_these_fields", "not_this_item", "not_an_order",
+  ])
+}
