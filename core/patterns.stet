@@ -2,7 +2,7 @@
 
 import json
 import scan
-import ./locations
+import ./locations { Step }
 
 pub type Segment = field(Text) | any_field | any_item
 
@@ -39,6 +39,28 @@ fn parse_name(edit input: scan.Scanner) -> Text? {
   json.unquote(input.text_since(start))
 }
 
+// What a pattern means: it has one segment for each step from the root to the place.
+pub spec fn matches(pattern: [Segment], place: [Step]) -> Bool {
+  pattern.size == place.size and every at in 0..pattern.size { allows(pattern[at], place[at]) }
+}
+
+pub spec fn allows(segment: Segment, step: Step) -> Bool {
+  match segment {
+    :field(name) => step is :field(actual) and actual == name
+    :any_field => step is :field(_)
+    :any_item => step is :item(_)
+  }
+}
+
+// Whether some step is allowed by both.
+pub spec fn share_a_step(a: Segment, b: Segment) -> Bool {
+  a == b or (a is :any_field and b is :field(_)) or (a is :field(_) and b is :any_field)
+}
+
+pub spec fn share_a_place(a: [Segment], b: [Segment]) -> Bool {
+  a.size == b.size and every at in 0..a.size { share_a_step(a[at], b[at]) }
+}
+
 pub fn Segment.matches_field(self, name: Str) -> Bool {
   match self {
     :field(own_name) => own_name == name
@@ -48,10 +70,18 @@ pub fn Segment.matches_field(self, name: Str) -> Bool {
 }
 
 // Whether some place matches both patterns.
-pub fn overlap(a: [Segment], b: [Segment]) -> Bool { a.size == b.size and encloses(a, b) }
+pub fn overlap(a: [Segment], b: [Segment]) -> Bool {
+  claim result == share_a_place(a, b)
+
+  a.size == b.size and encloses(a, b)
+}
 
 // Whether some place that matches `inner` is at or inside one that matches `outer`.
 pub fn encloses(outer: [Segment], inner: [Segment]) -> Bool {
+  claim result
+    == (outer.size <= inner.size
+      and every at in 0..outer.size { share_a_step(outer[at], inner[at]) })
+
   if outer.size > inner.size { return false }
   for at, segment in outer {
     is_shared = match inner[at] {

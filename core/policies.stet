@@ -1,6 +1,7 @@
 // What the caller knows about the data that its shape doesn't show.
 
-import ./patterns { Pattern }
+import ./locations { Step }
+import ./patterns { Pattern, Segment }
 
 // Each case begins with the path that it's for.
 pub type Policy =
@@ -39,10 +40,85 @@ data Rule { pattern: Pattern, effect: Effect }
 // The policies for one value and all that's inside it. Their patterns start from that value.
 // If it's an item of a keyed list, its key fields are exempt from them, so it keeps its identity.
 pub type Policies { rules: List<Rule>, key_fields: List<Text> = [] }
+  claim agree(@rules)
+
+// No place has two treatments, and no field is in two different units.
+spec fn agree(rules: [Rule]) -> Bool {
+  every a in rules {
+    every b in rules { not contradict(a, b) }
+  }
+}
+
+spec fn contradict(a: Rule, b: Rule) -> Bool {
+  a.effect != b.effect and patterns.share_a_place(a.pattern, b.pattern) and match a.effect {
+    :treat(_) => b.effect is :treat(_)
+    :tie(names) => b.effect is :tie(others) and any name in names { others.has(name) }
+  }
+}
+
+// No tally is inside a unit, where one side's count would be lost.
+spec fn keep_tallies_apart(rules: [Rule]) -> Bool {
+  every outer in rules {
+    every inner in rules {
+      not (inner.effect is :treat(:tally) and is_in_unit(inner.pattern, outer))
+    }
+  }
+}
+
+spec fn is_in_unit(pattern: [Segment], rule: Rule) -> Bool {
+  depth = rule.pattern.size
+  depth <= pattern.size
+    and patterns.share_a_place(rule.pattern, pattern[..depth])
+    and match rule.effect {
+      :treat(treatment) => treatment is :unit
+      :tie(names) => depth < pattern.size
+        and any name in names { pattern[depth].matches_field(name) }
+    }
+}
+
+// Whether there's a policy with this effect for the place. The lookups' claims are in these terms.
+spec fn Policies.declares(self, effect: Effect, place: [Step]) -> Bool {
+  any rule in @rules {
+    rule.effect == effect and patterns.matches(rule.pattern, place)
+  }
+}
+
+internal spec fn Policies.is_key(self, name: Str) -> Bool { @key_fields.has(name) }
+
+// These declare for each place just what `outer` declares for it, one step further down.
+spec fn Policies.is_below(self, outer: Policies, step: Step) -> Bool {
+  every effect: Effect {
+    every place: List<Step> {
+      @declares(effect, place) == outer.declares(effect, [step] + place)
+    }
+  }
+}
+
+spec fn Rule.stands_for(self, policy: Policy) -> Bool {
+  patterns.parse(policy.path()) == some(@pattern) and match policy {
+    :unit(_) => @effect is :treat(:unit)
+    :together(_, names) => @effect is :tie(tied) and tied == names
+    :tally(_) => @effect is :treat(:tally)
+    :set(_) => @effect is :treat(:set)
+    :keyed(_, keys) => @effect is :treat(:keyed(own)) and own == keys
+  }
+}
 
 pub fn Policies.of(declared: [Policy]) -> Policies fails BadPolicy {
+  // Each policy is kept, with the effect that it asks for, and there are no others.
+  claim if succeeds {
+    result.key_fields.is_empty()
+      and result.rules.size == declared.size
+      and every at, policy in declared { result.rules[at].stands_for(policy) }
+  }
+
+  claim if succeeds { keep_tallies_apart(result.rules) }
+
   var rules = List<Rule>()
-  for policy in declared {
+  for done, policy in declared {
+    invariant rules.size == done and every at in 0..done { rules[at].stands_for(declared[at]) }
+    invariant agree(rules) and keep_tallies_apart(rules)
+
     path = policy.path()
     effect: Effect = match policy {
       :unit(_) => :treat(:unit)
@@ -92,6 +168,8 @@ fn can_reach(pattern: Pattern, rules: [Rule]) -> Bool {
 
 // With clashes refused, the order in which policies are declared makes no difference.
 fn clash(a: Rule, b: Rule) -> Bool {
+  claim result == contradict(a, b) and result == contradict(b, a)
+
   if a.effect == b.effect or not patterns.overlap(a.pattern, b.pattern) { return false }
   match (a.effect, b.effect) {
     (:treat(_), :treat(_)) => true
@@ -102,6 +180,8 @@ fn clash(a: Rule, b: Rule) -> Bool {
 
 // Whether this rule makes a unit that the other rule's tally would be part of.
 fn Rule.holds_tally(self, other: Rule) -> Bool {
+  claim result == (other.effect is :treat(:tally) and is_in_unit(other.pattern, self))
+
   if other.effect is not :treat(:tally) { return false }
   match @effect {
     :treat(treatment) => treatment is :unit and patterns.encloses(@pattern, other.pattern)
@@ -111,6 +191,11 @@ fn Rule.holds_tally(self, other: Rule) -> Bool {
 }
 
 internal fn Policies.treatment(self) -> Treatment {
+  claim result is :usual or @declares(:treat(result), [])
+  claim every treatment: Treatment {
+    if @declares(:treat(treatment), []) { result == treatment }
+  }
+
   for rule in @rules {
     if rule.pattern.is_empty() and rule.effect is :treat(treatment) { return treatment }
   }
@@ -120,6 +205,14 @@ internal fn Policies.treatment(self) -> Treatment {
 
 // Returns the fields that travel with this one, itself included, or none if it travels alone.
 internal fn Policies.tied_with(self, name: Str) -> List<Text>? {
+  claim if @is_key(name) { result is none }
+  claim result is none or any names: List<Text> { @declares(:tie(names), []) and names.has(name) }
+  claim every names: List<Text> {
+    if @declares(:tie(names), []) and names.has(name) and not @is_key(name) {
+      result is some(tied) and tied == names.filter(other => not @key_fields.has(other))
+    }
+  }
+
   if @key_fields.has(name) { return none }
   for rule in @rules {
     if rule.pattern.is_empty() and rule.effect is :tie(names) and names.has(name) {
@@ -131,6 +224,13 @@ internal fn Policies.tied_with(self, name: Str) -> List<Text>? {
 }
 
 internal fn Policies.for_field(self, name: Str) -> Policies {
+  claim result.key_fields.is_empty()
+  claim every step: Step {
+    if step is :field(own) and own == name {
+      if @is_key(name) { result.rules.is_empty() } else { result.is_below(self, step) }
+    }
+  }
+
   if @key_fields.has(name) { return Policies { rules: [] } }
   applicable = @rules.filter_map(rule => {
     if (try rule.pattern.first()).matches_field(name) { rule.one_level_down() } else { none }
@@ -140,6 +240,11 @@ internal fn Policies.for_field(self, name: Str) -> Policies {
 }
 
 internal fn Policies.for_items(self, keys: [Text]) -> Policies {
+  claim result.key_fields == keys
+  claim every step: Step {
+    if step is :item(_) { result.is_below(self, step) }
+  }
+
   applicable = @rules.filter(rule => rule.pattern.first() is some(:any_item))
   Policies { rules: applicable.map(rule => rule.one_level_down()), key_fields: copy keys }
 }
