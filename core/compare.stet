@@ -10,7 +10,7 @@ import ./outcomes { ItemOrder, Lead, Outcome, Part }
 import ./policies { Policies }
 import ./sets
 import ./tallies
-import ./values { Value }
+import ./values { Value, field_at, is_gone }
 
 type Fields = Map<Text, Value>
 
@@ -136,8 +136,14 @@ fn step_to(policies: Policies, name: Str) -> Step {
 
 // Gathers fields that travel together into one value, which is none if they're all missing.
 fn only(fields: Fields, names: [Text]) -> Value? {
+  claim is_only(result, fields, names)
+
   var found = Fields()
-  for name in names {
+  for at, name in names {
+    invariant every other: Text {
+      identical(found.get(other), if names[..at].has(other) { fields.get(other) } else { none })
+    }
+
     if fields.get(name) is some(value) { found[name] = value }
   }
 

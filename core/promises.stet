@@ -24,7 +24,13 @@ pub spec fn keeps_promises(
     or is_merged_by_policy(outcome, policies, original, ours, theirs)
 }
 
-spec fn is_gone(version: read Value?) -> Bool { version is (none | some(:null)) }
+// `unit` is a record of just those of the named fields that exist, or none if none does.
+spec fn is_only(unit: Value?, fields: Fields, names: [Text]) -> Bool {
+  (if any name in names { fields.has(name) } { unit is some(:record(_)) } else { unit is none })
+    and every name: Text {
+      identical(field_at(unit, name), if names.has(name) { fields.get(name) } else { none })
+    }
+}
 
 spec fn takes(outcome: Outcome, version: read Value?) -> Bool {
   outcome is :decided(value) and identical(value, version)

@@ -18,7 +18,31 @@ pub type Value =
 // A value with nothing inside it. Unlike a Value, it can be the key of a Map or a Set.
 pub type Scalar = null | bool(Bool) | number(Number) | text(Text)
 
+// The claims look into a version by these. A version is none if it has nothing at the place.
+pub spec fn is_gone(version: Value?) -> Bool { version is (none | some(:null)) }
+
+pub spec fn field_at(version: Value?, name: Str) -> Value? {
+  if version is some(:record(fields)) { fields.get(name) } else { none }
+}
+
+pub spec fn items_in(version: Value?) -> [Value] {
+  if version is some(:list(items)) { items } else { [] }
+}
+
+pub spec fn is_plain(value: Value) -> Bool { value is not (:list(_) | :record(_)) }
+
+pub spec fn is_scalar(value: Value, scalar: Scalar) -> Bool {
+  match scalar {
+    :null => value is :null
+    :bool(flag) => value is :bool(own) and own == flag
+    :number(number) => value is :number(own) and own == number
+    :text(text) => value is :text(own) and own == text
+  }
+}
+
 pub fn Value.scalar(self) -> Scalar? {
+  claim if result is some(scalar) { is_scalar(self, scalar) } else { not is_plain(self) }
+
   match self {
     :null => Scalar.null
     :bool(flag) => Scalar.bool(flag)
@@ -29,6 +53,8 @@ pub fn Value.scalar(self) -> Scalar? {
 }
 
 pub fn Scalar.value(self) -> Value {
+  claim is_scalar(result, self)
+
   match self {
     :null => :null
     :bool(flag) => :bool(flag)
