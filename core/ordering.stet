@@ -7,6 +7,13 @@ pub data Orders<K: Key + Copy + Owned> { original: Set<K>, ours: Set<K>, theirs:
 pub type Version = original | ours | theirs
 
 pub fn Orders.shared(self, version: Version) -> List<K> {
+  claim every item in result { @ours.has(item) and @theirs.has(item) }
+  claim if version is not :original {
+    every item in @ours {
+      if @theirs.has(item) { result.has(item) }
+    }
+  }
+
   items = match version {
     :original => @original.keys()
     :ours => @ours.keys()
@@ -39,22 +46,71 @@ pub fn Orders.drop(edit self, is_dropped: fn(K) -> Bool) {
 
 // Returns each item that either side has, once.
 pub fn Orders.arranged(self, lead: Version) -> List<K> {
+  claim every item: K { result.has(item) == (@ours.has(item) or @theirs.has(item)) }
+  claim result.all_distinct(item => item)
+
   anchors = Set.of(@shared(lead))
   var placed = List<Placed<K>>()
-  for at, item in anchors.keys() { placed.push(Placed { item, after: at, rank: -1 }) }
-  placed.append(@fit_in(@ours, anchors))
+  for at, item in anchors.keys() {
+    invariant placed.size == at and every i in 0..at { placed[i].item == anchors.key_at(i) }
+
+    placed.push(Placed { item, after: at, rank: -1 })
+  }
+
+  prove every item: K { is_placed(placed, item) == anchors.has(item) }
+  prove placed.all_distinct(each => each.item)
+  our_others = @fit_in(@ours, anchors)
+  proof joins_placed(placed, our_others)
+  placed.append(our_others)
+  prove every item: K { is_placed(placed, item) == @ours.has(item) }
 
   // If the original leads, an item that both sides added is no anchor, and goes where ours has it.
-  placed.append(@fit_in(@theirs, anchors).filter(each => not @ours.has(each.item)))
+  their_others = @fit_in(@theirs, anchors).filter(each => not @ours.has(each.item))
+  prove every item: K {
+    is_placed(their_others, item) == (@theirs.has(item) and not @ours.has(item))
+  }
+
+  proof joins_placed(placed, their_others)
+  placed.append(their_others)
+
+  spec unsorted = placed
   placed.sort_by(each => (each.after, each.rank))
+  proof permutation_distinct(unsorted, placed, each => each.item)
+  prove every item: K { is_placed(placed, item) == is_placed(unsorted, item) }
   placed.map(each => each.item)
+}
+
+spec fn is_placed<K: Key + Copy + Owned>(placed: [Placed<K>], item: K) -> Bool {
+  any each in placed { each.item == item }
+}
+
+proof fn joins_placed<K: Key + Copy + Owned>(a: [Placed<K>], b: [Placed<K>]) {
+  require a.all_distinct(each => each.item), b.all_distinct(each => each.item)
+  require every each in b { not is_placed(a, each.item) }
+  claim (a + b).all_distinct(each => each.item)
+  claim every item: K {
+    is_placed(a + b, item) == (is_placed(a, item) or is_placed(b, item))
+  }
 }
 
 // Places each of a side's other items after the anchor that it follows there, except that those at
 // the start or the end of the list stay there.
 fn Orders.fit_in(self, side: Set<K>, anchors: Set<K>) -> List<Placed<K>> {
+  claim every item: K {
+    is_placed(result, item) == (side.has(item) and not anchors.has(item))
+  }
+
+  claim result.all_distinct(each => each.item)
+
   var placed = List<Placed<K>>(), after = -1, rank = -1, anchors_left = anchors.size
   for item in side {
+    invariant every other: K {
+      is_placed(placed, other)
+        == (side.has(other) and not _rest.has(other) and not anchors.has(other))
+    }
+
+    invariant placed.all_distinct(each => each.item)
+
     if anchors.position(item) is some(at) {
       anchors_left -= 1
       after = if anchors_left == 0 { anchors.size } else { at }
