@@ -3,18 +3,15 @@
 part promises
 
 import ./conflicts { ConflictKind, Dispute }
-import ./identities { Identity, Index, items_by_key }
+import ./identities { Identity, Index, is_made_of, item_at, items_by_key, suits_keys }
 import ./locations { Step }
 import ./ordering { Orders }
 import ./outcomes { ItemOrder, Lead, Outcome, Part }
 import ./policies { Policies }
+import ./rulings { Ruling, ruling, whole_ruling }
 import ./sets
 import ./tallies
-import ./values { Value, field_at, is_gone }
-
-type Fields = Map<Text, Value>
-
-const no_fields: Fields = Map()
+import ./values { Fields, Value, fields_of, is_only, only, same }
 
 // A version is none if it has nothing at this place.
 pub fn compare(
@@ -44,9 +41,12 @@ pub fn compare(
 
 // Merges a value that both sides changed and kept. Returns none if it doesn't suit its policy.
 fn combine(policies: Policies, original: read Value?, ours: Value, theirs: Value) -> Outcome? {
-  claim if policies.treatment() is :unit { result is not none }
+  proved require not same(theirs, original) and not same(ours, original)
+  proved require ours is not :null and theirs is not :null
   claim if result is some(outcome) {
-    is_merged_by_policy(outcome, policies, original, ours, theirs)
+    keeps_promises(outcome, policies, original, ours, theirs)
+  } else {
+    ruling(policies, original, ours, theirs) is :conflict(:misfit)
   }
 
   match policies.treatment() {
@@ -56,17 +56,14 @@ fn combine(policies: Policies, original: read Value?, ours: Value, theirs: Value
     :usual | :unit => compare_whole(original, ours, theirs)
     :tally => Outcome.decided(try tallies.merge_tally(original, ours, theirs))
     :set => Outcome.decided(try sets.merge_set(original, ours, theirs))
-    :keyed(keys) => compare_items(
-      policies.for_items(keys),
-      try items_by_key(original, keys),
-      try items_by_key(ours, keys),
-      try items_by_key(theirs, keys),
-    )
+    :keyed(keys) => compare_items(policies.for_items(keys), keys, original, ours, theirs)
   }
 }
 
 // Takes one side's value as it is, or neither.
 fn compare_whole(original: read Value?, ours: read Value?, theirs: read Value?) -> Outcome {
+  claim follows(result, whole_ruling(original, ours, theirs), original, ours, theirs)
+
   if same(theirs, original) { return :decided(ours) }
   if same(ours, original) { return :decided(theirs) }
   if same(ours, theirs) { return :decided(ours) }
@@ -78,14 +75,6 @@ fn compare_whole(original: read Value?, ours: read Value?, theirs: read Value?) 
   }
 
   :disputed(Dispute { kind, original, ours, theirs })
-}
-
-// The claims say this in place of `==`, which the prover can't match up across uses on a tree.
-fn same(a: read Value?, b: read Value?) -> Bool { a == b }
-
-// If both sides put a record where there was none, each of them added all of its fields.
-fn fields_of(original: read Value?) -> read Fields {
-  if original is some(:record(fields)) { fields } else { no_fields }
 }
 
 // A field that only the original has was deleted by both sides, so it needs no part.
@@ -123,9 +112,7 @@ fn compare_fields(
 fn steps_into(policies: Policies, ours: Fields, theirs: Fields) -> List<Step> {
   claim every name, _ in ours { result.has(step_to(policies, name)) }
   claim every name, _ in theirs { result.has(step_to(policies, name)) }
-  claim every step in result {
-    if step is :field(name) { policies.tied_with(name) is none }
-  }
+  claim every step in result { is_step_of(step, policies) }
 
   Set.of((ours.keys() + theirs.keys()).map(name => step_to(policies, name))).keys()
 }
@@ -134,48 +121,51 @@ fn step_to(policies: Policies, name: Str) -> Step {
   if policies.tied_with(name) is some(names) { :fields(names) } else { :field(name) }
 }
 
-// Gathers fields that travel together into one value, which is none if they're all missing.
-fn only(fields: Fields, names: [Text]) -> Value? {
-  claim is_only(result, fields, names)
-
-  var found = Fields()
-  for at, name in names {
-    invariant every other: Text {
-      identical(found.get(other), if names[..at].has(other) { fields.get(other) } else { none })
-    }
-
-    if fields.get(name) is some(value) { found[name] = value }
+// `policies` are those for each item. One that only the original has was deleted by both sides.
+// Returns none if a version's items can't be told apart.
+fn compare_items(
+  policies: Policies,
+  keys: [Text],
+  original: read Value?,
+  ours: Value,
+  theirs: Value,
+) -> Outcome? {
+  claim (result is not none)
+    == (suits_keys(original, keys) and suits_keys(ours, keys) and suits_keys(theirs, keys))
+  claim if result is some(outcome) {
+    outcome is :list(parts, _)
+      and items_keep_promises(parts, policies, keys, original, ours, theirs)
   }
 
-  if found.is_empty() { none } else { :record(found) }
-}
-
-// `policies` are those for each item. One that only the original has was deleted by both sides.
-fn compare_items(policies: Policies, original: Index, ours: Index, theirs: Index) -> Outcome {
-  claim result is :list(parts, _) and items_keep_promises(parts, policies, original, ours, theirs)
-
-  items = Set.of(ours.keys() + theirs.keys())
+  original_items = try items_by_key(original, keys)
+  our_items = try items_by_key(ours, keys)
+  their_items = try items_by_key(theirs, keys)
+  items = Set.of(our_items.keys() + their_items.keys())
   identities_in_order = items.keys()
+  prove every item in identities_in_order { is_made_of(item, keys) }
   var parts = List<Part>()
   for at, item in identities_in_order {
     invariant parts.size == at
       and every i in 0..at { parts[i].step == :item(identities_in_order[i]) }
-    invariant every part in parts { item_keeps_promises(part, policies, original, ours, theirs) }
+    invariant every part in parts {
+      item_keeps_promises(part, policies, keys, original, ours, theirs)
+    }
 
-    outcome = compare(policies, original.get(item), ours.get(item), theirs.get(item))
+    outcome =
+      compare(policies, original_items.get(item), our_items.get(item), their_items.get(item))
     parts.push(Part { step: :item(item), outcome })
   }
 
-  prove every item, _ in ours { identities_in_order.has(item) }
-  prove every item, _ in theirs { identities_in_order.has(item) }
-  prove covers_items(parts, ours)
-  prove covers_items(parts, theirs)
-  prove items_keep_promises(parts, policies, original, ours, theirs)
+  prove every item, _ in our_items { identities_in_order.has(item) }
+  prove every item, _ in their_items { identities_in_order.has(item) }
+  prove covers_items(parts, keys, ours)
+  prove covers_items(parts, keys, theirs)
+  prove items_keep_promises(parts, policies, keys, original, ours, theirs)
 
   var orders = Orders {
-    original: positions(original, items),
-    ours: positions(ours, items),
-    theirs: positions(theirs, items),
+    original: positions(original_items, items),
+    ours: positions(our_items, items),
+    theirs: positions(their_items, items),
   }
 
   orders.drop(at => parts[at].outcome is :decided(none))
@@ -185,7 +175,7 @@ fn compare_items(policies: Policies, original: Index, ours: Index, theirs: Index
     :disputed(order_dispute(orders, items))
   }
 
-  :list(parts, Box.of(ItemOrder { orders, lead }))
+  Outcome.list(parts, Box.of(ItemOrder { orders, lead }))
 }
 
 // Returns where each of a version's items is in `items`, in that version's order.

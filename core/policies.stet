@@ -206,6 +206,7 @@ internal fn Policies.treatment(self) -> Treatment {
 // Returns the fields that travel with this one, itself included, or none if it travels alone.
 internal fn Policies.tied_with(self, name: Str) -> List<Text>? {
   claim if @is_key(name) { result is none }
+  claim if result is some(tied) { tied.has(name) }
   claim result is none or any names: List<Text> { @declares(:tie(names), []) and names.has(name) }
   claim every names: List<Text> {
     if @declares(:tie(names), []) and names.has(name) and not @is_key(name) {
@@ -221,6 +222,13 @@ internal fn Policies.tied_with(self, name: Str) -> List<Text>? {
   }
 
   none
+}
+
+// Each field of a unit finds the same unit.
+internal proof fn ties_are_mutual(policies: Policies, name: Text, other: Text) {
+  claim if policies.tied_with(name) is some(names) and names.has(other) {
+    policies.tied_with(other) == some(names)
+  }
 }
 
 internal fn Policies.for_field(self, name: Str) -> Policies {

@@ -1,95 +1,58 @@
-// The spec's three promises, in the words that the claims in compare.stet use.
+// How a comparison follows the rulings, in the words that the claims in compare.stet use.
 
 part of compare
 
-// The promises hold at this place, and at every place inside it that the merge went into.
+// The outcome is as ruled at this place, and at every place inside it that the merge goes into.
 pub spec fn keeps_promises(
   outcome: Outcome,
   policies: Policies,
-  original: read Value?,
-  ours: read Value?,
-  theirs: read Value?,
+  original: Value?,
+  ours: Value?,
+  theirs: Value?,
 ) -> Bool {
-  // A change that only one side made is taken.
-  if same(theirs, original) { return takes(outcome, ours) }
-  if same(ours, original) { return takes(outcome, theirs) }
-
-  // Deleting what the other side edited is a conflict, whatever the policies say.
-  if is_gone(ours) != is_gone(theirs) { return reports(outcome, original, ours, theirs) }
-
-  // A unit is never mixed.
-  if policies.treatment() is :unit { return is_whole(outcome, original, ours, theirs) }
-
-  is_whole(outcome, original, ours, theirs)
-    or is_merged_by_policy(outcome, policies, original, ours, theirs)
-}
-
-// `unit` is a record of just those of the named fields that exist, or none if none does.
-spec fn is_only(unit: Value?, fields: Fields, names: [Text]) -> Bool {
-  (if any name in names { fields.has(name) } { unit is some(:record(_)) } else { unit is none })
-    and every name: Text {
-      identical(field_at(unit, name), if names.has(name) { fields.get(name) } else { none })
-    }
-}
-
-spec fn takes(outcome: Outcome, version: read Value?) -> Bool {
-  outcome is :decided(value) and identical(value, version)
-}
-
-spec fn reports(
-  outcome: Outcome,
-  original: read Value?,
-  ours: read Value?,
-  theirs: read Value?,
-) -> Bool {
-  outcome is :disputed(dispute)
-    and identical(dispute.original, original)
-    and identical(dispute.ours, ours)
-    and identical(dispute.theirs, theirs)
-}
-
-// It's one side's value, and the other side has no change that it lacks. Or else it's a conflict,
-// and both sides did change it.
-spec fn is_whole(
-  outcome: Outcome,
-  original: read Value?,
-  ours: read Value?,
-  theirs: read Value?,
-) -> Bool {
-  if same(theirs, original) { return takes(outcome, ours) }
-  if same(ours, original) { return takes(outcome, theirs) }
-  reports(outcome, original, ours, theirs) or (same(ours, theirs) and takes(outcome, ours))
-}
-
-spec fn is_merged_by_policy(
-  outcome: Outcome,
-  policies: Policies,
-  original: read Value?,
-  ours: read Value?,
-  theirs: read Value?,
-) -> Bool {
-  match outcome {
-    :record(parts) => policies.treatment() is :usual
-      and ours is some(:record(our_fields))
-      and theirs is some(:record(their_fields))
-      and covers_fields(parts, policies, our_fields)
-      and covers_fields(parts, policies, their_fields)
+  match ruling(policies, original, ours, theirs) {
+    :by_field => outcome is :record(parts)
+      and covers_fields(parts, policies, fields_of(ours))
+      and covers_fields(parts, policies, fields_of(theirs))
       and every part in parts {
-        field_keeps_promises(part, policies, fields_of(original), our_fields, their_fields)
+        field_keeps_promises(
+          part,
+          policies,
+          fields_of(original),
+          fields_of(ours),
+          fields_of(theirs),
+        )
       }
-    :list(parts, _) => policies.treatment() is :keyed(keys)
-      and items_by_key(original, keys) is some(original_items)
-      and items_by_key(ours, keys) is some(our_items)
-      and items_by_key(theirs, keys) is some(their_items)
-      and items_keep_promises(
-        parts,
-        policies.for_items(keys),
-        original_items,
-        our_items,
-        their_items,
-      )
-    :decided(_) | :disputed(_) => is_whole(outcome, original, ours, theirs)
-      or (outcome is :decided(_) and policies.treatment() is (:tally | :set))
+    :by_item(keys) => outcome is :list(parts, _)
+      and items_keep_promises(parts, policies.for_items(keys), keys, original, ours, theirs)
+    other => follows(outcome, other, original, ours, theirs)
+  }
+}
+
+// The same, for a place that the merge doesn't go into.
+pub spec fn follows(
+  outcome: Outcome,
+  ruled: Ruling,
+  original: Value?,
+  ours: Value?,
+  theirs: Value?,
+) -> Bool {
+  match ruled {
+    :conflict(kind) => outcome is :disputed(dispute)
+      and dispute.kind == kind
+      and identical(dispute.original, original)
+      and identical(dispute.ours, ours)
+      and identical(dispute.theirs, theirs)
+    else => outcome is :decided(value) and ruled.gives(value, original, ours, theirs)
+  }
+}
+
+// Fields that travel together share one step, and each of the others has its own.
+spec fn is_step_of(step: Step, policies: Policies) -> Bool {
+  match step {
+    :field(name) => policies.tied_with(name) is none
+    :fields(names) => every name in names { policies.tied_with(name) == some(names) }
+    :item(_) => false
   }
 }
 
@@ -106,46 +69,68 @@ spec fn field_keeps_promises(
   ours: Fields,
   theirs: Fields,
 ) -> Bool {
-  match part.step {
-    :field(name) => policies.tied_with(name) is none
-      and keeps_promises(
-        part.outcome,
-        policies.for_field(name),
-        original.get(name),
-        ours.get(name),
-        theirs.get(name),
-      )
-    :fields(names) =>
-      is_whole(part.outcome, only(original, names), only(ours, names), only(theirs, names))
+  is_step_of(part.step, policies) and match part.step {
+    :field(name) => keeps_promises(
+      part.outcome,
+      policies.for_field(name),
+      original.get(name),
+      ours.get(name),
+      theirs.get(name),
+    )
+    :fields(names) => {
+      (was, our_unit, their_unit) = (only(original, names), only(ours, names), only(theirs, names))
+      is_only(was, original, names)
+        and is_only(our_unit, ours, names)
+        and is_only(their_unit, theirs, names)
+        and follows(
+          part.outcome,
+          whole_ruling(was, our_unit, their_unit),
+          was,
+          our_unit,
+          their_unit,
+        )
+    }
     :item(_) => false
   }
 }
 
+// `policies` are those for each item.
 spec fn items_keep_promises(
   parts: [Part],
   policies: Policies,
-  original: Index,
-  ours: Index,
-  theirs: Index,
+  keys: [Text],
+  original: Value?,
+  ours: Value?,
+  theirs: Value?,
 ) -> Bool {
-  covers_items(parts, ours)
-    and covers_items(parts, theirs)
-    and every part in parts { item_keeps_promises(part, policies, original, ours, theirs) }
+  covers_items(parts, keys, ours) and covers_items(parts, keys, theirs) and every part in parts {
+    item_keeps_promises(part, policies, keys, original, ours, theirs)
+  }
 }
 
-spec fn covers_items(parts: [Part], items: Index) -> Bool {
-  every identity, _ in items {
-    any part in parts { part.step == :item(identity) }
+spec fn covers_items(parts: [Part], keys: [Text], version: Value?) -> Bool {
+  every identity: Identity {
+    if is_made_of(identity, keys) and item_at(version, identity) is not none {
+      any part in parts { part.step == :item(identity) }
+    }
   }
 }
 
 spec fn item_keeps_promises(
   part: Part,
   policies: Policies,
-  original: Index,
-  ours: Index,
-  theirs: Index,
+  keys: [Text],
+  original: Value?,
+  ours: Value?,
+  theirs: Value?,
 ) -> Bool {
   part.step is :item(item)
-    and keeps_promises(part.outcome, policies, original.get(item), ours.get(item), theirs.get(item))
+    and is_made_of(item, keys)
+    and keeps_promises(
+      part.outcome,
+      policies,
+      item_at(original, item),
+      item_at(ours, item),
+      item_at(theirs, item),
+    )
 }

@@ -44,11 +44,19 @@ pub spec fn has_both_changes(
   some(:number(our_count)) = ours else return false
   some(:number(their_count)) = theirs else return false
   places = places_for(start, our_count, their_count)
+  if not (scaled(start, places) returns _
+      and scaled(our_count, places) returns _
+      and scaled(their_count, places) returns _) {
+    return false
+  }
+
   before = scaled(start, places).value()
   our_change = scaled(our_count, places).value() - before
   their_change = scaled(their_count, places).value() - before
   merged is some(:number(count)) and any total: Integer {
-    total.value() == before + our_change + their_change and count == unscaled(total, places)
+    total.value() == before + our_change + their_change
+      and unscaled(total, places) returns _
+      and count == unscaled(total, places)
   }
 }
 

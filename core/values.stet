@@ -72,6 +72,42 @@ pub fn items_of(version: read Value?) -> [Value]? {
   }
 }
 
+pub type Fields = Map<Text, Value>
+
+const no_fields: Fields = Map()
+
+// The claims say this in place of `==`, which the prover can't match up across uses on a tree.
+pub fn same(a: read Value?, b: read Value?) -> Bool { a == b }
+
+// If both sides put a record where there was none, each of them added all of its fields.
+pub fn fields_of(original: read Value?) -> read Fields {
+  if original is some(:record(fields)) { fields } else { no_fields }
+}
+
+// Gathers fields that travel together into one value, which is none if they're all missing.
+pub fn only(fields: Fields, names: [Text]) -> Value? {
+  claim is_only(result, fields, names)
+
+  var found = Fields()
+  for at, name in names {
+    invariant every other: Text {
+      identical(found.get(other), if names[..at].has(other) { fields.get(other) } else { none })
+    }
+
+    if fields.get(name) is some(value) { found[name] = value }
+  }
+
+  if found.is_empty() { none } else { :record(found) }
+}
+
+// `unit` is a record of just those of the named fields that exist, or none if none does.
+pub spec fn is_only(unit: Value?, fields: Fields, names: [Text]) -> Bool {
+  (if any name in names { fields.has(name) } { unit is some(:record(_)) } else { unit is none })
+    and every name: Text {
+      identical(field_at(unit, name), if names.has(name) { fields.get(name) } else { none })
+    }
+}
+
 // A Number clamps an exponent near 2^56, which would change the value without saying so.
 const max_places = 1 << 55
 

@@ -1,0 +1,85 @@
+// What has to happen at one place, given its policy and its three versions. Only claims use this.
+
+import ./conflicts { ConflictKind }
+import ./identities { suits_keys }
+import ./policies { Policies }
+import ./sets { has_both_memberships, is_set }
+import ./tallies { can_add_up, has_both_changes }
+import ./values { Value, is_gone, same }
+
+pub spec type Ruling =
+  | take_ours
+  | take_theirs
+  | add_changes
+  | merge_members
+  | conflict(ConflictKind)
+  // Each field or item has a ruling of its own.
+  | by_field
+  | by_item(List<Text>)
+
+pub spec fn ruling(policies: Policies, original: Value?, ours: Value?, theirs: Value?) -> Ruling {
+  // A policy only matters if both sides changed the value and kept it.
+  if same(theirs, original) or same(ours, original) or is_gone(ours) or is_gone(theirs) {
+    return whole_ruling(original, ours, theirs)
+  }
+
+  match policies.treatment() {
+    :usual if ours is some(:record(_)) and theirs is some(:record(_)) => :by_field
+    :usual | :unit => whole_ruling(original, ours, theirs)
+    :tally if can_add_up(original, ours, theirs) => :add_changes
+    :set if is_set(original) and is_set(ours) and is_set(theirs) => :merge_members
+    :keyed(keys)
+      if suits_keys(original, keys) and suits_keys(ours, keys) and suits_keys(theirs, keys) =>
+        :by_item(keys)
+    else => :conflict(:misfit)
+  }
+}
+
+// For a value that's never taken apart.
+pub spec fn whole_ruling(original: Value?, ours: Value?, theirs: Value?) -> Ruling {
+  if same(theirs, original) { return :take_ours }
+  if same(ours, original) { return :take_theirs }
+  if same(ours, theirs) { return :take_ours }
+  :conflict(if ours is none or theirs is none { :deleted_and_edited } else { :both_changed })
+}
+
+// Whether the ruling decides the place, and this is a value that it can have.
+pub spec fn Ruling.gives(
+  self,
+  merged: Value?,
+  original: Value?,
+  ours: Value?,
+  theirs: Value?,
+) -> Bool {
+  match self {
+    :take_ours => identical(merged, ours)
+    :take_theirs => identical(merged, theirs)
+    :add_changes => has_both_changes(merged, original, ours, theirs)
+    :merge_members => has_both_memberships(merged, original, ours, theirs)
+    :conflict(_) | :by_field | :by_item(_) => false
+  }
+}
+
+// The rulings keep the spec's three promises, whatever the policies are.
+pub proof fn rulings_keep_the_promises(
+  policies: Policies,
+  original: Value?,
+  ours: Value?,
+  theirs: Value?,
+) {
+  spec ruled = ruling(policies, original, ours, theirs)
+
+  // A change that only one side made is taken.
+  claim if same(theirs, original) { ruled is :take_ours }
+  claim if same(ours, original) and not same(theirs, original) { ruled is :take_theirs }
+
+  // Deleting what the other side edited is a conflict.
+  claim if not same(ours, original)
+      and not same(theirs, original)
+      and is_gone(ours) != is_gone(theirs) {
+    ruled is :conflict(_)
+  }
+
+  // A unit is never mixed.
+  claim if policies.treatment() is :unit { ruled is (:take_ours | :take_theirs | :conflict(_)) }
+}
