@@ -3,7 +3,7 @@
 pub module
 
 import ./core/compare { compare, keeps_promises }
-import ./core/conflicts
+import ./core/conflicts { Conflicts, are_filed }
 import ./core/identities
 import ./core/locations
 import ./core/outcomes { Outcome }
@@ -27,8 +27,9 @@ pub type Choice = conflicts.Choice
 pub type Refusal = conflicts.Refusal
 
 // The merged tree, its conflicts, and the choices that have been made. Both maps are keyed by path.
-pub type Merge { outcome: Outcome, found: Map<Text, Conflict>, choices: Map<Text, Choice> }
-  claim every path, conflict in @found { conflict.path == path }
+pub type Merge { outcome: Outcome, found: Conflicts, choices: Map<Text, Choice> }
+  claim are_filed(@found) and @outcome.is_listed([], @found)
+  claim every _, conflict in @found { @outcome.raises(conflict, 0) }
 
 pub data CannotSettle { path: Text, refusal: Refusal }
 
@@ -52,12 +53,8 @@ pub fn merge(original: Value, ours: Value, theirs: Value, policies: Policies) ->
   claim result.found.size == result.outcome.dispute_count() and result.choices.is_empty()
 
   outcome = compare(policies, original, ours, theirs)
-  var steps = List<Step>(), listed = List<Conflict>(), found = Map<Text, Conflict>()
-  outcome.list_conflicts(edit steps, edit listed)
-  for conflict in take listed {
-    if found.put(conflict.path, conflict) is not none { panic("no two conflicts have one path") }
-  }
-
+  var steps = List<Step>(), found = Conflicts()
+  outcome.list_conflicts(edit steps, edit found)
   Merge { outcome, found, choices: Map() }
 }
 

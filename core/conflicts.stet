@@ -37,6 +37,48 @@ pub fn Dispute.at(self, steps: [Step]) -> Conflict {
   }
 }
 
+pub spec fn Conflict.reports(
+  self,
+  kind: ConflictKind,
+  original: Value?,
+  ours: Value?,
+  theirs: Value?,
+) -> Bool {
+  @kind == kind
+    and identical(@original, original)
+    and identical(@ours, ours)
+    and identical(@theirs, theirs)
+}
+
+// A merge's conflicts, by their paths.
+pub type Conflicts = Map<Text, Conflict>
+
+// Each one is filed under its own path, and that's the path of its steps.
+pub spec fn are_filed(found: Conflicts) -> Bool {
+  every path, conflict in found {
+    conflict.path == path and path_to(conflict.steps) == some(path)
+  }
+}
+
+// It's none only for a place whose path wouldn't fit in memory.
+pub spec fn path_to(place: [Step]) -> Text? {
+  if place.size <= 1 << 48 and locations.path_of(place) returns _ {
+    locations.path_of(place)
+  } else {
+    none
+  }
+}
+
+pub spec fn conflict_at(found: Conflicts, place: [Step]) -> Conflict? {
+  if path_to(place) is some(path)
+      and found.get(path) is some(conflict)
+      and conflict.steps == place {
+    conflict
+  } else {
+    none
+  }
+}
+
 // Choosing a version that has nothing at the path removes the value, as `remove` does.
 pub type Choice = ours | theirs | original | value(Value) | remove
 

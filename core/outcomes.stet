@@ -1,6 +1,8 @@
 // What comparing three versions came to, as a tree that still has its conflicts in it.
 
-import ./conflicts { Choice, Conflict, Dispute }
+part outcome_terms
+
+import ./conflicts { Choice, Conflict, Conflicts, Dispute, are_filed, conflict_at }
 import ./locations { Step }
 import ./ordering { Orders, Version }
 import ./values { Value }
@@ -20,40 +22,65 @@ pub data ItemOrder { orders: Orders<Int>, lead: Lead }
 pub type Lead = decided(Version) | disputed(Dispute)
 
 // Adds each conflict to `found`. `steps` leads to this outcome, and is left as it was.
-pub fn Outcome.list_conflicts(self, edit steps: List<Step>, edit found: List<Conflict>) {
+pub fn Outcome.list_conflicts(self, edit steps: List<Step>, edit found: Conflicts) {
+  proved require are_filed(found)
+  claim steps == old steps and are_filed(found) and extends(found, old found)
   claim found.size == (old found).size + @dispute_count()
+  claim @is_listed(steps, found)
+  claim every path, conflict in found {
+    (old found).has(path) or (steps.is_prefix_of(conflict.steps) and @raises(conflict, steps.size))
+  }
 
   match self {
     :decided(_) => {}
-    :disputed(dispute) => found.push(dispute.at(steps))
+    :disputed(dispute) => file(dispute, steps, edit found)
     :record(parts) => list_conflicts_in(parts, edit steps, edit found)
     :list(parts, order) => {
-      if order.lead is :disputed(dispute) { found.push(dispute.at(steps)) }
+      if order.lead is :disputed(dispute) { file(dispute, steps, edit found) }
       list_conflicts_in(parts, edit steps, edit found)
     }
   }
 }
 
-fn list_conflicts_in(parts: [Part], edit steps: List<Step>, edit found: List<Conflict>) {
+fn list_conflicts_in(parts: [Part], edit steps: List<Step>, edit found: Conflicts) {
+  proved require are_filed(found)
+  claim steps == old steps and are_filed(found) and extends(found, old found)
   claim found.size == (old found).size + parts.sum(part => part.outcome.dispute_count())
+  claim are_listed(parts, steps, found)
+  claim every path, conflict in found {
+    (old found).has(path)
+      or (steps.is_prefix_of(conflict.steps) and one_raises(parts, conflict, steps.size))
+  }
 
-  for part in parts {
+  for at, part in parts {
+    invariant steps == old steps and are_filed(found) and extends(found, old found)
+    invariant found.size == (old found).size + parts[..at].sum(each => each.outcome.dispute_count())
+    invariant every i in 0..at { parts[i].outcome.is_listed(steps + [parts[i].step], found) }
+    invariant every path, conflict in found {
+      (old found).has(path)
+        or (steps.is_prefix_of(conflict.steps) and one_raises(parts, conflict, steps.size))
+    }
+
+    spec before = found
     steps.push(part.step)
     part.outcome.list_conflicts(edit steps, edit found)
     _ = steps.pop()
+    prove every i in 0..at { parts[i].outcome.is_listed(steps + [parts[i].step], found) } by {
+      stays_listed(parts[i].outcome, steps + [parts[i].step], before, found)
+    }
   }
 }
 
-pub spec fn Outcome.dispute_count(self) -> Int {
-  match self {
-    :decided(_) => 0
-    :disputed(_) => 1
-    :record(parts) => parts.sum(part => part.outcome.dispute_count())
-    :list(parts, order) => {
-      parts.sum(part => part.outcome.dispute_count())
-        + if order.lead is :disputed(_) { 1 } else { 0 }
-    }
+fn file(dispute: Dispute, steps: [Step], edit found: Conflicts) {
+  proved require are_filed(found)
+  claim are_filed(found) and extends(found, old found) and found.size == (old found).size + 1
+  claim lists(found, steps, dispute)
+  claim every path, conflict in found {
+    (old found).has(path) or (conflict.steps == steps and is_about(conflict, dispute))
   }
+
+  conflict = dispute.at(steps)
+  if found.put(conflict.path, conflict) is not none { panic("no two conflicts have one path") }
 }
 
 // Builds the merged value. `choices` is keyed by path, and a conflict with none keeps the original.
