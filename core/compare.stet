@@ -3,15 +3,19 @@
 part promises
 
 import ./conflicts { ConflictKind, Dispute }
-import ./identities { Identity, Index, is_made_of, item_at, items_by_key, suits_keys }
+import ./identities {
+  Identity, Index, KeyField, has_identity, is_made_of, item_at, items_by_key, suits_keys,
+}
 import ./locations { Step }
 import ./ordering { Orders }
-import ./outcomes { ItemOrder, Lead, Outcome, Part }
+import ./outcomes {
+  ItemOrder, Lead, Outcome, Part, are_apart, are_sound, has_places_for, keeps_key,
+}
 import ./policies { Policies }
 import ./rulings { Ruling, ruling, whole_ruling }
 import ./sets
 import ./tallies
-import ./values { Fields, Value, fields_of, is_only, only, same }
+import ./values { Fields, Value, field_at, fields_of, is_only, is_scalar, only, same }
 
 // A version is none if it has nothing at this place.
 pub fn compare(
@@ -21,6 +25,7 @@ pub fn compare(
   theirs: read Value?,
 ) -> Outcome {
   claim keeps_promises(result, policies, original, ours, theirs)
+  claim result.is_sound()
 
   if same(theirs, original) { return :decided(ours) }
   if same(ours, original) { return :decided(theirs) }
@@ -44,7 +49,7 @@ fn combine(policies: Policies, original: read Value?, ours: Value, theirs: Value
   proved require not same(theirs, original) and not same(ours, original)
   proved require ours is not :null and theirs is not :null
   claim if result is some(outcome) {
-    keeps_promises(outcome, policies, original, ours, theirs)
+    keeps_promises(outcome, policies, original, ours, theirs) and outcome.is_sound()
   } else {
     ruling(policies, original, ours, theirs) is :conflict(:misfit)
   }
@@ -86,6 +91,7 @@ fn compare_fields(
 ) -> List<Part> {
   claim covers_fields(result, policies, ours) and covers_fields(result, policies, theirs)
   claim every part in result { field_keeps_promises(part, policies, original, ours, theirs) }
+  claim are_sound(result)
 
   steps = steps_into(policies, ours, theirs)
   var parts = List<Part>()
@@ -94,6 +100,7 @@ fn compare_fields(
 
     // This is the induction: each part gets its promises from `compare`, one level down.
     invariant every part in parts { field_keeps_promises(part, policies, original, ours, theirs) }
+    invariant every part in parts { part.outcome.is_sound() and part.outcome.fits(part.step) }
 
     outcome = match step {
       :field(name) => {
@@ -106,10 +113,17 @@ fn compare_fields(
     parts.push(Part { step, outcome })
   }
 
+  prove every at, part in parts {
+    every earlier in 0..at { are_apart(parts[earlier].step, part.step) }
+  } by {
+    field_steps_are_apart(steps[earlier], steps[at], policies)
+  }
+
   parts
 }
 
 fn steps_into(policies: Policies, ours: Fields, theirs: Fields) -> List<Step> {
+  claim result.all_distinct(step => step)
   claim every name, _ in ours { result.has(step_to(policies, name)) }
   claim every name, _ in theirs { result.has(step_to(policies, name)) }
   claim every step in result { is_step_of(step, policies) }
@@ -130,6 +144,8 @@ fn compare_items(
   ours: Value,
   theirs: Value,
 ) -> Outcome? {
+  proved require every name in keys { policies.is_key(name) }
+  claim if result is some(outcome) { outcome.is_sound() }
   claim (result is not none)
     == (suits_keys(original, keys) and suits_keys(ours, keys) and suits_keys(theirs, keys))
   claim if result is some(outcome) {
@@ -147,12 +163,21 @@ fn compare_items(
   for at, item in identities_in_order {
     invariant parts.size == at
       and every i in 0..at { parts[i].step == :item(identities_in_order[i]) }
+    invariant every part in parts { part.outcome.is_sound() and part.outcome.fits(part.step) }
     invariant every part in parts {
       item_keeps_promises(part, policies, keys, original, ours, theirs)
     }
 
     outcome =
       compare(policies, original_items.get(item), our_items.get(item), their_items.get(item))
+    proof items_keep_their_keys(
+      outcome,
+      policies,
+      item,
+      item_at(original, item),
+      item_at(ours, item),
+      item_at(theirs, item),
+    )
     parts.push(Part { step: :item(item), outcome })
   }
 
@@ -162,13 +187,27 @@ fn compare_items(
   prove covers_items(parts, keys, theirs)
   prove items_keep_promises(parts, policies, keys, original, ours, theirs)
 
+  prove every at, part in parts {
+    every earlier in 0..at { are_apart(parts[earlier].step, part.step) }
+  } by {
+    identities_are_apart(identities_in_order[earlier], identities_in_order[at], keys)
+  }
+
+  prove are_sound(parts)
+
   var orders = Orders {
     original: positions(original_items, items),
     ours: positions(our_items, items),
     theirs: positions(their_items, items),
   }
 
+  prove every at in 0..parts.size {
+    our_items.has(items.key_at(at)) or their_items.has(items.key_at(at))
+  }
+
+  prove every at in 0..parts.size { orders.ours.has(at) or orders.theirs.has(at) }
   orders.drop(at => parts[at].outcome is :decided(none))
+  prove has_places_for(orders, parts)
   lead: Lead = if orders.lead() is some(version) {
     :decided(version)
   } else {
@@ -180,6 +219,10 @@ fn compare_items(
 
 // Returns where each of a version's items is in `items`, in that version's order.
 fn positions(version: Index, items: Set<Identity>) -> Set<Int> {
+  claim every at in 0..items.size {
+    if version.has(items.key_at(at)) { result.has(at) }
+  }
+
   Set.of(version.filter_map((identity, _) => items.position(identity)))
 }
 

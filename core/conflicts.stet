@@ -92,8 +92,18 @@ pub fn Dispute.settled_by(self, choice: Choice) -> Value? {
   }
 }
 
+pub spec fn Conflict.accepts(self, choice: Choice) -> Bool {
+  match choice {
+    :ours | :theirs | :original => true
+    :remove => @kind is not :order and not @steps.is_empty()
+    :value(value) => @kind is not :order and if @steps.last() is some(step) { step.admits(value) }
+  }
+}
+
 // Returns why this choice can't settle the conflict, or none if it can.
 pub fn Conflict.refusal(self, choice: Choice) -> Refusal? {
+  claim (result is none) == @accepts(choice)
+
   if @kind is :order and choice is (:value(_) | :remove) { return :not_an_order }
   last_step = @steps.last() else return if choice is :remove { :removes_root } else { none }
   :value(value) = choice else return none
@@ -102,6 +112,14 @@ pub fn Conflict.refusal(self, choice: Choice) -> Refusal? {
     :fields(names) => if has_only(value, names) { none } else { :not_these_fields }
     :item(identity) => {
       keys = identity.map(key => key.name)
+      prove if identities.identity_of(value, keys) is some(own) and last_step.admits(value) {
+        own == identity
+      } by {
+        if identities.identity_of(value, keys) is some(own) {
+          identities.has_one_identity(value, own, identity, keys)
+        }
+      }
+
       if identities.identity_of(value, keys) == identity { none } else { :not_this_item }
     }
   }

@@ -1,7 +1,8 @@
 // Where a value is in a tree, and how that's written as a path.
 
 import json
-import ./identities { Identity }
+import ./identities { Identity, has_identity }
+import ./values { Value }
 
 pub type Step =
   | field(Text)
@@ -9,6 +10,25 @@ pub type Step =
   | fields(List<Text>)
   // An item of a keyed list.
   | item(Identity)
+
+pub spec fn Step.covers(self, name: Str) -> Bool {
+  match self {
+    :field(own) => own == name
+    :fields(names) => names.has(name)
+    :item(_) => false
+  }
+}
+
+// Whether a value can be put at this step without reaching any other place.
+pub spec fn Step.admits(self, version: Value?) -> Bool {
+  value = version else return true
+  match self {
+    :field(_) => true
+    :fields(names) => value is :record(fields) and every name, _ in fields { names.has(name) }
+    :item(identity) => has_identity(value, identity)
+      and every key in identity { key.value is not :null }
+  }
+}
 
 // A name with any other character is written in quotes, so that no two places have the same path.
 pub fn needs_no_quotes(c: Char) -> Bool {

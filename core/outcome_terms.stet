@@ -71,3 +71,58 @@ proof fn stays_listed(outcome: Outcome, place: [Step], earlier: Conflicts, later
     }
   }
 }
+
+// The parts can be put together, at every depth, without one of them overwriting or hiding another.
+pub spec fn Outcome.is_sound(self) -> Bool {
+  match self {
+    :decided(_) | :disputed(_) => true
+    :record(parts) => are_sound(parts) and every part in parts { part.step is not :item(_) }
+    :list(parts, order) => are_sound(parts)
+      and (every part in parts { part.step is :item(_) })
+      and has_places_for(order.orders, parts)
+      and if order.lead is :disputed(dispute) { dispute.kind is :order }
+  }
+}
+
+pub spec fn are_sound(parts: [Part]) -> Bool {
+  every at, part in parts {
+    part.outcome.is_sound()
+      and part.outcome.fits(part.step)
+      and every earlier in 0..at { are_apart(parts[earlier].step, part.step) }
+  }
+}
+
+pub spec fn are_apart(a: Step, b: Step) -> Bool {
+  if a is :item(one) and b is :item(other) {
+    every item: Value { not (has_identity(item, one) and has_identity(item, other)) }
+  } else {
+    every name: Text { not (a.covers(name) and b.covers(name)) }
+  }
+}
+
+// However it's settled, a unit has only its own fields, and an item has its own key.
+pub spec fn Outcome.fits(self, step: Step) -> Bool {
+  match self {
+    :decided(value) => step.admits(value)
+    :disputed(dispute) =>
+      step.admits(dispute.original) and step.admits(dispute.ours) and step.admits(dispute.theirs)
+    :record(parts) => step is :field(_)
+      or (step is :item(identity) and every key in identity { keeps_key(parts, key) })
+    :list(_, _) => step is :field(_)
+  }
+}
+
+pub spec fn keeps_key(parts: [Part], key: KeyField) -> Bool {
+  key.value is not :null and any part in parts {
+    part.step == :field(key.name)
+      and part.outcome is :decided(some(value))
+      and is_scalar(value, key.value)
+  }
+}
+
+// The order has each item that isn't deleted.
+pub spec fn has_places_for(orders: Orders<Int>, parts: [Part]) -> Bool {
+  every at, part in parts {
+    part.outcome is :decided(none) or orders.ours.has(at) or orders.theirs.has(at)
+  }
+}

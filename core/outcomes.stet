@@ -3,9 +3,10 @@
 part outcome_terms
 
 import ./conflicts { Choice, Conflict, Conflicts, Dispute, are_filed, conflict_at }
+import ./identities { KeyField, has_identity }
 import ./locations { Step }
 import ./ordering { Orders, Version }
-import ./values { Value }
+import ./values { Value, is_scalar }
 
 // A value that's decided to be none is left out of its record or list.
 pub type Outcome =

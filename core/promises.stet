@@ -134,3 +134,46 @@ spec fn item_keeps_promises(
       item_at(theirs, item),
     )
 }
+
+proof fn identities_are_apart(a: Identity, b: Identity, keys: [Text]) {
+  require is_made_of(a, keys), is_made_of(b, keys), a != b
+  claim are_apart(:item(a), :item(b))
+
+  prove every item: Value { not (has_identity(item, a) and has_identity(item, b)) } by {
+    if has_identity(item, a) and has_identity(item, b) {
+      identities.has_one_identity(item, a, b, keys)
+    }
+  }
+}
+
+// Key fields are exempt from policies, and the versions agree on them, so they're taken as they
+// are.
+proof fn items_keep_their_keys(
+  outcome: Outcome,
+  policies: Policies,
+  identity: Identity,
+  original: Value?,
+  ours: Value?,
+  theirs: Value?,
+) {
+  require keeps_promises(outcome, policies, original, ours, theirs)
+  require every key in identity { policies.is_key(key.name) }
+  require Step.item(identity).admits(original),
+    Step.item(identity).admits(ours),
+    Step.item(identity).admits(theirs)
+  claim outcome.fits(:item(identity))
+
+  if ruling(policies, original, ours, theirs) is :by_field and outcome is :record(parts) {
+    prove every key in identity { keeps_key(parts, key) } by {
+      prove policies.tied_with(key.name) is none
+      prove policies.for_field(key.name).treatment() is :usual
+      prove same(field_at(ours, key.name), field_at(theirs, key.name))
+      prove any part in parts { part.step == :field(key.name) }
+    }
+  }
+}
+
+proof fn field_steps_are_apart(a: Step, b: Step, policies: Policies) {
+  require is_step_of(a, policies), is_step_of(b, policies), a != b
+  claim are_apart(a, b)
+}
