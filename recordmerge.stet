@@ -3,7 +3,7 @@
 pub module
 
 import ./core/compare { compare, keeps_promises }
-import ./core/conflicts { Conflicts, are_filed }
+import ./core/conflicts { Choices, Conflicts, are_accepted, are_filed }
 import ./core/identities
 import ./core/locations
 import ./core/outcomes { Outcome }
@@ -27,7 +27,8 @@ pub type Choice = conflicts.Choice
 pub type Refusal = conflicts.Refusal
 
 // The merged tree, its conflicts, and the choices that have been made. Both maps are keyed by path.
-pub type Merge { outcome: Outcome, found: Conflicts, choices: Map<Text, Choice> }
+pub type Merge { outcome: Outcome, found: Conflicts, choices: Choices }
+  claim @outcome.is_sound() and are_accepted(@choices, @found)
   claim are_filed(@found) and @outcome.is_listed([], @found)
   claim every _, conflict in @found { @outcome.raises(conflict, 0) }
 
@@ -98,8 +99,10 @@ pub fn Merge.settle(edit self, path: Str, take choice: Choice) fails CannotSettl
 
 // Returns the merged tree so far, which has the original wherever a conflict is still open.
 pub fn Merge.draft(self) -> Value {
+  claim @outcome.builds(result, [], @found, @choices)
+
   var steps = List<Step>()
-  @outcome.build(edit steps, @choices) else panic("the root is never removed")
+  @outcome.build(edit steps, @choices, proof_only(@found)) else panic("the root is never removed")
 }
 
 // Returns the merged tree, once every conflict has been settled.

@@ -92,6 +92,26 @@ pub fn Dispute.settled_by(self, choice: Choice) -> Value? {
   }
 }
 
+// What has been chosen for each conflict that's settled, by its path.
+pub type Choices = Map<Text, Choice>
+
+pub spec fn are_accepted(choices: Choices, found: Conflicts) -> Bool {
+  every path, choice in choices {
+    found.get(path) is some(conflict) and conflict.accepts(choice)
+  }
+}
+
+// What a conflict's place holds: the original while it's open, and then whatever was chosen.
+pub spec fn Conflict.standing(self, choices: Choices) -> Value? {
+  match choices.get(@path) {
+    none | some(:original) => @original
+    some(:ours) => @ours
+    some(:theirs) => @theirs
+    some(:value(value)) => value
+    some(:remove) => none
+  }
+}
+
 pub spec fn Conflict.accepts(self, choice: Choice) -> Bool {
   match choice {
     :ours | :theirs | :original => true

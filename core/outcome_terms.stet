@@ -126,3 +126,105 @@ pub spec fn has_places_for(orders: Orders<Int>, parts: [Part]) -> Bool {
     part.outcome is :decided(none) or orders.ours.has(at) or orders.theirs.has(at)
   }
 }
+
+// Whether `tree` is what the outcome comes to, with these choices.
+pub spec fn Outcome.builds(
+  self,
+  tree: Value?,
+  place: [Step],
+  found: Conflicts,
+  choices: Choices,
+) -> Bool {
+  match self {
+    :decided(_) | :disputed(_) => identical(tree, @whole_value(place, found, choices))
+    :record(parts) => tree is some(:record(fields))
+      and (every part in parts { part.is_built_in(fields, place, found, choices) })
+      and every name, _ in fields {
+        any part in parts { part.step.covers(name) }
+      }
+    :list(parts, order) => {
+      lead = order.leader(place, found, choices)
+      tree is some(:list(items))
+        and order.orders.arranged(lead) returns _
+        and build_in_order(
+          parts,
+          order.orders.arranged(lead),
+          order.orders.arranged(lead).size,
+          items,
+          place,
+          found,
+          choices,
+        )
+    }
+  }
+}
+
+// The value of an outcome that has no parts.
+pub spec fn Outcome.whole_value(self, place: [Step], found: Conflicts, choices: Choices) -> Value? {
+  if self is :decided(value) { return value }
+  if conflict_at(found, place) is some(conflict) { conflict.standing(choices) } else { none }
+}
+
+pub spec fn Part.is_built_in(
+  self,
+  fields: Fields,
+  place: [Step],
+  found: Conflicts,
+  choices: Choices,
+) -> Bool {
+  match @step {
+    :field(name) => @outcome.builds(fields.get(name), place + [@step], found, choices)
+    :fields(names) => every name in names {
+      identical(
+        fields.get(name),
+        field_at(@outcome.whole_value(place + [@step], found, choices), name),
+      )
+    }
+    :item(_) => false
+  }
+}
+
+pub spec fn ItemOrder.leader(self, place: [Step], found: Conflicts, choices: Choices) -> Version {
+  if @lead is :decided(version) { return version }
+  conflict = conflict_at(found, place) else return :original
+  match choices.get(conflict.path) {
+    some(:ours) => :ours
+    some(:theirs) => :theirs
+    else => :original
+  }
+}
+
+// `items` are what the parts at the first `count` positions come to, leaving out those that come to
+// nothing.
+pub spec fn build_in_order(
+  parts: [Part],
+  order: [Int],
+  count: Int,
+  items: [Value],
+  place: [Step],
+  found: Conflicts,
+  choices: Choices,
+) -> Bool {
+  if count <= 0 { return items.is_empty() }
+  at = order.get(count - 1) else return false
+  if not (0 <= at < parts.size) { return false }
+  inner = place + [parts[at].step]
+  (parts[at].outcome.builds(none, inner, found, choices)
+      and build_in_order(parts, order, count - 1, items, place, found, choices))
+    or (items.last() is some(item)
+      and parts[at].outcome.builds(item, inner, found, choices)
+      and build_in_order(parts, order, count - 1, items[..items.size - 1], place, found, choices))
+}
+
+pub proof fn builds_what_fits(
+  part: Part,
+  tree: Value?,
+  place: [Step],
+  found: Conflicts,
+  choices: Choices,
+) {
+  require part.outcome.fits(part.step), part.outcome.is_listed(place + [part.step], found)
+  require are_filed(found), are_accepted(choices, found)
+  require part.outcome.builds(tree, place + [part.step], found, choices)
+  claim part.step.admits(tree)
+}

@@ -2,11 +2,12 @@
 
 part outcome_terms
 
-import ./conflicts { Choice, Conflict, Conflicts, Dispute, are_filed, conflict_at }
+import ./conflicts { Choice, Choices, Conflict, Conflicts, Dispute }
+import ./conflicts { are_accepted, are_filed, conflict_at }
 import ./identities { KeyField, has_identity }
 import ./locations { Step }
 import ./ordering { Orders, Version }
-import ./values { Value, is_scalar }
+import ./values { Fields, Value, field_at, is_scalar }
 
 // A value that's decided to be none is left out of its record or list.
 pub type Outcome =
@@ -84,19 +85,31 @@ fn file(dispute: Dispute, steps: [Step], edit found: Conflicts) {
   if found.put(conflict.path, conflict) is not none { panic("no two conflicts have one path") }
 }
 
-// Builds the merged value. `choices` is keyed by path, and a conflict with none keeps the original.
-pub fn Outcome.build(self, edit steps: List<Step>, choices: Map<Text, Choice>) -> Value? {
+// Builds the merged value. A conflict that has no choice keeps the original.
+pub fn Outcome.build(
+  self,
+  edit steps: List<Step>,
+  choices: Choices,
+  found: ProofOnly<Conflicts>,
+) -> Value? {
+  proved require @is_sound()
+    and @is_listed(steps, found)
+    and are_filed(found)
+    and are_accepted(choices, found)
+  claim steps == old steps
+  claim @builds(result, steps, found, choices)
+
   match self {
     :decided(value) => value
     :disputed(dispute) => dispute.settled_by(choice_at(steps, choices))
-    :record(parts) => Value.record(build_fields(parts, edit steps, choices))
+    :record(parts) => Value.record(build_fields(parts, edit steps, choices, found))
     :list(parts, order) => {
       lead = match order.lead {
         :decided(version) => version
         :disputed(_) => lead_for(choice_at(steps, choices))
       }
 
-      Value.list(order.orders.arranged(lead).filter_map(at => parts[at].build(edit steps, choices)))
+      Value.list(build_items(parts, order.orders.arranged(lead), edit steps, choices, found))
     }
   }
 }
@@ -104,22 +117,109 @@ pub fn Outcome.build(self, edit steps: List<Step>, choices: Map<Text, Choice>) -
 fn build_fields(
   parts: [Part],
   edit steps: List<Step>,
-  choices: Map<Text, Choice>,
-) -> Map<Text, Value> {
-  var fields = Map<Text, Value>()
-  for part in parts {
-    value = part.build(edit steps, choices) else continue
-    match part.step {
-      :field(name) => fields[name] = value
-      :fields(_) => {
-        :record(tied) = take value else panic("tied fields are always held in a record")
-        for name, field in take tied { fields[name] = field }
+  choices: Choices,
+  found: ProofOnly<Conflicts>,
+) -> Fields {
+  proved require are_sound(parts)
+    and are_listed(parts, steps, found)
+    and are_filed(found)
+    and are_accepted(choices, found)
+  proved require every part in parts { part.step is not :item(_) }
+  claim steps == old steps
+  claim every part in parts { part.is_built_in(result, steps, found, choices) }
+  claim every name, _ in result {
+    any part in parts { part.step.covers(name) }
+  }
+
+  var fields = Fields()
+  for at, part in parts {
+    invariant steps == old steps
+    invariant every i in 0..at { parts[i].is_built_in(fields, steps, found, choices) }
+    invariant every name: Text {
+      if fields.has(name) {
+        any i in 0..at { parts[i].step.covers(name) }
       }
-      :item(_) => panic("a record has no items")
+    }
+
+    spec before = fields
+    value = part.build(edit steps, choices, found)
+    prove every name: Text {
+      if part.step.covers(name) { not fields.has(name) }
+    }
+
+    if take value is some(built) { put_fields(edit fields, part.step, built) }
+    prove every name: Text {
+      part.step.covers(name) or identical(fields.get(name), before.get(name))
+    }
+
+    prove part.is_built_in(fields, steps, found, choices)
+    prove every i in 0..at { parts[i].is_built_in(fields, steps, found, choices) } by {
+      prove every name: Text {
+        if parts[i].step.covers(name) { identical(fields.get(name), before.get(name)) }
+      }
     }
   }
 
   fields
+}
+
+fn put_fields(edit fields: Fields, step: Step, take value: Value) {
+  claim step is not :item(_)
+  claim every name: Text {
+    added = if step is :field(own) {
+      if own == name { some(old value) } else { none }
+    } else {
+      field_at(old value, name)
+    }
+
+    identical(fields.get(name), added else (old fields).get(name))
+  }
+
+  match step {
+    :field(name) => fields[name] = value
+    :fields(_) => {
+      :record(tied) = take value else panic("tied fields are always held in a record")
+      spec unit = tied
+      for at, (name, field) in take tied.into_list() {
+        invariant every other: Text {
+          is_done = unit.position(other) is some(position) and position < at
+          identical(
+            fields.get(other),
+            if is_done { unit.get(other) } else { (old fields).get(other) },
+          )
+        }
+
+        fields[name] = field
+      }
+    }
+    :item(_) => panic("a record has no items")
+  }
+}
+
+// `order` has the positions of the parts.
+fn build_items(
+  parts: [Part],
+  order: [Int],
+  edit steps: List<Step>,
+  choices: Choices,
+  found: ProofOnly<Conflicts>,
+) -> List<Value> {
+  proved require are_sound(parts)
+    and are_listed(parts, steps, found)
+    and are_filed(found)
+    and are_accepted(choices, found)
+  claim steps == old steps
+  claim build_in_order(parts, order, order.size, result, steps, found, choices)
+
+  var items = List<Value>()
+  for done, at in order {
+    invariant steps == old steps
+      and build_in_order(parts, order, done, items, steps, found, choices)
+
+    if parts[at].build(edit steps, choices, found) is some(item) { items.push(item) }
+  }
+
+  items
 }
 
 fn lead_for(choice: Choice) -> Version {
@@ -131,13 +231,26 @@ fn lead_for(choice: Choice) -> Version {
   }
 }
 
-fn Part.build(self, edit steps: List<Step>, choices: Map<Text, Choice>) -> Value? {
+fn Part.build(
+  self,
+  edit steps: List<Step>,
+  choices: Choices,
+  found: ProofOnly<Conflicts>,
+) -> Value? {
+  proved require @outcome.is_sound()
+    and @outcome.fits(@step)
+    and @outcome.is_listed(steps + [@step], found)
+  proved require are_filed(found) and are_accepted(choices, found)
+  claim steps == old steps
+  claim @outcome.builds(result, steps + [@step], found, choices) and @step.admits(result)
+
   steps.push(@step)
-  value = @outcome.build(edit steps, choices)
+  value = @outcome.build(edit steps, choices, found)
   _ = steps.pop()
+  proof builds_what_fits(self, value, steps, found, choices)
   value
 }
 
-fn choice_at(steps: [Step], choices: Map<Text, Choice>) -> Choice {
+fn choice_at(steps: [Step], choices: Choices) -> Choice {
   choices.get(locations.path_of(steps)) else :original
 }
