@@ -2,12 +2,14 @@
 
 pub module
 
-import ./core/compare { compare, keeps_promises }
-import ./core/conflicts { Choices, Conflicts, are_accepted, are_filed }
+import ./core/compare { compare }
+import ./core/conflicts { Choices, Conflicts, are_accepted, are_filed, path_to }
 import ./core/identities
 import ./core/locations
 import ./core/outcomes { Outcome }
 import ./core/policies as policy_module
+import ./core/tree_proofs { builds_what_is_ruled, is_outcome_of, raises_what_is_called_for }
+import ./core/trees { Versions, is_called_for, is_merged }
 import ./core/values
 
 pub type Value = values.Value
@@ -27,10 +29,17 @@ pub type Choice = conflicts.Choice
 pub type Refusal = conflicts.Refusal
 
 // The merged tree, its conflicts, and the choices that have been made. Both maps are keyed by path.
-pub type Merge { outcome: Outcome, found: Conflicts, choices: Choices }
-  claim @outcome.is_sound() and are_accepted(@choices, @found)
+// `versions` is what `merge` was given, which the claims measure the tree and the conflicts
+// against.
+pub type Merge {
+  outcome: Outcome,
+  found: Conflicts,
+  choices: Choices,
+  versions: ProofOnly<Versions>,
+}
+  claim is_outcome_of(@outcome, @versions) and are_accepted(@choices, @found)
   claim are_filed(@found) and @outcome.is_listed([], @found)
-  claim every _, conflict in @found { @outcome.raises(conflict, 0) }
+  claim every _, conflict in @found { is_called_for(conflict, @versions, 0) }
 
 pub data CannotSettle { path: Text, refusal: Refusal }
 
@@ -48,7 +57,7 @@ pub Unsettled is Shown {
 
 // Merges all that can be merged. What can't is in the result's `conflicts`.
 pub fn merge(original: Value, ours: Value, theirs: Value, policies: Policies) -> Merge {
-  claim keeps_promises(result.outcome, policies, original, ours, theirs)
+  claim identical(result.versions, Versions { policies, original, ours, theirs })
 
   // It lists as many conflicts as the comparison found, and all of them start out open.
   claim result.found.size == result.outcome.dispute_count() and result.choices.is_empty()
@@ -56,7 +65,12 @@ pub fn merge(original: Value, ours: Value, theirs: Value, policies: Policies) ->
   outcome = compare(policies, original, ours, theirs)
   var steps = List<Step>(), found = Conflicts()
   outcome.list_conflicts(edit steps, edit found)
-  Merge { outcome, found, choices: Map() }
+  spec versions = Versions { policies, original, ours, theirs }
+  prove every _, conflict in found { is_called_for(conflict, versions, 0) } by {
+    raises_what_is_called_for(outcome, versions, conflict, 0)
+  }
+
+  Merge { outcome, found, choices: Map(), versions: proof_only(versions) }
 }
 
 // Returns the conflicts that are still open, in the order of the merged tree.
@@ -68,6 +82,12 @@ pub fn Merge.conflicts(self) -> List<Conflict> {
   }
 
   claim every conflict in result { @is_open(conflict.path) }
+
+  // Each is listed once, and has its own place's path, kind and three versions.
+  claim result.all_distinct(conflict => conflict.path)
+  claim every conflict in result {
+    path_to(conflict.steps) == some(conflict.path) and is_called_for(conflict, @versions, 0)
+  }
 
   @found.values().filter(conflict => not @choices.has(conflict.path))
 }
@@ -99,15 +119,21 @@ pub fn Merge.settle(edit self, path: Str, take choice: Choice) fails CannotSettl
 
 // Returns the merged tree so far, which has the original wherever a conflict is still open.
 pub fn Merge.draft(self) -> Value {
+  claim is_merged(result, @versions, [], @found, @choices)
   claim @outcome.builds(result, [], @found, @choices)
 
   var steps = List<Step>()
-  @outcome.build(edit steps, @choices, proof_only(@found)) else panic("the root is never removed")
+  tree = @outcome.build(edit steps, @choices, proof_only(@found))
+  proof builds_what_is_ruled(@outcome, tree, @versions, [], @found, @choices)
+  tree else panic("the root is never removed")
 }
 
 // Returns the merged tree, once every conflict has been settled.
 pub fn Merge.finish(self) -> Value fails Unsettled {
   claim fails == any path, _ in @found { @is_open(path) }
+  claim if succeeds {
+    identical(result, @draft()) and is_merged(result, @versions, [], @found, @choices)
+  }
 
   paths = @found.keys().filter(path => @is_open(path))
   if not paths.is_empty() { fail Unsettled { paths } }

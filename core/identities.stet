@@ -19,7 +19,11 @@ pub spec fn has_identity(item: Value, identity: [KeyField]) -> Bool {
 }
 
 pub spec fn item_at(version: Value?, identity: [KeyField]) -> Value? {
-  items_in(version).first_where(item => has_identity(item, identity))
+  first_with(items_in(version), identity)
+}
+
+pub spec fn first_with(items: [Value], identity: [KeyField]) -> Value? {
+  items.first_where(item => has_identity(item, identity))
 }
 
 pub spec fn has_keys(item: Value, keys: [Text]) -> Bool {

@@ -33,7 +33,7 @@ pub spec fn Outcome.is_listed(self, place: [Step], found: Conflicts) -> Bool {
   }
 }
 
-spec fn are_listed(parts: [Part], place: [Step], found: Conflicts) -> Bool {
+pub spec fn are_listed(parts: [Part], place: [Step], found: Conflicts) -> Bool {
   every part in parts { part.outcome.is_listed(place + [part.step], found) }
 }
 

@@ -135,7 +135,7 @@ spec fn item_keeps_promises(
     )
 }
 
-proof fn identities_are_apart(a: Identity, b: Identity, keys: [Text]) {
+pub proof fn identities_are_apart(a: Identity, b: Identity, keys: [Text]) {
   require is_made_of(a, keys), is_made_of(b, keys), a != b
   claim are_apart(:item(a), :item(b))
 

@@ -7,7 +7,7 @@ import ./sets { has_both_memberships, is_set }
 import ./tallies { can_add_up, has_both_changes }
 import ./values { Value, is_gone, same }
 
-pub spec type Ruling =
+pub type Ruling =
   | take_ours
   | take_theirs
   | add_changes

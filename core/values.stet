@@ -29,6 +29,54 @@ pub spec fn items_in(version: Value?) -> [Value] {
   if version is some(:list(items)) { items } else { [] }
 }
 
+// It's smaller for each value inside a version, which is why a recursion over one ends.
+pub spec fn height(version: Value?) -> Int {
+  if version is some(value) { levels_in(value) } else { 0 }
+}
+
+spec fn levels_in(value: Value) -> Int {
+  claim result > 0
+  claim if value is :list(items) {
+    every item in items { levels_in(item) < result }
+  }
+
+  claim if value is :record(fields) {
+    every _, field in fields { levels_in(field) < result }
+  }
+
+  match value {
+    :list(items) => 1 + deepest_item(items, items.size)
+    :record(fields) => 1 + deepest_field(fields, fields.size)
+    else => 1
+  }
+}
+
+spec fn deepest_item(items: [Value], count: Int) -> Int {
+  claim result >= 0
+  claim if count <= items.size {
+    every at in 0..count { levels_in(items[at]) <= result }
+  }
+
+  if 0 < count <= items.size {
+    max(deepest_item(items, count - 1), levels_in(items[count - 1]))
+  } else {
+    0
+  }
+}
+
+spec fn deepest_field(fields: Fields, count: Int) -> Int {
+  claim result >= 0
+  claim if count <= fields.size {
+    every at in 0..count { levels_in(fields.value_at(at)) <= result }
+  }
+
+  if 0 < count <= fields.size {
+    max(deepest_field(fields, count - 1), levels_in(fields.value_at(count - 1)))
+  } else {
+    0
+  }
+}
+
 pub spec fn is_plain(value: Value) -> Bool { value is not (:list(_) | :record(_)) }
 
 pub spec fn is_scalar(value: Value, scalar: Scalar) -> Bool {
