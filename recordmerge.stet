@@ -6,6 +6,7 @@ import ./core/compare { compare }
 import ./core/conflicts { Choices, Conflicts, are_accepted, are_filed, path_to }
 import ./core/identities
 import ./core/locations
+import ./core/one_place { Settlement, differ_only_at, settling_changes_one_place }
 import ./core/outcomes { Outcome }
 import ./core/policies as policy_module
 import ./core/tree_proofs { builds_what_is_ruled, is_outcome_of, raises_what_is_called_for }
@@ -39,7 +40,9 @@ pub type Merge {
 }
   claim is_outcome_of(@outcome, @versions) and are_accepted(@choices, @found)
   claim are_filed(@found) and @outcome.is_listed([], @found)
-  claim every _, conflict in @found { is_called_for(conflict, @versions, 0) }
+  claim every _, conflict in @found {
+    @outcome.raises(conflict, 0) and is_called_for(conflict, @versions, 0)
+  }
 
 pub data CannotSettle { path: Text, refusal: Refusal }
 
@@ -110,6 +113,20 @@ pub fn Merge.settle(edit self, path: Str, take choice: Choice) fails CannotSettl
   claim identical(self, Merge { ..old self, choices: @choices })
   claim every other: Text {
     other == path or identical(@choices.get(other), (old @choices).get(other))
+  }
+
+  // In the merged tree, nothing changes outside this conflict's own place.
+  claim if succeeds and (old self).draft() returns before and @draft() returns after {
+    differ_only_at(before, after, @found[path], 0)
+  } by {
+    spec settlement = Settlement {
+      found: @found,
+      conflict: @found[path],
+      before: old @choices,
+      after: @choices,
+    }
+
+    settling_changes_one_place(settlement, @outcome)
   }
 
   conflict = @found.get(path) else fail CannotSettle { path, refusal: :no_such_conflict }

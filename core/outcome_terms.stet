@@ -75,7 +75,8 @@ proof fn stays_listed(outcome: Outcome, place: [Step], earlier: Conflicts, later
 // The parts can be put together, at every depth, without one of them overwriting or hiding another.
 pub spec fn Outcome.is_sound(self) -> Bool {
   match self {
-    :decided(_) | :disputed(_) => true
+    :decided(_) => true
+    :disputed(dispute) => dispute.kind is not :order
     :record(parts) => are_sound(parts) and every part in parts { part.step is not :item(_) }
     :list(parts, order) => are_sound(parts)
       and (every part in parts { part.step is :item(_) })

@@ -1,0 +1,395 @@
+// What it means that settling a conflict changes only its own place, and why that's so.
+
+import ./conflicts { Choices, Conflict, Conflicts, are_accepted, are_filed }
+import ./identities { KeyField, first_with, has_identity, item_at }
+import ./locations { Step }
+import ./outcomes { Outcome, Part, are_listed, are_sound, build_in_order, builds_what_fits }
+import ./tree_proofs { finds_each_item, identity_in }
+import ./values { Value, field_at, height, items_in }
+
+// The trees are alike except where the conflict's steps lead, from this depth on.
+pub spec fn differ_only_at(a: Value?, b: Value?, conflict: Conflict, depth: Int) -> Bool {
+  decreases conflict.steps.size - depth
+
+  step = conflict.steps.get(depth) else return conflict.kind is not :order or have_same_items(a, b)
+  if step is :item(identity) {
+    a is some(:list(these))
+      and b is some(:list(those))
+      and are_alike(apart_from(these, step), apart_from(those, step))
+      and differ_only_at(item_at(a, identity), item_at(b, identity), conflict, depth + 1)
+  } else {
+    a is some(:record(_))
+      and b is some(:record(_))
+      and (every name: Text {
+        step.covers(name) or alike(field_at(a, name), field_at(b, name))
+      })
+      and if step is :field(name) {
+        differ_only_at(field_at(a, name), field_at(b, name), conflict, depth + 1)
+      }
+  }
+}
+
+// They're the same, except perhaps for the order of a record's fields.
+spec fn alike(a: Value?, b: Value?) -> Bool {
+  decreases height(a)
+
+  identical(a, b) or match (a, b) {
+    (some(:record(these)), some(:record(those))) => every name: Text {
+      alike(these.get(name), those.get(name))
+    }
+    (some(:list(these)), some(:list(those))) => these.size == those.size
+      and every at, item in these { alike(item, those[at]) }
+    else => false
+  }
+}
+
+spec fn are_alike(these: [Value], those: [Value]) -> Bool {
+  these.size == those.size and every at, item in these { alike(item, those[at]) }
+}
+
+spec fn is_item(item: Value, step: Step?) -> Bool {
+  step is some(:item(identity)) and has_identity(item, identity)
+}
+
+spec fn apart_from(items: [Value], step: Step?) -> [Value] {
+  items.filter(item => not is_item(item, step))
+}
+
+spec fn have_same_items(a: Value?, b: Value?) -> Bool {
+  a is some(:list(these))
+    and b is some(:list(those))
+    and (every item in these {
+      any other in those { alike(item, other) }
+    })
+    and every other in those {
+      any item in these { alike(item, other) }
+    }
+}
+
+// The choices before and after one conflict is settled.
+pub spec data Settlement { found: Conflicts, conflict: Conflict, before: Choices, after: Choices }
+
+spec fn Settlement.is_valid(self) -> Bool {
+  are_filed(@found)
+    and are_accepted(@before, @found)
+    and are_accepted(@after, @found)
+    and identical(@found.get(@conflict.path), some(@conflict))
+    and every path: Text {
+      path == @conflict.path or identical(@before.get(path), @after.get(path))
+    }
+}
+
+spec fn Settlement.turns(self, a: Value?, b: Value?, outcome: Outcome, place: [Step]) -> Bool {
+  outcome.builds(a, place, @found, @before) and outcome.builds(b, place, @found, @after)
+}
+
+spec fn Settlement.spares(self, outcome: Outcome, place: [Step]) -> Bool {
+  every a: Value? {
+    every b: Value? {
+      if @turns(a, b, outcome, place) { alike(a, b) }
+    }
+  }
+}
+
+// The settlement spares each part, except perhaps the one at this step.
+spec fn Settlement.spares_others(self, parts: [Part], step: Step?, place: [Step]) -> Bool {
+  every part in parts {
+    some(part.step) == step
+      or (@spares(part.outcome, place + [part.step])
+        and identical(
+          part.outcome.whole_value(place + [part.step], @found, @before),
+          part.outcome.whole_value(place + [part.step], @found, @after),
+        ))
+  }
+}
+
+pub proof fn settling_changes_one_place(settlement: Settlement, outcome: Outcome) {
+  require settlement.is_valid(), outcome.is_sound(), outcome.is_listed([], settlement.found)
+  require outcome.raises(settlement.conflict, 0)
+  claim every a: Value? {
+    every b: Value? {
+      if settlement.turns(a, b, outcome, []) { differ_only_at(a, b, settlement.conflict, 0) }
+    }
+  } by {
+    changes_one_place(settlement, a, b, outcome, 0)
+  }
+}
+
+proof fn changes_one_place(
+  settlement: Settlement,
+  a: Value?,
+  b: Value?,
+  outcome: Outcome,
+  depth: Int,
+) {
+  spec conflict = settlement.conflict
+
+  require settlement.is_valid(), 0 <= depth <= conflict.steps.size
+
+  spec place = conflict.steps[..depth]
+
+  require outcome.is_sound(),
+    outcome.is_listed(place, settlement.found),
+    outcome.raises(conflict, depth)
+  require settlement.turns(a, b, outcome, place)
+
+  claim differ_only_at(a, b, conflict, depth)
+
+  if outcome is (:record(parts) | :list(parts, _)) {
+    spec next = conflict.steps.get(depth)
+    prove every part in parts {
+      some(part.step) == next or settlement.spares(part.outcome, place + [part.step])
+    } by {
+      if some(part.step) != next {
+        spares_other_places(settlement, part.outcome, place + [part.step])
+      }
+    }
+
+    prove settlement.spares_others(parts, next, place)
+    if next is some(step) {
+      spec own = parts[
+        parts.find_where(part => part.step == step and part.outcome.raises(conflict, depth + 1))
+          else 0
+      ]
+      prove conflict.steps[..depth + 1] == place + [step]
+      if outcome is :list(_, order) {
+        spec sequence =
+          order.orders.arranged(order.leader(place, settlement.found, settlement.before))
+        prove order.leader(place, settlement.found, settlement.before)
+          == order.leader(place, settlement.found, settlement.after)
+        prove every part in parts { part.step == step or outcomes.are_apart(part.step, step) }
+        keeps_other_items(
+          settlement,
+          parts,
+          next,
+          sequence,
+          sequence.size,
+          items_in(a),
+          items_in(b),
+          place,
+        )
+        finds_parts(outcome, a, place, settlement.found, settlement.before)
+        finds_parts(outcome, b, place, settlement.found, settlement.after)
+        if step is :item(identity) {
+          changes_one_place(
+            settlement,
+            item_at(a, identity),
+            item_at(b, identity),
+            own.outcome,
+            depth + 1,
+          )
+          prove a is some(:list(these))
+            and b is some(:list(those))
+            and are_alike(apart_from(these, step), apart_from(those, step))
+          prove differ_only_at(a, b, conflict, depth)
+        }
+      } else {
+        keeps_other_fields(settlement, parts, next, a, b, place)
+        if step is :field(name) {
+          changes_one_place(
+            settlement,
+            field_at(a, name),
+            field_at(b, name),
+            own.outcome,
+            depth + 1,
+          )
+        }
+      }
+    } else {
+      finds_parts(outcome, a, place, settlement.found, settlement.before)
+      finds_parts(outcome, b, place, settlement.found, settlement.after)
+      prove every part in parts {
+        alike(item_at(a, identity_in(part)), item_at(b, identity_in(part)))
+      }
+
+      have_the_same_parts(parts, a, b)
+    }
+  }
+}
+
+proof fn have_the_same_parts(parts: [Part], a: Value?, b: Value?) {
+  require a is some(:list(_)), b is some(:list(_)), is_made_from(a, parts), is_made_from(b, parts)
+  require every part in parts {
+    alike(item_at(a, identity_in(part)), item_at(b, identity_in(part)))
+  }
+
+  claim have_same_items(a, b)
+
+  prove every part in parts {
+    if item_at(a, identity_in(part)) is some(item) {
+      any other in items_in(b) { alike(item, other) }
+    }
+  }
+
+  prove every part in parts {
+    if item_at(b, identity_in(part)) is some(other) {
+      any item in items_in(a) { alike(item, other) }
+    }
+  }
+}
+
+spec fn is_made_from(list: Value?, parts: [Part]) -> Bool {
+  every item in items_in(list) {
+    any part in parts { identical(item_at(list, identity_in(part)), some(item)) }
+  }
+}
+
+proof fn spares_other_places(settlement: Settlement, outcome: Outcome, place: [Step]) {
+  require settlement.is_valid(), not place.is_prefix_of(settlement.conflict.steps)
+  require outcome.is_sound(), outcome.is_listed(place, settlement.found)
+  claim settlement.spares(outcome, place)
+
+  if outcome is (:record(parts) | :list(parts, _)) {
+    prove every part in parts {
+      not (place + [part.step]).is_prefix_of(settlement.conflict.steps)
+    }
+
+    prove every part in parts { settlement.spares(part.outcome, place + [part.step]) } by {
+      spares_other_places(settlement, part.outcome, place + [part.step])
+    }
+
+    prove settlement.spares_others(parts, none, place)
+    prove every a: Value? {
+      every b: Value? {
+        if settlement.turns(a, b, outcome, place) { alike(a, b) }
+      }
+    } by {
+      if outcome is :list(_, order) {
+        spec sequence =
+          order.orders.arranged(order.leader(place, settlement.found, settlement.before))
+        prove order.leader(place, settlement.found, settlement.before)
+          == order.leader(place, settlement.found, settlement.after)
+        keeps_other_items(
+          settlement,
+          parts,
+          none,
+          sequence,
+          sequence.size,
+          items_in(a),
+          items_in(b),
+          place,
+        )
+        filter_all(items_in(a), item => not is_item(item, none))
+        filter_all(items_in(b), item => not is_item(item, none))
+      } else {
+        keeps_other_fields(settlement, parts, none, a, b, place)
+      }
+    }
+  }
+}
+
+proof fn keeps_other_fields(
+  settlement: Settlement,
+  parts: List<Part>,
+  step: Step?,
+  a: Value?,
+  b: Value?,
+  place: [Step],
+) {
+  require settlement.spares_others(parts, step, place),
+    settlement.turns(a, b, :record(parts), place)
+  claim every name: Text {
+    (step is some(own) and own.covers(name)) or alike(field_at(a, name), field_at(b, name))
+  }
+}
+
+proof fn keeps_other_items(
+  settlement: Settlement,
+  parts: [Part],
+  step: Step?,
+  order: [Int],
+  count: Int,
+  these: [Value],
+  those: [Value],
+  place: [Step],
+) {
+  require settlement.is_valid(), settlement.spares_others(parts, step, place)
+  require are_sound(parts), are_listed(parts, place, settlement.found)
+  require every part in parts {
+    part.step is :item(_)
+      and if step is some(own) { part.step == own or outcomes.are_apart(part.step, own) }
+  }
+
+  require build_in_order(parts, order, count, these, place, settlement.found, settlement.before)
+  require build_in_order(parts, order, count, those, place, settlement.found, settlement.after)
+  claim are_alike(apart_from(these, step), apart_from(those, step))
+  decreases count
+
+  if count <= 0 { return }
+  spec part = parts[order[count - 1]]
+  spec (this, these_before) =
+    last_built(parts, order, count, these, place, settlement.found, settlement.before)
+  spec (that, those_before) =
+    last_built(parts, order, count, those, place, settlement.found, settlement.after)
+  keeps_other_items(settlement, parts, step, order, count - 1, these_before, those_before, place)
+  builds_what_fits(part, this, place, settlement.found, settlement.before)
+  builds_what_fits(part, that, place, settlement.found, settlement.after)
+  prove settlement.turns(this, that, part.outcome, place + [part.step])
+  if some(part.step) == step {
+    prove identical(apart_from(these, step), apart_from(these_before, step))
+    prove identical(apart_from(those, step), apart_from(those_before, step))
+  } else {
+    prove alike(this, that)
+    if this is some(one) and that is some(other) {
+      prove identical(apart_from(these, step), apart_from(these_before, step) + [one])
+      prove identical(apart_from(those, step), apart_from(those_before, step) + [other])
+    }
+  }
+}
+
+// What the last of these positions came to, and the items that came before it.
+spec fn last_built(
+  parts: [Part],
+  order: [Int],
+  count: Int,
+  items: [Value],
+  place: [Step],
+  found: Conflicts,
+  choices: Choices,
+) -> (Value?, [Value]) {
+  if order.get(count - 1) is some(at)
+      and parts.get(at) is some(part)
+      and part.outcome.builds(none, place + [part.step], found, choices)
+      and build_in_order(parts, order, count - 1, items, place, found, choices) {
+    return (none, items)
+  }
+
+  (items.last(), items[..max(0, items.size - 1)])
+}
+
+// Each item of a built list is some part's, and is found by that part's identity.
+proof fn finds_parts(
+  outcome: Outcome,
+  tree: Value?,
+  place: [Step],
+  found: Conflicts,
+  choices: Choices,
+) {
+  require outcome is :list(_, _), outcome.is_sound(), outcome.is_listed(place, found)
+  require are_filed(found),
+    are_accepted(choices, found),
+    outcome.builds(tree, place, found, choices)
+  claim outcome is :list(parts, _) and every part in parts {
+    part.outcome.builds(item_at(tree, identity_in(part)), place + [part.step], found, choices)
+  }
+
+  claim outcome is :list(parts, _) and is_made_from(tree, parts)
+
+  if outcome is :list(parts, order) {
+    spec sequence = order.orders.arranged(order.leader(place, found, choices))
+    finds_each_item(parts, sequence, sequence.size, items_in(tree), place, found, choices)
+    prove every at, part in parts {
+      part.outcome.builds(item_at(tree, identity_in(part)), place + [part.step], found, choices)
+    } by {
+      cases sequence.has(at)
+    }
+
+    prove every item in items_in(tree) {
+      every part in parts {
+        if has_identity(item, identity_in(part)) {
+          identical(item_at(tree, identity_in(part)), some(item))
+        }
+      }
+    }
+  }
+}
