@@ -15,7 +15,7 @@ import ./policies { Policies }
 import ./rulings { Ruling, ruling, whole_ruling }
 import ./sets
 import ./tallies
-import ./values { Fields, Value, field_at, fields_of, is_only, is_scalar, only, same }
+import ./values { Fields, Value, alike, field_at, fields_of, is_only, is_scalar, only, same }
 
 // A version is none if it has nothing at this place.
 pub fn compare(
@@ -46,7 +46,7 @@ pub fn compare(
 
 // Merges a value that both sides changed and kept. Returns none if it doesn't suit its policy.
 fn combine(policies: Policies, original: read Value?, ours: Value, theirs: Value) -> Outcome? {
-  proved require not same(theirs, original) and not same(ours, original)
+  proved require not alike(theirs, original) and not alike(ours, original)
   proved require ours is not :null and theirs is not :null
   claim if result is some(outcome) {
     keeps_promises(outcome, policies, original, ours, theirs) and outcome.is_sound()

@@ -5,7 +5,7 @@ import ./identities { KeyField, first_with, has_identity, item_at }
 import ./locations { Step }
 import ./outcomes { Outcome, Part, are_listed, are_sound, build_in_order, builds_what_fits }
 import ./tree_proofs { finds_each_item, identity_in }
-import ./values { Value, field_at, height, items_in }
+import ./values { Value, alike, field_at, items_in }
 
 // The trees are alike except where the conflict's steps lead, from this depth on.
 pub spec fn differ_only_at(a: Value?, b: Value?, conflict: Conflict, depth: Int) -> Bool {
@@ -26,20 +26,6 @@ pub spec fn differ_only_at(a: Value?, b: Value?, conflict: Conflict, depth: Int)
       and if step is :field(name) {
         differ_only_at(field_at(a, name), field_at(b, name), conflict, depth + 1)
       }
-  }
-}
-
-// They're the same, except perhaps for the order of a record's fields.
-spec fn alike(a: Value?, b: Value?) -> Bool {
-  decreases height(a)
-
-  identical(a, b) or match (a, b) {
-    (some(:record(these)), some(:record(those))) => every name: Text {
-      alike(these.get(name), those.get(name))
-    }
-    (some(:list(these)), some(:list(those))) => these.size == those.size
-      and every at, item in these { alike(item, those[at]) }
-    else => false
   }
 }
 

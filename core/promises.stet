@@ -167,7 +167,7 @@ proof fn items_keep_their_keys(
     prove every key in identity { keeps_key(parts, key) } by {
       prove policies.tied_with(key.name) is none
       prove policies.for_field(key.name).treatment() is :usual
-      prove same(field_at(ours, key.name), field_at(theirs, key.name))
+      prove alike(field_at(ours, key.name), field_at(theirs, key.name))
       prove any part in parts { part.step == :field(key.name) }
     }
   }

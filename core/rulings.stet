@@ -5,7 +5,7 @@ import ./identities { suits_keys }
 import ./policies { Policies }
 import ./sets { has_both_memberships, is_set }
 import ./tallies { can_add_up, has_both_changes }
-import ./values { Value, is_gone, same }
+import ./values { Value, alike, is_gone }
 
 pub type Ruling =
   | take_ours
@@ -19,7 +19,7 @@ pub type Ruling =
 
 pub spec fn ruling(policies: Policies, original: Value?, ours: Value?, theirs: Value?) -> Ruling {
   // A policy only matters if both sides changed the value and kept it.
-  if same(theirs, original) or same(ours, original) or is_gone(ours) or is_gone(theirs) {
+  if alike(theirs, original) or alike(ours, original) or is_gone(ours) or is_gone(theirs) {
     return whole_ruling(original, ours, theirs)
   }
 
@@ -37,9 +37,9 @@ pub spec fn ruling(policies: Policies, original: Value?, ours: Value?, theirs: V
 
 // For a value that's never taken apart.
 pub spec fn whole_ruling(original: Value?, ours: Value?, theirs: Value?) -> Ruling {
-  if same(theirs, original) { return :take_ours }
-  if same(ours, original) { return :take_theirs }
-  if same(ours, theirs) { return :take_ours }
+  if alike(theirs, original) { return :take_ours }
+  if alike(ours, original) { return :take_theirs }
+  if alike(ours, theirs) { return :take_ours }
   :conflict(if ours is none or theirs is none { :deleted_and_edited } else { :both_changed })
 }
 
@@ -70,12 +70,12 @@ pub proof fn rulings_keep_the_promises(
   spec ruled = ruling(policies, original, ours, theirs)
 
   // A change that only one side made is taken.
-  claim if same(theirs, original) { ruled is :take_ours }
-  claim if same(ours, original) and not same(theirs, original) { ruled is :take_theirs }
+  claim if alike(theirs, original) { ruled is :take_ours }
+  claim if alike(ours, original) and not alike(theirs, original) { ruled is :take_theirs }
 
   // Deleting what the other side edited is a conflict.
-  claim if not same(ours, original)
-      and not same(theirs, original)
+  claim if not alike(ours, original)
+      and not alike(theirs, original)
       and is_gone(ours) != is_gone(theirs) {
     ruled is :conflict(_)
   }

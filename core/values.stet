@@ -124,8 +124,68 @@ pub type Fields = Map<Text, Value>
 
 const no_fields: Fields = Map()
 
-// The claims say this in place of `==`, which the prover can't match up across uses on a tree.
-pub fn same(a: read Value?, b: read Value?) -> Bool { a == b }
+// Two versions are the same, except perhaps for the order of a record's fields.
+pub spec fn alike(a: Value?, b: Value?) -> Bool {
+  decreases height(a)
+
+  identical(a, b) or match (a, b) {
+    (some(:record(these)), some(:record(those))) => every name: Text {
+      alike(these.get(name), those.get(name))
+    }
+    (some(:list(these)), some(:list(those))) => these.size == those.size
+      and every at, item in these { alike(item, those[at]) }
+    else => false
+  }
+}
+
+// This is `==`, written out because the prover can't see inside that on a tree that holds Maps.
+pub fn same(a: read Value?, b: read Value?) -> Bool {
+  claim result == alike(a, b)
+
+  if a is some(one) and b is some(other) { same_value(one, other) } else { a is none and b is none }
+}
+
+fn same_value(a: Value, b: Value) -> Bool {
+  claim result == alike(a, b)
+
+  match a {
+    :list(these) => {
+      :list(those) = b else return false
+      if these.size != those.size { return false }
+      for at, item in these {
+        invariant every earlier in 0..at { alike(these[earlier], those[earlier]) }
+
+        if not same_value(item, those[at]) { return false }
+      }
+
+      true
+    }
+    :record(these) => {
+      :record(those) = b else return false
+      proof sizes_follow_names(these, those)
+      if these.size != those.size { return false }
+      for name, field in these {
+        invariant every done, value in these { _rest.has(done) or alike(value, those.get(done)) }
+
+        other = those.get(name) else return false
+        if not same_value(field, other) { return false }
+      }
+
+      true
+    }
+    else => a == b
+  }
+}
+
+// If one record has all of the other's fields, they have the same ones just if they have as many.
+proof fn sizes_follow_names(a: Fields, b: Fields) {
+  claim if every name, _ in a { b.has(name) } {
+    (a.size == b.size) == every name, _ in b { a.has(name) }
+  }
+
+  if every name, _ in a { b.has(name) } { pigeonhole(a.keys(), name => name, b.keys()) }
+  if every name, _ in b { a.has(name) } { pigeonhole(b.keys(), name => name, a.keys()) }
+}
 
 // If both sides put a record where there was none, each of them added all of its fields.
 pub fn fields_of(original: read Value?) -> read Fields {

@@ -35,3 +35,28 @@ test "a caller's own type converts to a value and back" {
   expect Value.of(customer).decode<Customer>() == customer
   expect Value.from_json(`{"name": 7}`).decode<Customer>() fails json.Error { .. }
 }
+
+const samples: List<Text> = [
+  `null`,
+  `0`,
+  `1`,
+  `1.0`,
+  `"1"`,
+  `true`,
+  `[]`,
+  `[null]`,
+  `[1, 2]`,
+  `[2, 1]`,
+  `{}`,
+  `{"a": null}`,
+  `{"b": null}`,
+  `{"a": 1, "b": [{}]}`,
+  `{"b": [{}], "a": 1.0}`,
+  `{"a": 1, "b": [[]]}`,
+]
+
+test "`same` agrees with `==`" {
+  (a, b) = (Value.from_json(each(samples)), Value.from_json(each(samples)))
+  expect same(a, b) == (a == b)
+  expect not same(a, none) and not same(none, b) and same(none, none)
+}
