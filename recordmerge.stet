@@ -4,6 +4,7 @@ pub module
 
 import ./core/compare { compare }
 import ./core/conflicts { Choices, Conflicts, are_accepted, are_filed, path_to }
+import ./core/harm { does_no_harm, merging_does_no_harm }
 import ./core/identities
 import ./core/locations
 import ./core/one_place { Settlement, differ_only_at, settling_changes_one_place }
@@ -137,11 +138,13 @@ pub fn Merge.settle(edit self, path: Str, take choice: Choice) fails CannotSettl
 // Returns the merged tree so far, which has the original wherever a conflict is still open.
 pub fn Merge.draft(self) -> Value {
   claim is_merged(result, @versions, [], @found, @choices)
+  claim does_no_harm(result, @versions, @found)
   claim @outcome.builds(result, [], @found, @choices)
 
   var steps = List<Step>()
   tree = @outcome.build(edit steps, @choices, proof_only(@found))
   proof builds_what_is_ruled(@outcome, tree, @versions, [], @found, @choices)
+  proof merging_does_no_harm(tree, @versions, @found, @choices)
   tree else panic("the root is never removed")
 }
 

@@ -62,7 +62,7 @@ spec fn covers_fields(parts: [Part], policies: Policies, fields: Fields) -> Bool
   }
 }
 
-spec fn field_keeps_promises(
+pub spec fn field_keeps_promises(
   part: Part,
   policies: Policies,
   original: Fields,

@@ -1,6 +1,6 @@
 // Joins what's proved of comparing, listing and building into the promises of trees.stet.
 
-import ./compare { keeps_promises }
+import ./compare { field_keeps_promises, keeps_promises }
 import ./conflicts { Choices, Conflict, Conflicts, are_accepted, are_filed }
 import ./identities {
   Identity, KeyField, first_with, has_identity, has_keys, is_made_of, item_at, share_keys,
@@ -10,7 +10,7 @@ import ./locations { Step }
 import ./outcomes { Outcome, Part, are_listed, are_sound, build_in_order, builds_what_fits }
 import ./policies
 import ./trees { Versions, is_called_for, is_merged, is_unit_merged }
-import ./values { Value, field_at }
+import ./values { Value, field_at, fields_of }
 
 pub spec fn is_outcome_of(outcome: Outcome, versions: Versions) -> Bool {
   keeps_promises(outcome, versions.policies, versions.original, versions.ours, versions.theirs)
@@ -81,6 +81,10 @@ pub proof fn builds_what_is_ruled(
     prove every part in parts {
       if part.step is :fields(names) {
         is_unit_merged(tree, versions, :fields(names), place, found, choices)
+      }
+    } by {
+      if part.step is :fields(_) {
+        builds_a_unit_whole(part, tree, versions, place, found, choices)
       }
     }
 
@@ -186,6 +190,29 @@ pub proof fn builds_what_is_ruled(
           and item_at(versions.theirs, identity) is none
       }
     }
+  }
+}
+
+proof fn builds_a_unit_whole(
+  part: Part,
+  tree: Value?,
+  record: Versions,
+  place: [Step],
+  found: Conflicts,
+  choices: Choices,
+) {
+  require part.step is :fields(_),
+    tree is some(:record(fields)) and part.is_built_in(fields, place, found, choices),
+    part.outcome.is_listed(place + [part.step], found)
+  require field_keeps_promises(
+    part,
+    record.policies,
+    fields_of(record.original),
+    fields_of(record.ours),
+    fields_of(record.theirs),
+  )
+  claim is_unit_merged(tree, record, part.step, place, found, choices) by {
+    cases record.at(part.step).whole_ruling()
   }
 }
 

@@ -6,7 +6,7 @@ import ./identities { Identity, is_made_of, item_at, suits_keys }
 import ./locations { Step }
 import ./policies { Policies }
 import ./rulings { Ruling, ruling, whole_ruling }
-import ./values { Value, field_at, fields_of, only, height }
+import ./values { Value, field_at, fields_of, height, is_only, only }
 
 // One place's policies, and its three versions.
 pub spec data Versions { policies: Policies, original: Value?, ours: Value?, theirs: Value? }
@@ -103,13 +103,16 @@ pub spec fn is_unit_merged(
   }
 
   unit = record.at(step)
-  match unit.whole_ruling() {
-    :take_ours => has_fields_of(tree, record.ours, names)
-    :take_theirs => has_fields_of(tree, record.theirs, names)
-    other => conflict_at(found, place + [step]) is some(conflict)
-      and unit.call_for(conflict, other)
-      and has_fields_of(tree, conflict.standing(choices), names)
-  }
+  is_only(unit.original, fields_of(record.original), names)
+    and is_only(unit.ours, fields_of(record.ours), names)
+    and is_only(unit.theirs, fields_of(record.theirs), names)
+    and match unit.whole_ruling() {
+      :take_ours => has_fields_of(tree, record.ours, names)
+      :take_theirs => has_fields_of(tree, record.theirs, names)
+      other => conflict_at(found, place + [step]) is some(conflict)
+        and unit.call_for(conflict, other)
+        and has_fields_of(tree, conflict.standing(choices), names)
+    }
 }
 
 pub spec fn has_fields_of(tree: Value?, source: Value?, names: [Text]) -> Bool {

@@ -1,0 +1,141 @@
+// What must never happen to someone's work, said without the rulings or the policies, so that a
+// mistake in those can't hide it. It covers every path that's made of fields' names.
+
+import ./conflicts { Choices, Conflicts }
+import ./locations { Step }
+import ./trees { Versions, is_merged, is_unit_merged }
+import ./values { Value, alike, field_at, is_gone }
+
+pub spec fn does_no_harm(tree: Value?, versions: Versions, found: Conflicts) -> Bool {
+  every names: List<Text> {
+    is_reported(found, names)
+      or is_safe_along(names, tree, versions.original, versions.ours, versions.theirs)
+  }
+}
+
+// There's a conflict at this path, or at a place that it's inside.
+spec fn is_reported(found: Conflicts, names: [Text]) -> Bool {
+  any _, conflict in found {
+    conflict.kind is not :order and leads_along(conflict.steps, names)
+  }
+}
+
+spec fn leads_along(place: [Step], names: [Text]) -> Bool {
+  place.size <= names.size and every at, step in place { step.covers(names[at]) }
+}
+
+spec fn is_safe_along(
+  names: [Text],
+  tree: Value?,
+  original: Value?,
+  ours: Value?,
+  theirs: Value?,
+) -> Bool {
+  if names.first() is some(name) {
+    return is_safe_along(
+      names[1..],
+      field_at(tree, name),
+      field_at(original, name),
+      field_at(ours, name),
+      field_at(theirs, name),
+    )
+  }
+
+  match (alike(ours, original), alike(theirs, original)) {
+    // Nothing changes that nobody changed, and a change that only one side made isn't lost.
+    (true, true) => alike(tree, ours) or alike(tree, theirs)
+    (false, true) => alike(tree, ours)
+    (true, false) => alike(tree, theirs)
+    // Neither side deleted what the other edited.
+    (false, false) => is_gone(ours) == is_gone(theirs)
+  }
+}
+
+pub proof fn merging_does_no_harm(
+  tree: Value?,
+  versions: Versions,
+  found: Conflicts,
+  choices: Choices,
+) {
+  require is_merged(tree, versions, [], found, choices)
+  claim does_no_harm(tree, versions, found)
+
+  prove every names: List<Text> {
+    is_reported(found, names)
+      or is_safe_along(names, tree, versions.original, versions.ours, versions.theirs)
+  } by {
+    is_safe_below([], names, tree, versions, found, choices)
+  }
+}
+
+proof fn is_safe_below(
+  place: [Step],
+  names: [Text],
+  tree: Value?,
+  versions: Versions,
+  found: Conflicts,
+  choices: Choices,
+) {
+  require is_merged(tree, versions, place, found, choices), leads_along(place, names)
+  require every name in names { name.size <= Size.max_items() }
+
+  spec rest = names[place.size..]
+  claim is_reported(found, names)
+    or is_safe_along(rest, tree, versions.original, versions.ours, versions.theirs)
+
+  decreases names.size - place.size
+
+  if versions.ruling() is (:take_ours | :take_theirs) {
+    taking_a_side_is_safe(rest, tree, versions.original, versions.ours, versions.theirs)
+  } else if versions.ruling() is not :conflict(_) and rest.first() is some(name) {
+    if versions.ruling() is :by_field and versions.policies.tied_with(name) is none {
+      is_safe_below(
+        place + [:field(name)],
+        names,
+        field_at(tree, name),
+        versions.at(:field(name)),
+        found,
+        choices,
+      )
+    } else {
+      if versions.ruling() is :by_field and versions.policies.tied_with(name) is some(tied) {
+        prove tied.has(name)
+          and is_unit_merged(tree, versions, :fields(tied), place, found, choices)
+        prove leads_along(place + [:fields(tied)], names)
+      }
+
+      if not is_reported(found, names) {
+        taking_a_side_is_safe(
+          rest[1..],
+          field_at(tree, name),
+          field_at(versions.original, name),
+          field_at(versions.ours, name),
+          field_at(versions.theirs, name),
+        )
+      }
+    }
+  }
+}
+
+// One side can be taken whole, if the other has nothing that it lacks.
+proof fn taking_a_side_is_safe(
+  names: [Text],
+  tree: Value?,
+  original: Value?,
+  ours: Value?,
+  theirs: Value?,
+) {
+  require (identical(tree, ours) and (alike(theirs, original) or alike(ours, theirs)))
+    or (identical(tree, theirs) and alike(ours, original))
+  claim is_safe_along(names, tree, original, ours, theirs)
+
+  if names.first() is some(name) {
+    taking_a_side_is_safe(
+      names[1..],
+      field_at(tree, name),
+      field_at(original, name),
+      field_at(ours, name),
+      field_at(theirs, name),
+    )
+  }
+}
