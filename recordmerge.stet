@@ -2,6 +2,7 @@
 
 pub module
 
+import decimal
 import ./core/compare { compare }
 import ./core/conflicts { Choices, Conflicts, are_accepted, are_filed, path_to }
 import ./core/harm { does_no_harm, merging_does_no_harm }
@@ -40,6 +41,9 @@ pub type Merge {
   versions: ProofOnly<Versions>,
 }
   claim is_outcome_of(@outcome, @versions) and are_accepted(@choices, @found)
+  claim @versions.original is not none
+    and @versions.ours is not none
+    and @versions.theirs is not none
   claim are_filed(@found) and @outcome.is_listed([], @found)
   claim every _, conflict in @found {
     @outcome.raises(conflict, 0) and is_called_for(conflict, @versions, 0)
@@ -140,6 +144,9 @@ pub fn Merge.draft(self) -> Value {
   claim is_merged(result, @versions, [], @found, @choices)
   claim does_no_harm(result, @versions, @found)
   claim @outcome.builds(result, [], @found, @choices)
+
+  // No choice that was accepted can make it panic. std writes the numbers in an item's path.
+  claim never panics except ["deep recursion", decimal.Unbounded.text]
 
   var steps = List<Step>()
   tree = @outcome.build(edit steps, @choices, proof_only(@found))

@@ -219,6 +219,7 @@ fn compare_items(
 
 // Returns where each of a version's items is in `items`, in that version's order.
 fn positions(version: Index, items: Set<Identity>) -> Set<Int> {
+  claim every at in result { 0 <= at < items.size }
   claim every at in 0..items.size {
     if version.has(items.key_at(at)) { result.has(at) }
   }

@@ -40,6 +40,7 @@ data Placed<K: Owned> { item: K, after: Int, rank: Int }
 
 // Removes items that the merge drops, so that they don't affect where the others go.
 pub fn Orders.drop(edit self, is_dropped: fn(K) -> Bool) {
+  claim (old @ours).has_all(@ours) and (old @theirs).has_all(@theirs)
   claim every item in old @ours { is_dropped(item) or @ours.has(item) }
   claim every item in old @theirs { is_dropped(item) or @theirs.has(item) }
 

@@ -121,11 +121,14 @@ pub spec fn keeps_key(parts: [Part], key: KeyField) -> Bool {
   }
 }
 
-// The order has each item that isn't deleted.
+// The order has each item that isn't deleted, and only positions that exist.
 pub spec fn has_places_for(orders: Orders<Int>, parts: [Part]) -> Bool {
-  every at, part in parts {
-    part.outcome is :decided(none) or orders.ours.has(at) or orders.theirs.has(at)
-  }
+  (every at: Int {
+    if orders.ours.has(at) or orders.theirs.has(at) { 0 <= at < parts.size }
+  })
+    and every at, part in parts {
+      part.outcome is :decided(none) or orders.ours.has(at) or orders.theirs.has(at)
+    }
 }
 
 // Whether `tree` is what the outcome comes to, with these choices.

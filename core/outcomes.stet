@@ -164,7 +164,7 @@ fn build_fields(
 }
 
 fn put_fields(edit fields: Fields, step: Step, take value: Value) {
-  claim step is not :item(_)
+  proved require step is not :item(_) and step.admits(value)
   claim every name: Text {
     added = if step is :field(own) {
       if own == name { some(old value) } else { none }
@@ -208,6 +208,7 @@ fn build_items(
     and are_listed(parts, steps, found)
     and are_filed(found)
     and are_accepted(choices, found)
+  proved require every at in order { 0 <= at < parts.size }
   claim steps == old steps
   claim build_in_order(parts, order, order.size, result, steps, found, choices)
 
@@ -223,6 +224,8 @@ fn build_items(
 }
 
 fn lead_for(choice: Choice) -> Version {
+  proved require choice is (:ours | :theirs | :original)
+
   match choice {
     :ours => :ours
     :theirs => :theirs
