@@ -45,3 +45,35 @@ test "no item is lost or repeated, and a side that leads keeps its whole order" 
     expect arranged.filter(item => theirs.has(item)) == orders.theirs.keys()
   }
 }
+
+// Each order of some of these letters.
+fn arrangements(pool: Str) -> List<Text> {
+  var all: List<Text> = [""]
+  for letter in pool.chars {
+    all.append(arrangements(pool.replace("{letter}", "")).map(rest => "{letter}{rest}"))
+  }
+
+  all
+}
+
+test "an added item stays after the one that it followed, or at the start or the end" {
+  chosen = each(Version.all)
+  for ours in arrangements("abcx") {
+    for theirs in arrangements("abcy") {
+      orders = letters("abc", ours, theirs)
+      arranged = orders.arranged(orders.lead() else chosen)
+      shared = arranged.filter(item => orders.ours.has(item) and orders.theirs.has(item))
+      for (side, added) in [(ours, Char('x')), (theirs, Char('y'))] {
+        items = side.char_list()
+        at = items.find(added) else continue
+        followed = items[..at].filter(item => shared.has(item))
+        follows = arranged[..try arranged.find(added)].filter(item => shared.has(item))
+        if followed.size == shared.size {
+          expect follows == shared
+        } else {
+          expect follows.last() == followed.last()
+        }
+      }
+    }
+  }
+}

@@ -1,4 +1,4 @@
-import recordmerge { CannotSettle, Choice, Merge, Unsettled }
+import recordmerge { BadPolicy, CannotSettle, Choice, Merge, Unsettled }
 import ./helpers { merge_json, open_paths, value }
 
 fn two_conflicts() -> Merge {
@@ -51,4 +51,6 @@ test "each failure says what's wrong, and where" {
   expect "{Unsettled { paths: ["a", "b.c"] }}" == "conflicts are still open at 'a', 'b.c'"
   expect "{CannotSettle { path: "d", refusal: :no_such_conflict }}"
     == "can't settle 'd': there's no conflict there"
+  expect "{BadPolicy { path: "a..b", problem: :malformed_path }}"
+    == "can't use the policy for 'a..b': its path is malformed"
 }

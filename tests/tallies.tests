@@ -28,6 +28,20 @@ test "it agrees with whole-number arithmetic at any scale" (
   expect merged.finish() == value("{expected}e{exponent}")
 }
 
+type Shift = Int where 0 <= it <= 8
+
+test "it does so too when the three have different scales" (
+  digits: [i32; 3],
+  shifts: [Shift; 3],
+  exponent: i8,
+) {
+  written = List.filled_by(3, at => "{digits[at]}e{Int(exponent) + shifts[at]}")
+  whole = List.filled_by(3, at => Int(digits[at]) * Int(10).pow(shifts[at]))
+  expected = whole[0] + (whole[1] - whole[0]) + (whole[2] - whole[0])
+  merged = merge_json(written[0], written[1], written[2], [:tally("")])
+  expect merged.finish() == value("{expected}e{exponent}")
+}
+
 test "equal changes both count, even when the two copies are the same all over" {
   copies = `{"visits": {"home": 6, "shop": 1}}`
   merged = merge_json(`{"visits": {"home": 5}}`, copies, copies, [:tally("visits.*")])
