@@ -115,8 +115,6 @@ fn compare_fields(
 
   prove every at, part in parts {
     every earlier in 0..at { are_apart(parts[earlier].step, part.step) }
-  } by {
-    field_steps_are_apart(steps[earlier], steps[at], policies)
   }
 
   parts

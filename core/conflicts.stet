@@ -132,13 +132,6 @@ pub fn Conflict.refusal(self, choice: Choice) -> Refusal? {
     :fields(names) => if has_only(value, names) { none } else { :not_these_fields }
     :item(identity) => {
       keys = identity.map(key => key.name)
-      prove if identities.identity_of(value, keys) is some(own) and last_step.admits(value) {
-        own == identity
-      } by {
-        if identities.identity_of(value, keys) is some(own) {
-          identities.has_one_identity(value, own, identity, keys)
-        }
-      }
 
       if identities.identity_of(value, keys) == identity { none } else { :not_this_item }
     }

@@ -200,18 +200,6 @@ proof fn have_the_same_parts(parts: [Part], a: Value?, b: Value?) {
   }
 
   claim have_same_items(a, b)
-
-  prove every part in parts {
-    if item_at(a, identity_in(part)) is some(item) {
-      any other in items_in(b) { alike(item, other) }
-    }
-  }
-
-  prove every part in parts {
-    if item_at(b, identity_in(part)) is some(other) {
-      any item in items_in(a) { alike(item, other) }
-    }
-  }
 }
 
 spec fn is_made_from(list: Value?, parts: [Part]) -> Bool {
@@ -226,10 +214,6 @@ proof fn spares_other_places(settlement: Settlement, outcome: Outcome, place: [S
   claim settlement.spares(outcome, place)
 
   if outcome is (:record(parts) | :list(parts, _)) {
-    prove every part in parts {
-      not (place + [part.step]).is_prefix_of(settlement.conflict.steps)
-    }
-
     prove every part in parts { settlement.spares(part.outcome, place + [part.step]) } by {
       spares_other_places(settlement, part.outcome, place + [part.step])
     }
@@ -243,8 +227,6 @@ proof fn spares_other_places(settlement: Settlement, outcome: Outcome, place: [S
       if outcome is :list(_, order) {
         spec sequence =
           order.orders.arranged(order.leader(place, settlement.found, settlement.before))
-        prove order.leader(place, settlement.found, settlement.before)
-          == order.leader(place, settlement.found, settlement.after)
         keeps_other_items(
           settlement,
           parts,
@@ -311,16 +293,6 @@ proof fn keeps_other_items(
   builds_what_fits(part, this, place, settlement.found, settlement.before)
   builds_what_fits(part, that, place, settlement.found, settlement.after)
   prove settlement.turns(this, that, part.outcome, place + [part.step])
-  if some(part.step) == step {
-    prove identical(apart_from(these, step), apart_from(these_before, step))
-    prove identical(apart_from(those, step), apart_from(those_before, step))
-  } else {
-    prove alike(this, that)
-    if this is some(one) and that is some(other) {
-      prove identical(apart_from(these, step), apart_from(these_before, step) + [one])
-      prove identical(apart_from(those, step), apart_from(those_before, step) + [other])
-    }
-  }
 }
 
 // What the last of these positions came to, and the items that came before it.
@@ -364,18 +336,5 @@ proof fn finds_parts(
   if outcome is :list(parts, order) {
     spec sequence = order.orders.arranged(order.leader(place, found, choices))
     finds_each_item(parts, sequence, sequence.size, items_in(tree), place, found, choices)
-    prove every at, part in parts {
-      part.outcome.builds(item_at(tree, identity_in(part)), place + [part.step], found, choices)
-    } by {
-      cases sequence.has(at)
-    }
-
-    prove every item in items_in(tree) {
-      every part in parts {
-        if has_identity(item, identity_in(part)) {
-          identical(item_at(tree, identity_in(part)), some(item))
-        }
-      }
-    }
   }
 }

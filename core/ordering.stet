@@ -61,8 +61,6 @@ pub fn Orders.arranged(self, lead: Version) -> List<K> {
     placed.push(Placed { item, after: at, rank: -1 })
   }
 
-  prove every item: K { is_placed(placed, item) == anchors.has(item) }
-  prove placed.all_distinct(each => each.item)
   our_others = @fit_in(@ours, anchors)
   proof joins_placed(placed, our_others)
   placed.append(our_others)
@@ -79,7 +77,6 @@ pub fn Orders.arranged(self, lead: Version) -> List<K> {
 
   spec unsorted = placed
   placed.sort_by(each => (each.after, each.rank))
-  proof permutation_distinct(unsorted, placed, each => each.item)
   prove every item: K { is_placed(placed, item) == is_placed(unsorted, item) }
   placed.map(each => each.item)
 }
@@ -112,8 +109,6 @@ fn Orders.fit_in(self, side: Set<K>, anchors: Set<K>) -> List<Placed<K>> {
       is_placed(placed, other)
         == (side.has(other) and not _rest.has(other) and not anchors.has(other))
     }
-
-    invariant placed.all_distinct(each => each.item)
 
     if anchors.position(item) is some(at) {
       anchors_left -= 1

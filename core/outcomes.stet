@@ -56,12 +56,7 @@ fn list_conflicts_in(parts: [Part], edit steps: List<Step>, edit found: Conflict
 
   for at, part in parts {
     invariant steps == old steps and are_filed(found) and extends(found, old found)
-    invariant found.size == (old found).size + parts[..at].sum(each => each.outcome.dispute_count())
     invariant every i in 0..at { parts[i].outcome.is_listed(steps + [parts[i].step], found) }
-    invariant every path, conflict in found {
-      (old found).has(path)
-        or (steps.is_prefix_of(conflict.steps) and one_raises(parts, conflict, steps.size))
-    }
 
     spec before = found
     steps.push(part.step)
@@ -85,7 +80,8 @@ fn file(dispute: Dispute, steps: [Step], edit found: Conflicts) {
   if found.put(conflict.path, conflict) is not none { panic("no two conflicts have one path") }
 }
 
-// Builds the merged value. A conflict that has no choice keeps the original.
+// Builds the merged value. A conflict that has no choice keeps the original. `found` is only there
+// for the claims, and costs nothing.
 pub fn Outcome.build(
   self,
   edit steps: List<Step>,
@@ -133,8 +129,6 @@ fn build_fields(
 
   var fields = Fields()
   for at, part in parts {
-    invariant steps == old steps
-    invariant every i in 0..at { parts[i].is_built_in(fields, steps, found, choices) }
     invariant every name: Text {
       if fields.has(name) {
         any i in 0..at { parts[i].step.covers(name) }
@@ -152,7 +146,6 @@ fn build_fields(
       part.step.covers(name) or identical(fields.get(name), before.get(name))
     }
 
-    prove part.is_built_in(fields, steps, found, choices)
     prove every i in 0..at { parts[i].is_built_in(fields, steps, found, choices) } by {
       prove every name: Text {
         if parts[i].step.covers(name) { identical(fields.get(name), before.get(name)) }
@@ -214,6 +207,7 @@ fn build_items(
 
   var items = List<Value>()
   for done, at in order {
+    // The items so far are what the positions so far came to.
     invariant steps == old steps
       and build_in_order(parts, order, done, items, steps, found, choices)
 
@@ -250,7 +244,6 @@ fn Part.build(
   steps.push(@step)
   value = @outcome.build(edit steps, choices, found)
   _ = steps.pop()
-  proof builds_what_fits(self, value, steps, found, choices)
   value
 }
 

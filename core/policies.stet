@@ -115,10 +115,7 @@ pub fn Policies.of(declared: [Policy]) -> Policies fails BadPolicy {
   claim if succeeds { keep_tallies_apart(result.rules) }
 
   var rules = List<Rule>()
-  for done, policy in declared {
-    invariant rules.size == done and every at in 0..done { rules[at].stands_for(declared[at]) }
-    invariant agree(rules) and keep_tallies_apart(rules)
-
+  for policy in declared {
     path = policy.path()
     effect: Effect = match policy {
       :unit(_) => :treat(:unit)

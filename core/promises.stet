@@ -138,12 +138,6 @@ spec fn item_keeps_promises(
 pub proof fn identities_are_apart(a: Identity, b: Identity, keys: [Text]) {
   require is_made_of(a, keys), is_made_of(b, keys), a != b
   claim are_apart(:item(a), :item(b))
-
-  prove every item: Value { not (has_identity(item, a) and has_identity(item, b)) } by {
-    if has_identity(item, a) and has_identity(item, b) {
-      identities.has_one_identity(item, a, b, keys)
-    }
-  }
 }
 
 // Key fields are exempt from policies, and the versions agree on them, so they're taken as they
@@ -171,9 +165,4 @@ proof fn items_keep_their_keys(
       prove any part in parts { part.step == :field(key.name) }
     }
   }
-}
-
-proof fn field_steps_are_apart(a: Step, b: Step, policies: Policies) {
-  require is_step_of(a, policies), is_step_of(b, policies), a != b
-  claim are_apart(a, b)
 }

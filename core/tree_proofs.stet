@@ -261,10 +261,6 @@ pub proof fn finds_each_item(
 
   if count == 0 { return }
   spec last = parts[order[count - 1]]
-  prove not order[..count - 1].has(order[count - 1])
-  prove every at in 0..parts.size {
-    order[..count].has(at) == (order[..count - 1].has(at) or at == order[count - 1])
-  }
 
   if last.outcome.builds(none, place + [last.step], found, choices)
       and build_in_order(parts, order, count - 1, items, place, found, choices) {
@@ -276,14 +272,6 @@ pub proof fn finds_each_item(
     builds_what_fits(last, newest, place, found, choices)
     prove every at, part in parts {
       has_identity(newest, identity_in(part)) == (at == order[count - 1])
-    }
-
-    prove every part in parts {
-      identical(
-        first_with(items, identity_in(part)),
-        first_with(before, identity_in(part))
-          else if has_identity(newest, identity_in(part)) { some(newest) } else { none },
-      )
     }
   }
 }
