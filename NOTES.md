@@ -27,4 +27,5 @@
 - A set's order never conflicts: if the sides disagree, it's ours. A set that both sides changed loses any repeats.
 - Two different policies whose paths could match one place are refused, and so are a field in two different units, a tally inside a unit, and `[]` on a list that isn't keyed. Any other policy inside a unit has no effect.
 - A value of the caller's own has to keep an item's key, or have only a unit's fields. It isn't checked otherwise. The root can't be removed.
+- Conflicts are listed in the order of our fields and items, and then of those that only theirs has. That may not be the merged list's order.
 - Settling a conflict again replaces the earlier choice.

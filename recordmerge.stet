@@ -81,7 +81,8 @@ pub fn merge(original: Value, ours: Value, theirs: Value, policies: Policies) ->
   Merge { outcome, found, choices: Map(), versions: proof_only(versions) }
 }
 
-// Returns the conflicts that are still open, in the order of the merged tree.
+// Returns the conflicts that are still open. They follow the order of our fields and items, and
+// then of those that only they have.
 pub fn Merge.conflicts(self) -> List<Conflict> {
   claim every path, conflict in @found {
     if @is_open(path) {

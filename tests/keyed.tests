@@ -67,6 +67,17 @@ test "different moves are a conflict about the order alone" {
   expect merged.finish() == value(`[{"id": 2}, {"id": 1}, {"id": 3, "a": 1}, {"id": 4}]`)
 }
 
+test "conflicts are listed in our order, even where the merged list has theirs" {
+  merged = by_id(
+    `[{"id": 0}, {"id": 1}, {"id": 2}]`,
+    `[{"id": 1, "a": 1}, {"id": 2, "a": 1}]`,
+    `[{"id": 0, "a": 2}, {"id": 2, "a": 2}, {"id": 1, "a": 2}]`,
+  )
+
+  expect merged.draft() == value(`[{"id": 0}, {"id": 2}, {"id": 1}]`)
+  expect open_paths(merged) == ["[id=1].a", "[id=2].a", "[id=0]"]
+}
+
 test "policies reach inside items, but leave their keys alone" {
   added = `[{"id": 7, "n": 1}]`
   expect by_id(`[]`, added, added, [:tally("[].*")]).finish() == value(`[{"id": 7, "n": 2}]`)
