@@ -61,15 +61,30 @@ A `Conflict` has a `path` such as `phones[id=2].number` or `billing.(plan,price)
 NOTES.md has the finer rules. Time grows with a tree's size times its depth. Reading, merging and settling 100,000 items with a conflict in each takes about a second.
 
 ## What's proved
-A merge compares the three versions, which gives a decision or a conflict for each place, and then builds the tree from those. For calls that return, this is proved of the comparison, at every depth that it goes into (core/promises.stet):
-- No field, unit or keyed item that either side has is passed over, and where only one side changed it, that side's value is taken.
-- If one side deleted a value or made it null, and the other changed it to anything else that isn't null, that's a conflict, which holds all three versions.
-- A unit is one side's whole value, or else one conflict.
+These are proved of the tree that `draft` and `finish` return, against the three values that you passed to `merge`, after any settlements. They hold at every place that the merge goes into, at any depth (core/rulings.stet and core/trees.stet):
+- Where only one side changed a value, the tree has that side's. A record or a keyed list that's merged has no field or item that neither side has, and no two items with one key.
+- If one side deleted a value or made it null, and the other changed it to anything else that isn't null, that's a conflict.
+- A unit, or a group of fields that travel together, is all from one side, or else is one conflict.
+- A set that both sides changed has each member that either added, and none that either removed. Its other members are as they were.
+- A tally that both sides changed is the original plus both changes. The proof counts in whole numbers, and scaling a decimal to one and back is only tested.
+- A conflict's place has the original while it's open, and then what was chosen.
 
-These are proved too:
-- As many conflicts are listed as the comparison found, and `conflicts()` returns just the open ones.
-- Settling records that choice for that conflict and touches no other. If it's refused, nothing changes.
-- `finish` fails exactly when a conflict is open.
-- A tally's total is the original plus both changes, once the three are scaled to whole numbers.
+The first two are proved again in words that don't use the policies, for any path that's made of fields' names and that no conflict covers (core/harm.stet).
 
-The rest is only tested: finding the policy for a path, gathering a unit's fields, finding items by their keys, building the tree from the decisions and choices, which choices are refused, sets, order, scaling decimals, JSON, and that there are no needless conflicts. Besides examples, tests/model.tests checks whole merges of random profiles against a separate model, after each settlement. That no two conflicts share a path is checked on every call.
+Of conflicts and settling, it's proved that:
+- `conflicts()` lists each open conflict once, with its own place's steps, path, kind and three versions. It lists none that the rules above and the table of kinds don't call for. Of an `:order` conflict, it's only proved that its steps and path are those of a keyed list that both sides changed.
+- Settling one changes nothing in the tree outside its own place, and no other conflict or choice. Other items stay in their order, and settling an order keeps the same items (core/one_place.stet). The order of a record's fields isn't covered.
+- A choice is refused only if there's no such conflict, or if it would remove the root, reach outside a unit's fields, lose an item's key or settle an order by something other than a version. Those are always refused, and then nothing changes.
+- `finish` fails exactly when a conflict is open, and otherwise returns the draft.
+- No choice that was accepted makes `draft` panic, apart from running out of stack or a panic in std's code that writes a number.
+
+Of policies, it's proved that each step down the tree keeps just those whose paths match it, that the one that's left for a place is the one that's used, and that key fields are exempt. `Policies.of` keeps each policy that it's given, and never accepts two that contradict each other or a tally inside a unit.
+
+**Where the proofs stop.** They're about calls that return, and `merge` isn't proved never to panic. That no two conflicts share a path is checked on every call. These are only tested:
+- The order of a keyed list or a set, when there's an `:order` conflict, and the versions that it shows.
+- That a merged set has no repeats, and the order in which conflicts are listed.
+- How a policy's path is parsed, and how a conflict's path is spelled.
+- That `Policies.of` accepts good policies, and refuses `[]` on a list that isn't keyed. Which reason a refused policy or choice is given.
+- Scaling decimals, and JSON.
+
+Besides examples, two separate models check whole merges after each settlement. tests/model.tests uses random profiles. tests/any_policies.tests uses random policies, values that don't suit them, and every kind of choice.
