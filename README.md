@@ -62,14 +62,15 @@ NOTES.md has the finer rules. Time grows with a tree's size times its depth. Rea
 
 ## What's proved
 These are proved of the tree that `draft` and `finish` return, against the three values that you passed to `merge`, after any settlements. They hold at every place that the merge goes into, at any depth (core/rulings.stet and core/trees.stet):
-- Where only one side changed a value, the tree has that side's. A record or a keyed list that's merged has no field or item that neither side has, and no two items with one key.
+- Where only one side changed a value, the tree has that side's.
 - If one side deleted a value or made it null, and the other changed it to anything else that isn't null, that's a conflict.
 - A unit, or a group of fields that travel together, is all from one side, or else is one conflict.
-- A set that both sides changed has each member that either added, and none that either removed. Its other members are as they were.
-- A tally that both sides changed is the original plus both changes. The proof counts in whole numbers, and scaling a decimal to one and back is only tested.
+- Outside a conflict, a record or a keyed list has no field or item that neither side has. A list that's merged item by item never has two with one key.
+- A set that both sides changed and kept is a misfit, or else has each member that either added, and none that either removed. Its other members are as they were.
+- A tally that both sides changed and kept is a misfit, or else is the original plus both changes. The proof counts in whole numbers, and scaling a decimal to one and back is only tested.
 - A conflict's place has the original while it's open, and then what was chosen.
 
-The first two are proved again in words that don't use the policies, for any path that's made of fields' names and that no conflict covers (core/harm.stet).
+A value is a misfit only if a version doesn't suit its policy. The first two rules are proved again in words that don't use the policies, for any path that's made of fields' names and that no conflict covers (core/harm.stet).
 
 Of conflicts and settling, it's proved that:
 - `conflicts()` lists each open conflict once, with its own place's steps, path, kind and three versions. It lists none that the rules above and the table of kinds don't call for. Of an `:order` conflict, it's only proved that its steps and path are those of a keyed list that both sides changed.
