@@ -15,6 +15,11 @@ test "a malformed pattern is refused" {
     is none
 }
 
+test "so is a name with half a surrogate pair, which would match some other field" {
+  expect parse(`a."\ud83d"`) is none
+  expect parse(`"\ud83d\ude00"`) == [:field("😀")]
+}
+
 test "any fields' path can be used as their pattern" (names: List<Text>) {
   path = locations.path_of(names.map(name => locations.Step.field(name)))
   expect parse(path) == names.map(name => Segment.field(name))

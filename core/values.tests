@@ -21,6 +21,12 @@ test "JSON that can't be kept exactly is refused" {
   expect Value.from_json(source) fails json.Error { .. }
 }
 
+// JavaScript writes these for text that was cut inside an emoji. A Text can't hold one.
+test "so is half a surrogate pair, which would make different texts read alike" {
+  source = each(`"Ada \ud83d"`, `[{"id": "\ud83e"}]`, `{"\ude00": 1}`)
+  expect Value.from_json(source) fails json.Error { .. }
+}
+
 test "the caller chooses how deep JSON may be" {
   deep = "[".repeat(150) + "]".repeat(150)
   expect Value.from_json(deep) fails json.Error { .. }
