@@ -27,6 +27,36 @@ test "so is half a surrogate pair, which would make different texts read alike" 
   expect Value.from_json(source) fails json.Error { .. }
 }
 
+// Pieces of a JSON string. Only a high half that's right before a low half makes a character.
+table Piece | written: Str {
+  letter    | "u"
+  accent    | `\u00e9`
+  zero      | `\u0000`
+  unknown   | `\ufffd`
+  quote     | `\"`
+  backslash | `\\`
+  digits    | "ud83d"
+  high_half | `\uD83D`
+  low_half  | `\ude00`
+}
+
+// `json.normalize` gives two texts one spelling just if they have exactly the same value.
+test "whatever JSON is read keeps its exact value, and only a lone half is refused" (
+  pieces: List<Piece>,
+  digits: Int,
+  exponent: i16,
+) {
+  inside = pieces.map(piece => piece.written).join("")
+  text = "\"{inside}\""
+  source = each(text, "[{digits}e{exponent}, {text}]", "\{{text}: {digits}.50}")
+  unpaired = inside.replace(`\uD83D\ude00`, "")
+  if unpaired.contains(`\uD83D`) or unpaired.contains(`\ude00`) {
+    expect Value.from_json(source) fails json.Error { .. }
+  } else {
+    expect json.normalize(Value.from_json(source).json()) == json.normalize(source)
+  }
+}
+
 test "the caller chooses how deep JSON may be" {
   deep = "[".repeat(150) + "]".repeat(150)
   expect Value.from_json(deep) fails json.Error { .. }
