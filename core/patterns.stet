@@ -36,7 +36,9 @@ fn parse_name(edit input: scan.Scanner) -> Text? {
     _ = try input.next()
   }
 
-  json.unquote(input.text_since(start))
+  // No field has half a surrogate pair in its name, and `unquote` would make it U+FFFD.
+  quoted = input.text_since(start)
+  if json.has_lone_surrogate(quoted) { none } else { json.unquote(quoted) }
 }
 
 // What a pattern means: it has one segment for each step from the root to the place.

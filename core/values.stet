@@ -222,7 +222,13 @@ const max_places = 1 << 55
 // `options` holds the JSON reader's limits, such as how deeply the text may be nested.
 pub fn Value.from_json(source: Str, options: json.Options = json.Options {}) -> Value
     fails json.Error {
-  read_node(json.parse_with(source, options).root())
+  document = json.parse_with(source, options)
+  root = document.root()
+
+  // The reader takes each half as U+FFFD, so different texts would pass for the same one. `json`
+  // keeps the halves, and leaves out any comments.
+  if json.has_lone_surrogate(root.json()) { fail root.error("has half a surrogate pair") }
+  read_node(root)
 }
 
 fn read_node(node: json.Node) -> Value fails json.Error {

@@ -27,6 +27,11 @@ test "so is half a surrogate pair, which would make different texts read alike" 
   expect Value.from_json(source) fails json.Error { .. }
 }
 
+test "a half in a comment does no harm, and a caller can choose to lose the others" {
+  expect Value.from_json(`/* \ud83d */ 1`, json.Options { allow_comments: true }).json() == "1"
+  expect Value.of(json.decode<json.Tree>(`"\ud83d"`)) == Value.from_json(`"\ufffd"`)
+}
+
 // Pieces of a JSON string. Only a high half that's right before a low half makes a character.
 table Piece | written: Str {
   letter    | "u"
