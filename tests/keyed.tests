@@ -118,3 +118,16 @@ test "a keyed list needs a key, and a policy for items needs a keyed list" {
     ..,
   }
 }
+
+test "a policy that leaves out a keyed list's brackets is refused, and not ignored" {
+  keyed = Policy.keyed("homes", ["id"])
+  slip = each(
+    Policy.together("homes", ["street", "city"]),
+    Policy.unit("homes.address"),
+    Policy.unit("homes.*"),
+    Policy.tally("homes.visits"),
+  )
+
+  expect Policies.of([keyed, slip]) fails BadPolicy { .. }
+  expect Policies.of([slip, keyed]) fails BadPolicy { .. }
+}
