@@ -25,7 +25,8 @@
 - An added item stays after the item that it followed, or at the start or the end if it was added there. Where both sides added to one gap, ours comes first.
 - An item that both sides added is an order conflict, unless they agree on the order of all the items that both have.
 - A set's order never conflicts: if the sides disagree, it's ours. A set that both sides changed loses any repeats.
-- Two different policies whose paths could match one place are refused, and so are a field in two different units, a tally inside a unit, and `[]` on a list that isn't keyed. Any other policy inside a unit has no effect.
+- Two different policies other than `:together` are refused if their paths could match one place, and so is a field in two different groups. The same names in another order count as different. A tally inside a unit is refused, and any other policy there has no effect.
+- A policy is refused if the others leave it no place to apply: `[]` on a list that isn't keyed, or fields of what's always a keyed list, a set or a tally. So with `homes` keyed, `homes.address` is refused, and `*.address` is accepted but doesn't reach the homes.
 - A value of the caller's own has to keep an item's key, or have only a unit's fields. It isn't checked otherwise. The root can't be removed.
 - Conflicts are listed in the order of our fields and items, and then of those that only theirs has. That may not be the merged list's order.
 - Settling a conflict again replaces the earlier choice.

@@ -97,3 +97,15 @@ pub fn encloses(outer: [Segment], inner: [Segment]) -> Bool {
 
   true
 }
+
+// Whether every place that matches `inner` is at or inside one that matches `outer`.
+pub fn always_encloses(outer: [Segment], inner: [Segment]) -> Bool {
+  if outer.size > inner.size { return false }
+  for at, segment in outer {
+    if segment != inner[at] and not (segment is :any_field and inner[at] is :field(_)) {
+      return false
+    }
+  }
+
+  true
+}

@@ -22,6 +22,7 @@ pub table PolicyProblem | reason: Str {
   tally_in_unit         | "a tally mixes both sides' changes, so it can't be part of a unit"
   no_key                | "a keyed list needs at least one key field"
   not_keyed             | "it's for the items of a list that isn't keyed"
+  not_a_record          | "it's for the fields of a list or a tally. A keyed list's items need []"
 }
 
 pub data BadPolicy { path: Text, problem: PolicyProblem }
@@ -140,6 +141,10 @@ pub fn Policies.of(declared: [Policy]) -> Policies fails BadPolicy {
     fail BadPolicy { path: declared[at].path(), problem: :not_keyed }
   }
 
+  if rules.find_where(rule => rules.any(outer => outer.shuts_out(rule))) is some(at) {
+    fail BadPolicy { path: declared[at].path(), problem: :not_a_record }
+  }
+
   Policies { rules }
 }
 
@@ -161,6 +166,18 @@ fn can_reach(pattern: Pattern, rules: [Rule]) -> Bool {
   }
 
   true
+}
+
+// Whether this rule says that there's a list or a number wherever the other one needs a record. The
+// other would silently do nothing, as `homes.address` would in place of `homes[].address`.
+fn Rule.shuts_out(self, other: Rule) -> Bool {
+  if @effect is not :treat(:keyed(_) | :set | :tally) { return false }
+  needs_record = match other.pattern.get(@pattern.size) {
+    some(next) => next is not :any_item
+    none => other.effect is :tie(_)
+  }
+
+  needs_record and patterns.always_encloses(@pattern, other.pattern)
 }
 
 // With clashes refused, the order in which policies are declared makes no difference.

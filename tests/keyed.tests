@@ -128,6 +128,6 @@ test "a policy that leaves out a keyed list's brackets is refused, and not ignor
     Policy.tally("homes.visits"),
   )
 
-  expect Policies.of([keyed, slip]) fails BadPolicy { .. }
-  expect Policies.of([slip, keyed]) fails BadPolicy { .. }
+  expect Policies.of([keyed, slip]) fails BadPolicy { problem: :not_a_record, .. }
+  expect Policies.of([slip, keyed]) fails BadPolicy { problem: :not_a_record, .. }
 }
