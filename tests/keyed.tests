@@ -131,3 +131,24 @@ test "a policy that leaves out a keyed list's brackets is refused, and not ignor
   expect Policies.of([keyed, slip]) fails BadPolicy { problem: :not_a_record, .. }
   expect Policies.of([slip, keyed]) fails BadPolicy { problem: :not_a_record, .. }
 }
+
+test "an added item stays after the one that it followed, though the next one is deleted" {
+  merged = by_id(
+    `[{"id": 1}, {"id": 2}, {"id": 3}]`,
+    `[{"id": 1}, {"id": 2}, {"id": 9}, {"id": 3}]`,
+    `[{"id": 2}, {"id": 1}]`,
+  )
+
+  expect merged.finish() == value(`[{"id": 2}, {"id": 9}, {"id": 1}]`)
+}
+
+test "it also stays after one that both sides added, if the original's order is chosen" {
+  var merged = by_id(
+    `[{"id": 1}, {"id": 2}]`,
+    `[{"id": 1}, {"id": 2}, {"id": 8}]`,
+    `[{"id": 1}, {"id": 8}, {"id": 9}, {"id": 2}]`,
+  )
+
+  merged.settle("", :original)
+  expect merged.finish() == value(`[{"id": 1}, {"id": 2}, {"id": 8}, {"id": 9}]`)
+}

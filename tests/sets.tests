@@ -18,6 +18,11 @@ test "its order never conflicts" {
     == value(`[2, 1, 3]`)
 }
 
+test "an added member stays after the one that it followed, though the next one is removed" {
+  expect merge_json(`[1, 2, 3]`, `[1, 2, 9, 3]`, `[2, 1]`, [:set("")]).finish()
+    == value(`[2, 9, 1]`)
+}
+
 test "deleting the whole set conflicts with changing it" {
   expect open_paths(merge_json(`{"s": [1]}`, `{}`, `{"s": [1, 2]}`, [:set("s")])) == ["s"]
 }
