@@ -193,18 +193,19 @@ fn compare_items(
 
   prove are_sound(parts)
 
-  var orders = Orders {
-    original: positions(original_items, items),
-    ours: positions(our_items, items),
-    theirs: positions(their_items, items),
-  }
-
+  (our_order, their_order) = (positions(our_items, items), positions(their_items, items))
   prove every at in 0..parts.size {
     our_items.has(items.key_at(at)) or their_items.has(items.key_at(at))
   }
 
-  prove every at in 0..parts.size { orders.ours.has(at) or orders.theirs.has(at) }
-  orders.drop(at => parts[at].outcome is :decided(none))
+  prove every at in 0..parts.size { our_order.has(at) or their_order.has(at) }
+  orders = Orders.of(
+    positions(original_items, items),
+    our_order,
+    their_order,
+    at => parts[at].outcome is :decided(none),
+  )
+
   prove has_places_for(orders, parts)
   lead: Lead = if orders.lead() is some(version) {
     :decided(version)

@@ -1,8 +1,38 @@
 // Merges the order of a list's items. An item is shared if both sides have it. One version leads,
 // which means that it sets the order of the shared items, and the others are fitted in among them.
 
-// Each Set has one version's items, in that version's order.
-pub data Orders<K: Key + Copy + Owned> { original: Set<K>, ours: Set<K>, theirs: Set<K> }
+// Each of the first three Sets has one version's items, in that version's order. `appended` has the
+// items that a side added at its end, which can't be told once the dropped ones are left out.
+pub data Orders<K: Key + Copy + Owned> {
+  original: Set<K>,
+  ours: Set<K>,
+  theirs: Set<K>,
+  appended: Set<K>,
+}
+
+// Leaves out the items that the merge drops, so that they don't affect where the others go.
+pub fn Orders.of(
+  take original: Set<K>,
+  ours: Set<K>,
+  theirs: Set<K>,
+  is_dropped: fn(K) -> Bool,
+) -> Orders<K> {
+  claim ours.has_all(result.ours) and theirs.has_all(result.theirs)
+  claim every item in ours { result.ours.has(item) != is_dropped(item) }
+  claim every item in theirs { result.theirs.has(item) != is_dropped(item) }
+
+  appended = Set.of(added_at_end(ours, original) + added_at_end(theirs, original))
+  var orders = Orders { original, ours, theirs, appended }
+  orders.ours.retain(item => not is_dropped(item))
+  orders.theirs.retain(item => not is_dropped(item))
+  orders
+}
+
+fn added_at_end<K: Key + Copy + Owned>(side: Set<K>, original: Set<K>) -> List<K> {
+  items = side.keys()
+  last_kept = items.find_last_where(item => original.has(item)) else return items
+  copy items[last_kept + 1..]
+}
 
 pub type Version = original | ours | theirs
 
@@ -38,22 +68,38 @@ pub fn Orders.lead(self) -> Version? {
 // An item's place is the shared item that it comes after, and then its rank within that gap.
 data Placed<K: Owned> { item: K, after: Int, rank: Int }
 
-// Removes items that the merge drops, so that they don't affect where the others go.
-pub fn Orders.drop(edit self, is_dropped: fn(K) -> Bool) {
-  claim (old @ours).has_all(@ours) and (old @theirs).has_all(@theirs)
-  claim every item in old @ours { is_dropped(item) or @ours.has(item) }
-  claim every item in old @theirs { is_dropped(item) or @theirs.has(item) }
-
-  @ours.retain(item => not is_dropped(item))
-  @theirs.retain(item => not is_dropped(item))
-}
-
 // Returns each item that either side has, once.
 pub fn Orders.arranged(self, lead: Version) -> List<K> {
   claim every item: K { result.has(item) == (@ours.has(item) or @theirs.has(item)) }
   claim result.all_distinct(item => item)
 
-  anchors = Set.of(@shared(lead))
+  anchors = @anchors(lead)
+  (our_others, their_others) = (@fit_in(@ours, anchors), @fit_in(@theirs, anchors))
+  proof joins_placed(our_others, their_others)
+  interleaved(anchors, our_others + their_others)
+}
+
+// Returns all the shared items, in the order that this version gives them.
+fn Orders.anchors(self, lead: Version) -> Set<K> {
+  claim every item: K { result.has(item) == (@ours.has(item) and @theirs.has(item)) }
+
+  led = Set.of(@shared(lead))
+  if lead is not :original { return led }
+
+  // The original lacks the items that both sides added, so those go where ours has them.
+  Set.of(interleaved(led, @fit_in(Set.of(@shared(:ours)), led)))
+}
+
+// Returns the anchors in their order, with each of the others in its place among them.
+fn interleaved<K: Key + Copy + Owned>(anchors: Set<K>, others: [Placed<K>]) -> List<K> {
+  proved require others.all_distinct(each => each.item)
+  proved require every each in others { not anchors.has(each.item) }
+  claim every item: K {
+    result.has(item) == (anchors.has(item) or is_placed(others, item))
+  }
+
+  claim result.all_distinct(item => item)
+
   var placed = List<Placed<K>>()
   for at, item in anchors.keys() {
     invariant placed.size == at and every i in 0..at { placed[i].item == anchors.key_at(i) }
@@ -61,19 +107,9 @@ pub fn Orders.arranged(self, lead: Version) -> List<K> {
     placed.push(Placed { item, after: at, rank: -1 })
   }
 
-  our_others = @fit_in(@ours, anchors)
-  proof joins_placed(placed, our_others)
-  placed.append(our_others)
-  prove every item: K { is_placed(placed, item) == @ours.has(item) }
-
-  // If the original leads, an item that both sides added is no anchor, and goes where ours has it.
-  their_others = @fit_in(@theirs, anchors).filter(each => not @ours.has(each.item))
-  prove every item: K {
-    is_placed(their_others, item) == (@theirs.has(item) and not @ours.has(item))
-  }
-
-  proof joins_placed(placed, their_others)
-  placed.append(their_others)
+  prove every item: K { is_placed(placed, item) == anchors.has(item) }
+  proof joins_placed(placed, others)
+  placed.extend(others)
 
   spec unsorted = placed
   placed.sort_by(each => (each.after, each.rank))
@@ -112,9 +148,12 @@ fn Orders.fit_in(self, side: Set<K>, anchors: Set<K>) -> List<Placed<K>> {
 
     if anchors.position(item) is some(at) {
       anchors_left -= 1
-      after = if anchors_left == 0 { anchors.size } else { at }
+      after = at
       rank = -1
     } else {
+      // Past the last anchor, an item that was added mid-list still stays with the one before it.
+      if anchors_left == 0 and (@appended.has(item) or @original.has(item)) { after = anchors.size }
+
       // Items that only one side kept go back in the original's order, where they share a gap.
       if @original.position(item) is some(at) { rank = max(rank, at) }
       placed.push(Placed { item, after, rank })

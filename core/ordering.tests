@@ -1,9 +1,6 @@
 fn letters(original: Str, ours: Str, theirs: Str) -> Orders<Char> {
-  Orders {
-    original: Set.of(original.char_list()),
-    ours: Set.of(ours.char_list()),
-    theirs: Set.of(theirs.char_list()),
-  }
+  (before, our_items, their_items) = (original.char_list(), ours.char_list(), theirs.char_list())
+  Orders.of(Set.of(before), Set.of(our_items), Set.of(their_items), _ => false)
 }
 
 test "one side's moves and both sides' additions are kept" {
@@ -34,7 +31,7 @@ test "no item is lost or repeated, and a side that leads keeps its whole order" 
   theirs: List<Item>,
   lead: Version,
 ) {
-  orders = Orders { original: Set.of(original), ours: Set.of(ours), theirs: Set.of(theirs) }
+  orders = Orders.of(Set.of(original), Set.of(ours), Set.of(theirs), _ => false)
   arranged = orders.arranged(lead)
   expect Set.of(arranged) == Set.of(ours + theirs) and arranged.size == Set.of(arranged).size
   if lead is :ours {
@@ -68,7 +65,7 @@ test "an added item stays after the one that it followed, or at the start or the
         at = items.find(added) else continue
         followed = items[..at].filter(item => shared.has(item))
         follows = arranged[..try arranged.find(added)].filter(item => shared.has(item))
-        if followed.size == shared.size {
+        if at == items.size - 1 {
           expect follows == shared
         } else {
           expect follows.last() == followed.last()

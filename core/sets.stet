@@ -36,14 +36,11 @@ pub fn merge_set(original: read Value?, ours: Value, theirs: Value) -> Value? {
   claim (result is not none) == (is_set(original) and is_set(ours) and is_set(theirs))
   claim result is none or has_both_memberships(result, original, ours, theirs)
 
-  var orders = Orders {
-    original: try members_of(try values.items_of(original)),
-    ours: try members_of(try values.items_of(ours)),
-    theirs: try members_of(try values.items_of(theirs)),
-  }
-
-  removed = orders.original.difference(orders.ours.intersection(orders.theirs))
-  orders.drop(member => removed.has(member))
+  members = try members_of(try values.items_of(original))
+  our_members = try members_of(try values.items_of(ours))
+  their_members = try members_of(try values.items_of(theirs))
+  removed = members.difference(our_members.intersection(their_members))
+  orders = Orders.of(members, our_members, their_members, member => removed.has(member))
 
   // A set's order is kept where that's possible, but isn't worth a conflict.
   Value.list(orders.arranged(orders.lead() else :ours).map(member => member.value()))
