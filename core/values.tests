@@ -77,6 +77,22 @@ test "a caller's own type converts to a value and back" {
   expect Value.from_json(`{"name": 7}`).decode<Customer>() fails json.Error { .. }
 }
 
+data Folder is Json { children: List<Folder> }
+
+fn folders(levels: Int) -> Folder {
+  var folder = Folder { children: [] }
+  for _ in 1..levels { folder = Folder { children: [folder] } }
+  folder
+}
+
+test "so does a type that contains itself, unless it's too deep" {
+  expect Value.of(folders(2)).json() == `{"children":[{"children":[]}]}`
+  options = json.Options { max_depth: 10_000 }
+  expect Value.of(folders(200), options).decode<Folder>() == folders(200)
+  expect Value.of(folders(200)) fails json.Error { cause: :too_deep, .. }
+  expect Value.of(folders(2000), options) fails json.Error { cause: :too_deep, .. }
+}
+
 const samples: List<Text> = [
   `null`,
   `0`,
