@@ -22,6 +22,7 @@
 - A value that doesn't suit its policy is taken as it is if only one side changed it. If both did, it's a misfit, even if they made the same change.
 - A tally is a misfit if lining up its three versions takes more than 5,000 digits.
 - JSON is refused if it repeats a field's name, has a number whose exponent is about 2^55 or more either way, or has half a surrogate pair, such as a lone `\ud83d`. To take each half as U+FFFD, read it by `Value.of(json.decode<json.Tree>(text))`.
+- A caller's type that contains itself can be 256 levels deep in `Value.of` and `decode`, whatever the options say.
 - An added item stays after the item that it followed, or the nearest earlier one if that's deleted. One that was added at the start or the end stays there, and the end is a gap of its own. Where both sides added to one gap, ours comes first.
 - An item that both sides added is an order conflict, unless they agree on the order of all the items that both have. In the original's order, it goes where ours has it.
 - A set's order never conflicts: if the sides disagree, it's ours. A set that both sides changed loses any repeats.

@@ -297,7 +297,11 @@ pub Value is Shown {
 // Converts a value of the caller's own type, by way of its JSON.
 pub fn Value.of<T: Json>(typed: T, options: json.Options = json.Options {}) -> Value
     fails json.Error {
-  Value.from_json(json.encode(typed), options)
+  source = json.encode_deep(typed) catch TooDeep(_) {
+    fail json.Error { path: "", reason: "is nested too deeply", cause: :too_deep }
+  }
+
+  Value.from_json(source, options)
 }
 
 // Converts back to the caller's own type, which also checks that type's rules.
