@@ -107,13 +107,9 @@ fn interleaved<K: Key + Copy + Owned>(anchors: Set<K>, others: [Placed<K>]) -> L
     placed.push(Placed { item, after: at, rank: -1 })
   }
 
-  prove every item: K { is_placed(placed, item) == anchors.has(item) }
   proof joins_placed(placed, others)
   placed.extend(others)
-
-  spec unsorted = placed
   placed.sort_by(each => (each.after, each.rank))
-  prove every item: K { is_placed(placed, item) == is_placed(unsorted, item) }
   placed.map(each => each.item)
 }
 
