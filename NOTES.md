@@ -1,9 +1,12 @@
 # Notes
 
 ## Open questions about the spec
-- **Can a unit span several records?** Here a unit is one whole value, or several fields of one record. To tie `billing.country` to `tax_id`, tie `billing` to it.
+- **Can a unit span several records?** Here a unit is one whole value, or several fields of one record. To tie `billing.country` to `tax_id`, tie `billing` to it. The name "billing.country" in a `:together` is accepted, but means one field with a dot in its name, so it ties nothing.
 - **Do two equal changes to a tally both count?** They do: 5 that became 6 on each side is 7, and an item that each side added with a count of 1 has 2. So merging a save with a retry of itself counts it twice.
 - **Is moving an item an edit of it?** It isn't, so an item that one side only moved and the other deleted is deleted, with no conflict.
+- **Is changing an item's key an edit of it?** It isn't: it deletes that item and adds another. So if I change its key and they delete it, mine stays with no conflict. If we both give it the same new key, its tallies double, and 5 becomes 10.
+- **Should both sides adding the same item stand in the way of one side's reordering?** It does. If `a b` becomes `a b x` and `b a x`, a keyed list has an order conflict, and a set takes our order without a word.
+- **Should text that was cut inside an emoji stop a merge?** It does, since its JSON can't be read exactly. The alternative is to change the half to U+FFFD, which can make two ids one.
 
 ## Rules that must always hold
 1. A change that only I made is in the result, unless it's part of a conflict that I'm told about.
@@ -17,7 +20,7 @@
 - A record that both sides added, or an item that both added with one key, is merged field by field.
 - A tally, set or keyed list that's missing or null in the original starts from zero or empty.
 - Making a value null conflicts with the other side's edit of it, and its kind is `:both_changed`.
-- Changing an item's key deletes that item and adds another. A null key is no key, so its list is a misfit.
+- A null key is no key, so its list is a misfit.
 - An item's key fields are exempt from policies, so `[].*` never adds up an id.
 - A value that doesn't suit its policy is taken as it is if only one side changed it. If both did, it's a misfit, even if they made the same change.
 - A tally is a misfit if lining up its three versions takes more than 5,000 digits.

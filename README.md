@@ -39,7 +39,7 @@ With no policy, a record is merged field by field, and anything else, a list inc
 | `:unit("address")` | The value conflicts as a whole, unless the two changes are the same. |
 | `:together("billing", ["plan", "price"])` | These fields of the record are a unit, and its others are merged as usual. |
 
-In a path, dots join fields, `*` is any field and `[]` is any item of a keyed list, as in `orders[].counts.*`. The root is `""`. A name that's empty or has any of `.,*="[]()` goes in JSON's quotes. `Policies.of` fails with `BadPolicy` if a path is malformed or the policies contradict each other. One `Policies` serves any number of merges.
+In a path, dots join fields, `*` is any field and `[]` is any item of a keyed list, as in `orders[].counts.*`. The root is `""`. A name that's empty or has any of `.,*="[]()` goes in JSON's quotes. `Policies.of` fails with `BadPolicy` if a path is malformed or the policies contradict each other, as `phones.number` does when `phones` is keyed. It can't know your data, so a misspelled name matches nothing. The names in `:keyed` and `:together` are single fields, not paths. One `Policies` serves any number of merges.
 
 ## Conflicts
 A `Conflict` has a `path` such as `phones[id=2].number` or `billing.(plan,price)`, the same as `steps`, the `original`, `ours` and `theirs` values (none where there's nothing), and a `kind`:
@@ -62,7 +62,7 @@ NOTES.md has the finer rules. Time grows with a tree's size times its depth. Rea
 
 ## What's proved
 These are proved of the tree that `draft` and `finish` return, against the three values that you passed to `merge`, after any settlements. They hold at every place that the merge goes into, at any depth (core/rulings.stet and core/trees.stet):
-- Where only one side changed a value, the tree has that side's.
+- Where only one side changed a value, the tree has that side's. Moving an item doesn't count as changing it.
 - If one side deleted a value or made it null, and the other changed it to anything else that isn't null, that's a conflict.
 - A unit, or a group of fields that travel together, is all from one side, or else is one conflict.
 - Outside a conflict, a record or a keyed list has no field or item that neither side has. A list that's merged item by item never has two with one key.
@@ -79,13 +79,13 @@ Of conflicts and settling, it's proved that:
 - `finish` fails exactly when a conflict is open, and otherwise returns the draft.
 - No choice that was accepted makes `draft` panic, apart from running out of stack or a panic in std's code that writes a number.
 
-Of policies, it's proved that each step down the tree keeps just those whose paths match it, that the one that's left for a place is the one that's used, and that key fields are exempt. `Policies.of` keeps each policy that it's given, and never accepts two that contradict each other or a tally inside a unit.
+Of policies, it's proved that each step down the tree keeps just those whose paths match it, that the one that's left for a place is the one that's used, and that key fields are exempt. `Policies.of` keeps each policy that it's given, and never accepts two ways to merge one place, a field in two different groups, or a tally inside a unit.
 
-**Where the proofs stop.** They're about calls that return, and `merge` isn't proved never to panic. That no two conflicts share a path is checked on every call. These are only tested:
-- The order of a keyed list or a set, when there's an `:order` conflict, and the versions that it shows.
+**Where the proofs stop.** They're about calls that return, and `merge` isn't proved never to panic. A tree that's built in code with tens of thousands of levels can use up the stack. That no two conflicts share a path is checked on every call. These are only tested:
+- The order of a keyed list or a set, including that one side's reordering is kept and where added items go. Also when there's an `:order` conflict, and the versions that it shows.
 - That a merged set has no repeats, and the order in which conflicts are listed.
 - How a policy's path is parsed, and how a conflict's path is spelled.
-- That `Policies.of` accepts good policies, and refuses `[]` on a list that isn't keyed. Which reason a refused policy or choice is given.
+- That `Policies.of` accepts good policies, and refuses one that has no place to apply, such as `[]` on a list that isn't keyed. Which reason a refused policy or choice is given.
 - Scaling decimals, and JSON.
 
-Besides examples, two separate models check whole merges after each settlement. tests/model.tests uses random profiles. tests/any_policies.tests uses random policies, values that don't suit them, and every kind of choice.
+Besides examples, two separate models check whole merges after each settlement. tests/model.tests uses random profiles. tests/any_policies.tests uses random policies, values that don't suit them, and every kind of choice. tests/added_items.tests checks where added items go, and tests/declaring.tests that an accepted policy has its effect.
