@@ -158,6 +158,8 @@ pub proof fn builds_what_is_ruled(
       }
     } by {
       if part.step is :item(identity) {
+        prove identity_in(part) == identity and place + [part.step] == place + [:item(identity)]
+        prove is_outcome_of(part.outcome, versions.at(:item(identity)))
         builds_what_is_ruled(
           part.outcome,
           item_at(tree, identity),
