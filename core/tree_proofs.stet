@@ -277,3 +277,19 @@ pub proof fn finds_each_item(
     }
   }
 }
+
+// If both sides changed an item's key from `before` to `after`, nothing in it is added up.
+pub proof fn renaming_adds_nothing_up(list: Versions, before: Identity, after: Identity) {
+  require list.ruling() is :by_item(keys) and is_made_of(before, keys) and is_made_of(after, keys)
+  require item_at(list.original, before) is not none, item_at(list.original, after) is none
+  require item_at(list.ours, before) is none, item_at(list.theirs, before) is none
+  claim every steps: List<Step> { not is_added_up(list.at(:item(after)), steps) }
+}
+
+// Whether the place that these steps lead to gets the sum of the two sides' changes.
+spec fn is_added_up(versions: Versions, steps: [Step]) -> Bool {
+  decreases steps.size
+
+  step = steps.first() else return versions.ruling() is :add_changes
+  is_added_up(versions.at(step), steps[1..])
+}

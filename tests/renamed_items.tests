@@ -1,0 +1,120 @@
+// Plays out two people's edits of nested stock lists, and so knows what a merge can't: which items
+// were only given a new key, and what each count should really come to.
+
+import random
+import recordmerge { Number, Policies, Policy, Value, merge }
+import ./helpers { open_paths }
+
+// An item's `lots` are a list of items too.
+const levels = 3
+
+fn stock_policies() -> Policies {
+  var declared = List<Policy>()
+  for level in 0..levels {
+    list = "[].lots".repeat(level)
+    declared.append([:keyed(list, ["sku"]), :tally("{list}[].count"), :tally("{list}[].bins.*")])
+  }
+
+  Policies.of(declared)
+}
+
+// What both sides did to an item, unless the name says that just one did.
+type Fate = kept | renamed | added | deleted | deleted_by_us | deleted_by_them
+
+// One place in each version, and in the result that has just what both sides added or took away.
+data Story<T: Owned> { original: T, ours: T, theirs: T, truth: T }
+
+// `in_doubt` has the true count of each tally that the three versions can't account for.
+type Author { rng: random.Rng, in_doubt: Map<Text, Value> = Map() }
+
+fn number(n: Int) -> Value { :number(Number.of_int(n)) }
+
+fn item(sku: Str, count: Value, bin: Value, lots: Value) -> Value {
+  bins = Value.record(Map.of_pairs([("north", bin)]))
+  :record(Map.of_pairs([
+    ("sku", Value.text(sku)),
+    ("count", count),
+    ("bins", bins),
+    ("lots", lots),
+  ]))
+}
+
+fn Author.tally(edit self, path: Str, is_new: Bool, is_in_doubt: Bool) -> Story<Value> {
+  start = if is_new { 0 } else { @rng.below(9) }
+  our_change = @rng.below(3) - 1
+  their_change = @rng.below(3) - 1
+  truth = number(start + our_change + their_change)
+  if is_in_doubt { @in_doubt[path] = truth }
+  Story {
+    original: number(start),
+    ours: number(start + our_change),
+    theirs: number(start + their_change),
+    truth,
+  }
+}
+
+// `is_new` says that the list is inside an item that both sides really added.
+fn Author.list(edit self, path: Str, level: Int, is_new: Bool, is_in_doubt: Bool) -> Story<Value> {
+  size = if level < levels { @rng.below(4) } else { 0 }
+  fates =
+    List.filled_by(size, _ => if is_new { :added } else { Fate.all[@rng.below(Fate.all.size)] })
+  has_lost_a_key = fates.has(:renamed) or fates.has(:deleted)
+  var story = Story<List<Value>> { original: [], ours: [], theirs: [], truth: [] }
+  for at, fate in fates {
+    old_sku = "A{at}"
+    if fate is (:deleted | :deleted_by_us | :deleted_by_them) {
+      unedited = item(old_sku, number(5), number(3), :list([]))
+      story.original.push(unedited)
+      if fate is :deleted_by_them { story.ours.push(unedited) }
+      if fate is :deleted_by_us { story.theirs.push(unedited) }
+      continue
+    }
+
+    sku = if fate is :kept { old_sku } else { "B{at}" }
+    place = "{path}[sku=\"{sku}\"]"
+    is_added = fate is :added
+    may_be_renamed = is_in_doubt or (has_lost_a_key and fate is not :kept)
+    count = @tally("{place}.count", is_added, may_be_renamed)
+    bin = @tally("{place}.bins.north", is_added, may_be_renamed)
+    lots = @list("{place}.lots", level + 1, is_added, may_be_renamed)
+    if not is_added {
+      story.original.push(item(old_sku, count.original, bin.original, lots.original))
+    }
+
+    story.ours.push(item(sku, count.ours, bin.ours, lots.ours))
+    story.theirs.push(item(sku, count.theirs, bin.theirs, lots.theirs))
+    story.truth.push(item(sku, count.truth, bin.truth, lots.truth))
+  }
+
+  Story {
+    original: Value.list(story.original),
+    ours: Value.list(story.ours),
+    theirs: Value.list(story.theirs),
+    truth: Value.list(story.truth),
+  }
+}
+
+fn run_case(seed: u64) {
+  var author = Author { rng: random.new(seed) }
+  story = author.list("", 0, is_new: false, is_in_doubt: false)
+  var merged = merge(story.original, story.ours, story.theirs, stock_policies())
+  asked = open_paths(merged)
+  for conflict in merged.conflicts() {
+    expect conflict.kind == :both_changed and conflict.original is none
+    truth = author.in_doubt.get(conflict.path) else panic("{conflict.path} isn't in doubt")
+    merged.settle(conflict.path, :value(truth))
+  }
+
+  expect merged.finish() == story.truth
+  expect Set.of(asked) == Set.of(author.in_doubt.keys())
+}
+
+test "a tally has just what was added or taken away, or else is in doubt and is asked about" (
+  seed: u64,
+) {
+  run_case(seed)
+}
+
+test "it does in fixed cases too" {
+  for seed in 0..1000 { run_case(u64(seed)) }
+}
