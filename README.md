@@ -41,12 +41,14 @@ With no policy, a record is merged field by field, and anything else, a list inc
 
 In a path, dots join fields, `*` is any field and `[]` is any item of a keyed list, as in `orders[].counts.*`. The root is `""`. A name that's empty or has any of `.,*="[]()` goes in JSON's quotes. `Policies.of` fails with `BadPolicy` if a path is malformed or the policies contradict each other, as `phones.number` does when `phones` is keyed. It can't know your data, so a misspelled name matches nothing. The names in `:keyed` and `:together` are single fields, not paths. One `Policies` serves any number of merges.
 
+An item whose key was changed looks like one item deleted and another added. So where both sides deleted the same item from a keyed list, no tally is added up inside an item that both added to it, at any depth. If both have a number for one, that's a `:both_changed` conflict with no original, even when the numbers are equal. **A tally still counts twice** if both sides renamed its field, or moved its item to another list. It can also be miscounted if the item's new key was already in the original list, or a side gave its old key to another item.
+
 ## Conflicts
 A `Conflict` has a `path` such as `phones[id=2].number` or `billing.(plan,price)`, the same as `steps`, the `original`, `ours` and `theirs` values (none where there's nothing), and a `kind`:
 
 | Kind | What happened |
 |-|-|
-| `:both_changed` | The sides changed a value or a unit in different ways. |
+| `:both_changed` | The sides changed a value or a unit in different ways, or both have a number for a tally in an item that may only have a new key. |
 | `:deleted_and_edited` | One side deleted what the other edited. |
 | `:order` | The sides disagree about a keyed list's order. Its items are still merged. |
 | `:misfit` | Both sides changed a value that doesn't suit its policy, such as a keyed list with a repeated id, a set of records or a tally that's text. |
@@ -67,7 +69,8 @@ These are proved of the tree that `draft` and `finish` return, against the three
 - A unit, or a group of fields that travel together, is all from one side, or else is one conflict.
 - Outside a conflict, a record or a keyed list has no field or item that neither side has. A list that's merged item by item never has two with one key.
 - A set that both sides changed and kept is a misfit, or else has each member that either added, and none that either removed. Its other members are as they were.
-- A tally that both sides changed and kept is a misfit, or else is the original plus both changes. The proof counts in whole numbers, and scaling a decimal to one and back is only tested.
+- A tally that both sides changed and kept is a conflict, or else is the original plus both changes. The proof counts in whole numbers, and scaling a decimal to one and back is only tested.
+- Where both sides deleted one item of a keyed list, no tally is added up at any depth in an item that both added to it, and two numbers there are a `:both_changed` conflict. Anywhere else, a tally that both sides changed and kept only conflicts as a misfit.
 - A conflict's place has the original while it's open, and then what was chosen.
 
 A value is a misfit only if a version doesn't suit its policy. The first two rules are proved again in words that don't use the policies, for any path that's made of fields' names and that no conflict covers (core/harm.stet).
@@ -88,4 +91,4 @@ Of policies, it's proved that each step down the tree keeps just those whose pat
 - That `Policies.of` accepts good policies, and refuses one that has no place to apply, such as `[]` on a list that isn't keyed. Which reason a refused policy or choice is given.
 - Scaling decimals, and JSON.
 
-Besides examples, two separate models check whole merges after each settlement. tests/model.tests uses random profiles. tests/any_policies.tests uses random policies, values that don't suit them, and every kind of choice. tests/added_items.tests checks where added items go, and tests/declaring.tests that an accepted policy has its effect.
+Besides examples, two separate models check whole merges after each settlement. tests/model.tests uses random profiles. tests/any_policies.tests uses random policies, values that don't suit them, and every kind of choice. tests/renamed_items.tests checks tallies against edits whose true counts are known, tests/added_items.tests where added items go, and tests/declaring.tests that an accepted policy has its effect.

@@ -12,7 +12,7 @@ import ./outcomes {
   ItemOrder, Lead, Outcome, Part, are_apart, are_sound, has_places_for, keeps_key,
 }
 import ./policies { Policies }
-import ./rulings { Ruling, ruling, whole_ruling }
+import ./rulings { Ruling, both_deleted_an_item, policies_for_item, ruling, whole_ruling }
 import ./sets
 import ./tallies
 import ./values { Fields, Value, alike, field_at, fields_of, is_only, is_scalar, only, same }
@@ -59,6 +59,9 @@ fn combine(policies: Policies, original: read Value?, ours: Value, theirs: Value
       Outcome.record(compare_fields(policies, fields_of(original), our_fields, their_fields))
     }
     :usual | :unit => compare_whole(original, ours, theirs)
+    // Both numbers may include a count that the item had under its old key, even if they're equal.
+    :tally if policies.may_be_renamed and ours is :number(_) and theirs is :number(_) =>
+      Outcome.disputed(Dispute { kind: :both_changed, original, ours, theirs })
     :tally => Outcome.decided(try tallies.merge_tally(original, ours, theirs))
     :set => Outcome.decided(try sets.merge_set(original, ours, theirs))
     :keyed(keys) => compare_items(policies.for_items(keys), keys, original, ours, theirs)
@@ -157,6 +160,12 @@ fn compare_items(
   items = Set.of(our_items.keys() + their_items.keys())
   identities_in_order = items.keys()
   prove every item in identities_in_order { is_made_of(item, keys) }
+
+  // If both sides deleted an item, any new one may be that item under a new key.
+  has_lost_an_item =
+    original_items.any((item, _) => not our_items.has(item) and not their_items.has(item))
+  prove has_lost_an_item == both_deleted_an_item(keys, original, ours, theirs)
+  if_renamed = policies.for_renamed()
   var parts = List<Part>()
   for at, item in identities_in_order {
     invariant parts.size == at
@@ -166,11 +175,13 @@ fn compare_items(
       item_keeps_promises(part, policies, keys, original, ours, theirs)
     }
 
-    outcome =
-      compare(policies, original_items.get(item), our_items.get(item), their_items.get(item))
+    was = original_items.get(item)
+    own_policies = if has_lost_an_item and was is none { if_renamed } else { policies }
+    prove identical(own_policies, policies_for_item(policies, item, keys, original, ours, theirs))
+    outcome = compare(own_policies, was, our_items.get(item), their_items.get(item))
     proof items_keep_their_keys(
       outcome,
-      policies,
+      own_policies,
       item,
       item_at(original, item),
       item_at(ours, item),

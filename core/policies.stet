@@ -40,7 +40,12 @@ data Rule { pattern: Pattern, effect: Effect }
 
 // The policies for one value and all that's inside it. Their patterns start from that value.
 // If it's an item of a keyed list, its key fields are exempt from them, so it keeps its identity.
-pub type Policies { rules: List<Rule>, key_fields: List<Text> = [] }
+pub type Policies {
+  rules: List<Rule>,
+  key_fields: List<Text> = [],
+  // The value is in an item that may be an old one under a new key, so its original is unknown.
+  internal readonly may_be_renamed: Bool = false,
+}
   claim agree(@rules)
 
 // No place has two treatments, and no field is in two different units.
@@ -113,7 +118,9 @@ pub fn Policies.of(declared: [Policy]) -> Policies fails BadPolicy {
       and every at, policy in declared { result.rules[at].stands_for(policy) }
   }
 
-  claim if succeeds { keep_tallies_apart(result.rules) }
+  claim if succeeds {
+    keep_tallies_apart(result.rules) and not result.may_be_renamed
+  }
 
   var rules = List<Rule>()
   for policy in declared {
@@ -246,29 +253,39 @@ internal proof fn ties_are_mutual(policies: Policies, name: Text, other: Text) {
 }
 
 internal fn Policies.for_field(self, name: Str) -> Policies {
-  claim result.key_fields.is_empty()
+  claim result.key_fields.is_empty() and result.may_be_renamed == @may_be_renamed
   claim every step: Step {
     if step is :field(own) and own == name {
       if @is_key(name) { result.rules.is_empty() } else { result.is_below(self, step) }
     }
   }
 
-  if @key_fields.has(name) { return Policies { rules: [] } }
+  if @key_fields.has(name) {
+    return Policies { rules: [], may_be_renamed: @may_be_renamed }
+  }
+
   applicable = @rules.filter_map(rule => {
     if (try rule.pattern.first()).matches_field(name) { rule.one_level_down() } else { none }
   })
 
-  Policies { rules: applicable }
+  Policies { rules: applicable, may_be_renamed: @may_be_renamed }
 }
 
 internal fn Policies.for_items(self, keys: [Text]) -> Policies {
-  claim result.key_fields == keys
+  claim result.key_fields == keys and result.may_be_renamed == @may_be_renamed
   claim every step: Step {
     if step is :item(_) { result.is_below(self, step) }
   }
 
   applicable = @rules.filter(rule => rule.pattern.first() is some(:any_item))
-  Policies { rules: applicable.map(rule => rule.one_level_down()), key_fields: copy keys }
+  Policies {
+    rules: applicable.map(rule => rule.one_level_down()),
+    key_fields: copy keys,
+    may_be_renamed: @may_be_renamed,
+  }
 }
+
+// The same policies, for an item that may be an old one under a new key.
+internal fn Policies.for_renamed(self) -> Policies { Policies { ..self, may_be_renamed: true } }
 
 fn Rule.one_level_down(self) -> Rule { Rule { pattern: copy @pattern[1..], effect: @effect } }

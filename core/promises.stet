@@ -128,7 +128,7 @@ spec fn item_keeps_promises(
     and is_made_of(item, keys)
     and keeps_promises(
       part.outcome,
-      policies,
+      policies_for_item(policies, item, keys, original, ours, theirs),
       item_at(original, item),
       item_at(ours, item),
       item_at(theirs, item),

@@ -1,7 +1,7 @@
 // What has to happen at one place, given its policy and its three versions. Only claims use this.
 
 import ./conflicts { ConflictKind }
-import ./identities { suits_keys }
+import ./identities { Identity, is_made_of, item_at, suits_keys }
 import ./policies { Policies }
 import ./sets { has_both_memberships, is_set }
 import ./tallies { can_add_up, has_both_changes }
@@ -26,12 +26,45 @@ pub spec fn ruling(policies: Policies, original: Value?, ours: Value?, theirs: V
   match policies.treatment() {
     :usual if ours is some(:record(_)) and theirs is some(:record(_)) => :by_field
     :usual | :unit => whole_ruling(original, ours, theirs)
+    :tally if policies.may_be_renamed and ours is some(:number(_)) and theirs is some(:number(_)) =>
+      :conflict(:both_changed)
     :tally if can_add_up(original, ours, theirs) => :add_changes
     :set if is_set(original) and is_set(ours) and is_set(theirs) => :merge_members
     :keyed(keys)
       if suits_keys(original, keys) and suits_keys(ours, keys) and suits_keys(theirs, keys) =>
         :by_item(keys)
     else => :conflict(:misfit)
+  }
+}
+
+// The policies for one item of a keyed list, given those for each item and the list's versions. If
+// both sides deleted an item, any that the original lacks may be that one under a new key.
+pub spec fn policies_for_item(
+  policies: Policies,
+  item: Identity,
+  keys: [Text],
+  original: Value?,
+  ours: Value?,
+  theirs: Value?,
+) -> Policies {
+  if item_at(original, item) is none and both_deleted_an_item(keys, original, ours, theirs) {
+    policies.for_renamed()
+  } else {
+    policies
+  }
+}
+
+pub spec fn both_deleted_an_item(
+  keys: [Text],
+  original: Value?,
+  ours: Value?,
+  theirs: Value?,
+) -> Bool {
+  any item: Identity {
+    is_made_of(item, keys)
+      and item_at(original, item) is not none
+      and item_at(ours, item) is none
+      and item_at(theirs, item) is none
   }
 }
 

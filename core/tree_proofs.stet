@@ -283,7 +283,17 @@ pub proof fn renaming_adds_nothing_up(list: Versions, before: Identity, after: I
   require list.ruling() is :by_item(keys) and is_made_of(before, keys) and is_made_of(after, keys)
   require item_at(list.original, before) is not none, item_at(list.original, after) is none
   require item_at(list.ours, before) is none, item_at(list.theirs, before) is none
-  claim every steps: List<Step> { not is_added_up(list.at(:item(after)), steps) }
+  claim every steps: List<Step> { not is_added_up(list.at(:item(after)), steps) } by {
+    adds_nothing_up_below(list.at(:item(after)), steps)
+  }
+}
+
+proof fn adds_nothing_up_below(versions: Versions, steps: [Step]) {
+  require versions.policies.may_be_renamed
+  claim not is_added_up(versions, steps)
+  decreases steps.size
+
+  if steps.first() is some(step) { adds_nothing_up_below(versions.at(step), steps[1..]) }
 }
 
 // Whether the place that these steps lead to gets the sum of the two sides' changes.

@@ -5,7 +5,7 @@ import ./conflicts { Choices, Conflict, Conflicts, conflict_at }
 import ./identities { Identity, is_made_of, item_at, suits_keys }
 import ./locations { Step }
 import ./policies { Policies }
-import ./rulings { Ruling, ruling, whole_ruling }
+import ./rulings { Ruling, policies_for_item, ruling, whole_ruling }
 import ./values { Value, field_at, fields_of, height, is_only, only }
 
 // One place's policies, and its three versions.
@@ -17,7 +17,8 @@ pub spec fn Versions.ruling(self) -> Ruling { ruling(@policies, @original, @ours
 pub spec fn Versions.at(self, step: Step) -> Versions {
   policies = match step {
     :field(name) => @policies.for_field(name)
-    :item(_) if @ruling() is :by_item(keys) => @policies.for_items(keys)
+    :item(item) if @ruling() is :by_item(keys) =>
+      policies_for_item(@policies.for_items(keys), item, keys, @original, @ours, @theirs)
     else => @policies
   }
 

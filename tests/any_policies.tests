@@ -13,7 +13,8 @@ fn Versions.map(self, f: fn(Value?) -> Value?) -> Versions {
   Versions { original: f(@original), ours: f(@ours), theirs: f(@theirs) }
 }
 
-data Place { path: Text = "", steps: List<Step> = [] }
+// `may_be_renamed` holds inside an item that both sides added to a list where both deleted one.
+data Place { path: Text = "", steps: List<Step> = [], may_be_renamed: Bool = false }
 
 fn Place.then(self, step: Step) -> Place {
   path = match step {
@@ -23,7 +24,7 @@ fn Place.then(self, step: Step) -> Place {
       "{@path}[{key.map(each => "{spellings[each.name]}={each.value.value()}").join(",")}]"
   }
 
-  Place { path, steps: copy @steps + [step] }
+  Place { ..self, path, steps: copy @steps + [step] }
 }
 
 fn is_gone(version: Value?) -> Bool { version is (none | some(:null)) }
@@ -107,6 +108,8 @@ fn Model.check(
     @check_whole(result, place, versions)
   } else if not versions.all().all(version => suits(version, shape)) {
     expect result == @conflict(place, :misfit, versions)
+  } else if shape is :tally and place.may_be_renamed {
+    expect result == @conflict(place, :both_changed, Versions { original: none, ours, theirs })
   } else if shape is :tally {
     change = (count(ours) - count(original)) + (count(theirs) - count(original))
     expect result == Value.number(Number.of(count(original) + change))
@@ -177,11 +180,15 @@ fn Model.check_items(
     known.push_unique(key)
   }
 
-  for key in known {
+  holders = known.map(key => versions.all().map(version => keys_of(version, keys).has(key)))
+  both_deleted_one = holders.has([true, false, false])
+  for at, key in known {
     step =
       Step.item(keys.filter_map(name => KeyField { name, value: try field(key, name)?.scalar() }))
     inner = versions.map(version => item_with(version, key, keys))
-    @check(item_with(result, key, keys), place.then(step), shape, inner, keys)
+    var own_place = place.then(step)
+    if both_deleted_one and holders[at] == [false, true, true] { own_place.may_be_renamed = true }
+    @check(item_with(result, key, keys), own_place, shape, inner, keys)
   }
 
   // The items that both sides have are in the order that a side changed them to, or the chosen one.

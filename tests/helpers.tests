@@ -7,3 +7,12 @@ pub fn merge_json(original: Str, ours: Str, theirs: Str, declared: [Policy] = []
 }
 
 pub fn open_paths(merged: Merge) -> List<Text> { merged.conflicts().map(conflict => conflict.path) }
+
+// Where both sides added to one gap in a list, ours comes first, so some comparisons ignore order.
+pub fn unordered(tree: Value) -> Text {
+  match tree {
+    :list(items) => "{items.map(item => unordered(item)).sorted()}"
+    :record(fields) => "{fields.map((name, field) => "{name}:{unordered(field)}").sorted()}"
+    else => tree.json()
+  }
+}

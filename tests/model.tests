@@ -2,6 +2,7 @@
 // facts, one for each path, and applies the spec's rules to those.
 
 import recordmerge { Choice, Merge, Number, Value, merge }
+import ./helpers { unordered }
 import ./profiles { profile_policies, versions }
 
 type Fact = record | list | member | plain(Value) | order(List<Text>)
@@ -180,13 +181,4 @@ test "even if values don't suit their policies, neither side is favored" (seed: 
   }
 
   expect unordered(merged.finish()) == unordered(swapped.finish())
-}
-
-// Where both sides added to one gap in a list, ours comes first, so the comparison ignores order.
-fn unordered(value: Value) -> Text {
-  match value {
-    :list(items) => "{items.map(item => unordered(item)).sorted()}"
-    :record(fields) => "{fields.map((name, field) => "{name}:{unordered(field)}").sorted()}"
-    else => value.json()
-  }
 }

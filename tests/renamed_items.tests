@@ -3,7 +3,7 @@
 
 import random
 import recordmerge { Number, Policies, Policy, Value, merge }
-import ./helpers { open_paths }
+import ./helpers { open_paths, unordered }
 
 // An item's `lots` are a list of items too.
 const levels = 3
@@ -67,6 +67,9 @@ fn Author.list(edit self, path: Str, level: Int, is_new: Bool, is_in_doubt: Bool
       story.original.push(unedited)
       if fate is :deleted_by_them { story.ours.push(unedited) }
       if fate is :deleted_by_us { story.theirs.push(unedited) }
+
+      // An item with a new key has no original, so what just one side kept in it counts as added.
+      if is_in_doubt and fate is not :deleted { story.truth.push(unedited) }
       continue
     }
 
@@ -105,7 +108,7 @@ fn run_case(seed: u64) {
     merged.settle(conflict.path, :value(truth))
   }
 
-  expect merged.finish() == story.truth
+  expect unordered(merged.finish()) == unordered(story.truth)
   expect Set.of(asked) == Set.of(author.in_doubt.keys())
 }
 
