@@ -1,4 +1,4 @@
-import recordmerge { BadPolicy, CannotSettle, Merge, Policies }
+import recordmerge { BadPolicy, CannotSettle, Merge, Policies, Policy }
 import ./helpers { merge_json, open_paths, value }
 
 const oslo = `{"home": {"street": "A", "city": "Oslo"}, "name": "Ada"}`
@@ -81,4 +81,24 @@ test "a malformed path, or a field in two units, is refused" {
     :together("y", ["b", "c"]),
     :together("x", ["c", "d"]),
   ])
+}
+
+test "a name that looks like a path is refused, and the message shows it" {
+  (policy, name) = each(
+    (Policy.together("", ["billing.country", "tax_id"]), "billing.country"),
+    (Policy.together("", ["*"]), "*"),
+    (Policy.together("", ["plan,price"]), "plan,price"),
+    (Policy.keyed("orders", ["customer.id"]), "customer.id"),
+  )
+
+  expect Policies.of([policy]) fails BadPolicy { problem: :malformed_path, .. }
+  _ = Policies.of([policy]) catch BadPolicy(refused) { expect "{refused}".contains(name) }
+}
+
+test "a name in quotes is one field" {
+  merged = merge_json(`{"a.b": 1, "c": 1}`, `{"a.b": 2, "c": 1}`, `{"a.b": 1, "c": 2}`, [
+    :together("", [`"a.b"`, "c"]),
+  ])
+
+  expect open_paths(merged) == [`("a.b",c)`]
 }
