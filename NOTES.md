@@ -2,7 +2,6 @@
 
 ## Open questions about the spec
 - **Should a key that's used again stop a tally from adding up?** It doesn't, so rule 7 holds only if the new key wasn't in the original list, and neither side still has the old one. If we both delete B1, which had 3, and give its key to A1, which has 5, that looks like each of us adding 2 to B1, and it gets 7. Asking there would mean asking about every tally that we both changed in a list where we both deleted an item.
-- **Can a unit span several records?** Here a unit is one whole value, or several fields of one record. To tie `billing.country` to `tax_id`, tie `billing` to it. The name "billing.country" in a `:together` is accepted, but means one field with a dot in its name, so it ties nothing.
 - **Do two equal changes to a tally both count?** They do: 5 that became 6 on each side is 7, and an item that each side added with a count of 1 has 2. So merging a save with a retry of itself counts it twice.
 - **Is moving an item an edit of it?** It isn't, so an item that one side only moved and the other deleted is deleted, with no conflict.
 - **Should both sides adding the same item stand in the way of one side's reordering?** It does. If `a b` becomes `a b x` and `b a x`, a keyed list has an order conflict, and a set takes our order without a word.
@@ -16,8 +15,10 @@
 5. Settling one conflict changes nothing else, and a settlement that's refused changes nothing at all.
 6. I can't get a finished result while a conflict is still open.
 7. If we both gave an item the same new key, its tallies are never added up without my being asked.
+8. A group is never accepted with a name that looks like a path, unless I put that name in quotes.
 
 ## Other rules
+- A unit doesn't span records: it's one whole value, or several fields of one record.
 - A record that both sides added, or an item that both added with one key, is merged field by field.
 - Changing an item's key deletes that item and adds another, so it doesn't conflict with the other side's delete. If both sides give it the same new key, it's merged with no original, so whatever only one side deleted inside it comes back.
 - A tally, set or keyed list that's missing or null in the original starts from zero or empty.

@@ -39,7 +39,9 @@ With no policy, a record is merged field by field, and anything else, a list inc
 | `:unit("address")` | The value conflicts as a whole, unless the two changes are the same. |
 | `:together("billing", ["plan", "price"])` | These fields of the record are a unit, and its others are merged as usual. |
 
-In a path, dots join fields, `*` is any field and `[]` is any item of a keyed list, as in `orders[].counts.*`. The root is `""`. A name that's empty or has any of `.,*="[]()` goes in JSON's quotes. `Policies.of` fails with `BadPolicy` if a path is malformed or the policies contradict each other, as `phones.number` does when `phones` is keyed. It can't know your data, so a misspelled name matches nothing. The names in `:keyed` and `:together` are single fields, not paths. One `Policies` serves any number of merges.
+In a path, dots join fields, `*` is any field and `[]` is any item of a keyed list, as in `orders[].counts.*`. The root is `""`. A name that's empty, or has a control character or any of `.,*="[]()`, goes in JSON's quotes. `Policies.of` fails with `BadPolicy` if a path is malformed or the policies contradict each other, as `phones.number` does when `phones` is keyed. It can't know your data, so a misspelled name matches nothing. One `Policies` serves any number of merges.
+
+Each name in `:keyed` and `:together` is one field, written just as it is in a path, so `"a.b"` needs its quotes. Anything else, such as `customer.id` or `*`, is refused as `:malformed_path`, and the failure's `path` shows it after the policy's own, as in `orders(customer.id)`. A group ties only the fields of one record, so to tie `billing.country` to `tax_id`, tie `billing` to it.
 
 An item whose key was changed looks like one item deleted and another added. So where both sides deleted the same item from a keyed list, no tally is added up inside an item that both added to it, at any depth. If both have a number for one, that's a `:both_changed` conflict with no original, even when the numbers are equal. **A tally still counts twice** if both sides renamed its field, or moved its item to another list. It can also be miscounted if the item's new key was already in the original list, or a side gave its old key to another item.
 
@@ -82,13 +84,13 @@ Of conflicts and settling, it's proved that:
 - `finish` fails exactly when a conflict is open, and otherwise returns the draft.
 - No choice that was accepted makes `draft` panic, apart from running out of stack or a panic in std's code that writes a number.
 
-Of policies, it's proved that each step down the tree keeps just those whose paths match it, that the one that's left for a place is the one that's used, and that key fields are exempt. `Policies.of` keeps each policy that it's given, and never accepts two ways to merge one place, a field in two different groups, or a tally inside a unit.
+Of policies, it's proved that each step down the tree keeps just those whose paths match it, that the one that's left for a place is the one that's used, and that key fields are exempt. `Policies.of` keeps each policy that it's given. It never accepts a name in a group or a key that the path parser doesn't read as one field, two ways to merge one place, a field in two different groups, or a tally inside a unit.
 
 **Where the proofs stop.** They're about calls that return, and `merge` isn't proved never to panic. A tree that's built in code with tens of thousands of levels can use up the stack. That no two conflicts share a path is checked on every call. These are only tested:
 - The order of a keyed list or a set, including that one side's reordering is kept and where added items go. Also when there's an `:order` conflict, and the versions that it shows.
 - That a merged set has no repeats, and the order in which conflicts are listed.
-- How a policy's path is parsed, and how a conflict's path is spelled.
+- How a policy's path or name is parsed, including which names need quotes, and how a conflict's path is spelled.
 - That `Policies.of` accepts good policies, and refuses one that has no place to apply, such as `[]` on a list that isn't keyed. Which reason a refused policy or choice is given.
 - Scaling decimals, and JSON.
 
-Besides examples, two separate models check whole merges after each settlement. tests/model.tests uses random profiles. tests/any_policies.tests uses random policies, values that don't suit them, and every kind of choice. tests/renamed_items.tests checks tallies against edits whose true counts are known, tests/added_items.tests where added items go, and tests/declaring.tests that an accepted policy has its effect.
+Besides examples, two separate models check whole merges after each settlement. tests/model.tests uses random profiles. tests/any_policies.tests uses random policies, values that don't suit them, and every kind of choice. tests/renamed_items.tests checks tallies against edits whose true counts are known, tests/added_items.tests where added items go, and tests/declaring.tests and tests/names.tests that an accepted policy has its effect.

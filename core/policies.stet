@@ -3,7 +3,7 @@
 import ./locations { Step }
 import ./patterns { Pattern, Segment }
 
-// Each case begins with the path that it's for.
+// Each case begins with the path that it's for. A field's name is written as it is in a path.
 pub type Policy =
   // The value is taken whole from one side.
   | unit(Text)
@@ -25,6 +25,7 @@ pub table PolicyProblem | reason: Str {
   not_a_record          | "it's for the fields of a list or a tally. A keyed list's items need []"
 }
 
+// If one of the policy's names is malformed, `path` ends with it, as in `orders(customer.id)`.
 pub data BadPolicy { path: Text, problem: PolicyProblem }
 
 pub BadPolicy is Shown {
@@ -103,10 +104,17 @@ spec fn Policies.is_below(self, outer: Policies, step: Step) -> Bool {
 spec fn Rule.stands_for(self, policy: Policy) -> Bool {
   patterns.parse(policy.path()) == some(@pattern) and match policy {
     :unit(_) => @effect is :treat(:unit)
-    :together(_, names) => @effect is :tie(tied) and tied == names
+    :together(_, names) => @effect is :tie(tied) and spell(names, tied)
     :tally(_) => @effect is :treat(:tally)
     :set(_) => @effect is :treat(:set)
-    :keyed(_, keys) => @effect is :treat(:keyed(own)) and own == keys
+    :keyed(_, keys) => @effect is :treat(:keyed(own)) and spell(keys, own)
+  }
+}
+
+// Read as a path, each name that was written is just that one field.
+spec fn spell(written: [Text], names: [Text]) -> Bool {
+  written.size == names.size and every at, name in names {
+    patterns.parse(written[at]) is some([:field(own)]) and own == name
   }
 }
 
@@ -127,11 +135,11 @@ pub fn Policies.of(declared: [Policy]) -> Policies fails BadPolicy {
     path = policy.path()
     effect: Effect = match policy {
       :unit(_) => :treat(:unit)
-      :together(_, names) => :tie(names)
+      :together(_, names) => :tie(parse_names(names, path))
       :tally(_) => :treat(:tally)
       :set(_) => :treat(:set)
       :keyed(_, []) => fail BadPolicy { path, problem: :no_key }
-      :keyed(_, keys) => :treat(:keyed(keys))
+      :keyed(_, keys) => :treat(:keyed(parse_names(keys, path)))
     }
 
     pattern = patterns.parse(path) else fail BadPolicy { path, problem: :malformed_path }
@@ -153,6 +161,17 @@ pub fn Policies.of(declared: [Policy]) -> Policies fails BadPolicy {
   }
 
   Policies { rules }
+}
+
+// A name such as `billing.country` is refused, since as one field it would silently match nothing.
+fn parse_names(written: [Text], path: Str) -> List<Text> fails BadPolicy {
+  claim if succeeds { spell(written, result) }
+
+  written.map(text => {
+    some([:field(name)]) = patterns.parse(text)
+      else fail BadPolicy { path: "{path}({text})", problem: :malformed_path }
+    name
+  })
 }
 
 fn Policy.path(self) -> Str {

@@ -7,7 +7,7 @@ import ./helpers { merge_json }
 
 // The field that a name stands for, going by README.md.
 fn field_named(written: Str) -> Text? {
-  if written.starts_with(`"`) { return json.unquote(written) }
+  if written.starts_with(`"`) and written.ends_with(`"`) { return json.unquote(written) }
   is_bare = written.chars.all(c => c >= ' ' and not `.,*="[]()`.contains("{c}"))
   if is_bare and not written.is_empty() { written } else { none }
 }

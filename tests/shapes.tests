@@ -24,6 +24,8 @@ pub fn joined(path: Str, name: Str) -> Text {
   if path.is_empty() { name } else { "{path}.{name}" }
 }
 
+fn spelled(names: [Text]) -> List<Text> { names.map(name => spellings[name]) }
+
 fn Shape.declare(self, path: Str, edit declared: List<Policy>) {
   match self {
     :plain => {}
@@ -32,11 +34,11 @@ fn Shape.declare(self, path: Str, edit declared: List<Policy>) {
     :set => declared.push(:set(path))
     :record(fields, groups) => {
       for name, field in fields { field.declare(joined(path, spellings[name]), edit declared) }
-      for group in groups { declared.push(:together(path, group)) }
+      for group in groups { declared.push(:together(path, spelled(group))) }
     }
     :uniform(field) => field.declare(joined(path, "*"), edit declared)
     :keyed(keys, item) => {
-      declared.push(:keyed(path, keys))
+      declared.push(:keyed(path, spelled(keys)))
       item.declare("{path}[]", edit declared)
     }
   }

@@ -95,6 +95,26 @@ test "a name that looks like a path is refused, and the message shows it" {
   _ = Policies.of([policy]) catch BadPolicy(refused) { expect "{refused}".contains(name) }
 }
 
+test "the refusal has the policy's path too" {
+  expect Policies.of([:keyed("orders", ["id", "customer.id"])]) fails BadPolicy {
+    path: "orders(customer.id)",
+    problem: :malformed_path,
+  }
+}
+
+test "a name is the same field with quotes and without" {
+  _ = Policies.of([:keyed("a", ["id"]), :keyed("a", [`"id"`])])
+  expect Policies.of([:together("", ["a", "b"]), :together("", [`"b"`, "c"])]) fails BadPolicy {
+    problem: :clash,
+    ..,
+  }
+
+  expect Policies.of([:together("", [`"a.b"`, "c"]), :tally(`"a.b"`)]) fails BadPolicy {
+    problem: :tally_in_unit,
+    ..,
+  }
+}
+
 test "a name in quotes is one field" {
   merged = merge_json(`{"a.b": 1, "c": 1}`, `{"a.b": 2, "c": 1}`, `{"a.b": 1, "c": 2}`, [
     :together("", [`"a.b"`, "c"]),
