@@ -3,6 +3,7 @@
 
 import recordmerge { CannotSettle, Choice, Conflict, ConflictKind, KeyField, Merge, Number }
 import recordmerge { Refusal, Step, Unsettled, Value, merge }
+import ./orders { agreed_order }
 import ./shapes { Author, Shape, joined, spellings }
 
 data Versions { original: Value?, ours: Value?, theirs: Value? }
@@ -197,13 +198,8 @@ fn Model.check_items(
   )
   orders =
     versions.map(version => Value.list(keys_of(version, keys).filter(key => shared.has(key))))
-  order = if orders.theirs == orders.original or orders.theirs == orders.ours {
-    orders.ours
-  } else if orders.ours == orders.original {
-    orders.theirs
-  } else {
-    @conflict(place, :order, orders)
-  }
+  agreed = agreed_order(items(orders.original), items(orders.ours), items(orders.theirs))
+  order = agreed.map(all => Value.list(all)) else @conflict(place, :order, orders)
 
   kept = keys_of(result, keys)
   expect kept.filter(key => items(order).has(key)) == items(order).filter(key => kept.has(key))
