@@ -4,7 +4,6 @@
 - **Should a key that's used again stop a tally from adding up?** It doesn't, so rule 7 holds only if the new key wasn't in the original list, and neither side still has the old one. If we both delete B1, which had 3, and give its key to A1, which has 5, that looks like each of us adding 2 to B1, and it gets 7. Asking there would mean asking about every tally that we both changed in a list where we both deleted an item.
 - **Do two equal changes to a tally both count?** They do: 5 that became 6 on each side is 7, and an item that each side added with a count of 1 has 2. So merging a save with a retry of itself counts it twice.
 - **Is moving an item an edit of it?** It isn't, so an item that one side only moved and the other deleted is deleted, with no conflict.
-- **Should both sides adding the same item stand in the way of one side's reordering?** It does. If `a b` becomes `a b x` and `b a x`, a keyed list has an order conflict, and a set takes our order without a word.
 - **Should text that was cut inside an emoji stop a merge?** It does, since its JSON can't be read exactly. The alternative is to change the half to U+FFFD, which can make two ids one.
 
 ## Rules that must always hold
@@ -30,7 +29,9 @@
 - JSON is refused if it repeats a field's name, has a number whose exponent is about 2^55 or more either way, or has half a surrogate pair, such as a lone `\ud83d`. To take each half as U+FFFD, read it by `Value.of(json.decode<json.Tree>(text))`.
 - A caller's type that contains itself can be 256 levels deep in `Value.of` and `decode`, whatever the options say.
 - An added item stays after the item that it followed, or the nearest earlier one if that's deleted. One that was added at the start or the end stays there, and the end is a gap of its own. Where both sides added to one gap, ours comes first.
-- An item that both sides added is an order conflict, unless they agree on the order of all the items that both have. In the original's order, it goes where ours has it.
+- A list's order is judged by the items that both sides have. The sides agree if they have those in one order. They also agree if just one side changed the order of the original's items, and each item that both added is in the same place on both, and then the order is that side's. Anything else is an order conflict.
+- An added item is in the same place if it's first on both sides, directly follows the same item on both, or is in a run of added items that ends both lists in the same order.
+- If an order conflict is open or settled by the original, an item that both sides added goes where ours has it.
 - A set's order never conflicts: if the sides disagree, it's ours. A set that both sides changed loses any repeats.
 - Two different policies other than `:together` are refused if their paths could match one place, and so is a field in two different groups. The same names in another order count as different. A tally inside a unit is refused, and any other policy there has no effect.
 - A policy is refused if the others leave it no place to apply: `[]` on a list that isn't keyed, or fields of what's always a keyed list, a set or a tally. So with `homes` keyed, `homes.address` is refused, and `*.address` is accepted but doesn't reach the homes.

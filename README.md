@@ -33,7 +33,7 @@ With no policy, a record is merged field by field, and anything else, a list inc
 
 | Policy | When both sides have changed it |
 |-|-|
-| `:keyed("phones", ["id"])` | The list's records are matched by these fields, and merged one by one. One side's reordering is kept. |
+| `:keyed("phones", ["id"])` | The list's records are matched by these fields, and merged one by one. One side's reordering is kept, unless both added an item and put it in different places. |
 | `:set("tags")` | The list of plain values gets both sides' additions and removals. |
 | `:tally("points")` | The number gets what each side added or took away. |
 | `:unit("address")` | The value conflicts as a whole, unless the two changes are the same. |
@@ -93,4 +93,4 @@ Of policies, it's proved that each step down the tree keeps just those whose pat
 - That `Policies.of` accepts good policies, and refuses one that has no place to apply, such as `[]` on a list that isn't keyed. Which reason a refused policy or choice is given.
 - Scaling decimals, and JSON.
 
-Besides examples, two separate models check whole merges after each settlement. tests/model.tests uses random profiles. tests/any_policies.tests uses random policies, values that don't suit them, and every kind of choice. tests/renamed_items.tests checks tallies against edits whose true counts are known, tests/added_items.tests where added items go, and tests/declaring.tests and tests/names.tests that an accepted policy has its effect.
+Besides examples, two separate models check whole merges after each settlement. tests/model.tests uses random profiles. tests/any_policies.tests uses random policies, values that don't suit them, and every kind of choice. tests/renamed_items.tests checks tallies against edits whose true counts are known, tests/reordering.tests whose order a list gets, tests/added_items.tests where added items go, and tests/declaring.tests and tests/names.tests that an accepted policy has its effect.

@@ -56,13 +56,32 @@ pub fn Orders.shared(self, version: Version) -> List<K> {
 // Returns the version whose order loses neither side's moves, or none if the sides disagree.
 pub fn Orders.lead(self) -> Version? {
   (original, ours, theirs) = (@shared(:original), @shared(:ours), @shared(:theirs))
-  if theirs == original or theirs == ours {
-    :ours
-  } else if ours == original {
-    :theirs
-  } else {
-    none
+  if ours == theirs { return :ours }
+
+  we_moved = ours.filter(item => @original.has(item)) != original
+  they_moved = theirs.filter(item => @original.has(item)) != original
+  if we_moved == they_moved or not @added_in_same_places(ours, theirs) { return none }
+  if we_moved { :ours } else { :theirs }
+}
+
+// Takes each side's order of the shared items. An added one is in the same place on both if it's in
+// a run of added items that ends both, or follows the same item on both, or is first on both.
+fn Orders.added_in_same_places(self, ours: [K], theirs: [K]) -> Bool {
+  var end = ours.size
+  while end > 0 and ours[end - 1] == theirs[end - 1] and not @original.has(ours[end - 1]) {
+    end -= 1
   }
+
+  @what_added_items_follow(ours[..end]) == @what_added_items_follow(theirs[..end])
+}
+
+fn Orders.what_added_items_follow(self, order: [K]) -> Map<K, K?> {
+  var followed = Map<K, K?>()
+  for at, item in order {
+    if not @original.has(item) { followed[item] = order.get(at - 1) }
+  }
+
+  followed
 }
 
 // An item's place is the shared item that it comes after, and then its rank within that gap.
