@@ -2,9 +2,6 @@
 
 ## Open questions about the spec
 - **Should a key that's used again stop a tally from adding up?** It doesn't, so rule 7 holds only if the new key wasn't in the original list, and neither side still has the old one. If we both delete B1, which had 3, and give its key to A1, which has 5, that looks like each of us adding 2 to B1, and it gets 7. Asking there would mean asking about every tally that we both changed in a list where we both deleted an item.
-- **Do two equal changes to a tally both count?** They do: 5 that became 6 on each side is 7, and an item that each side added with a count of 1 has 2. So merging a save with a retry of itself counts it twice.
-- **Is moving an item an edit of it?** It isn't, so an item that one side only moved and the other deleted is deleted, with no conflict.
-- **Should text that was cut inside an emoji stop a merge?** It does, since its JSON can't be read exactly. The alternative is to change the half to U+FFFD, which can make two ids one.
 
 ## Rules that must always hold
 1. A change that only I made is in the result, unless it's part of a conflict that I'm told about.
@@ -19,6 +16,8 @@
 ## Other rules
 - A unit doesn't span records: it's one whole value, or several fields of one record.
 - A record that both sides added, or an item that both added with one key, is merged field by field.
+- Equal changes to a tally both count: 5 that became 6 on each side is 7. An item that each side added with a count of 1 has 2, if its list has no item that both deleted. So merging a save with a retry of itself counts it twice.
+- Moving an item isn't an edit of it, so one that a side only moved and the other deleted is deleted, with no conflict.
 - Changing an item's key deletes that item and adds another, so it doesn't conflict with the other side's delete. If both sides give it the same new key, it's merged with no original, so whatever only one side deleted inside it comes back.
 - A tally, set or keyed list that's missing or null in the original starts from zero or empty.
 - Making a value null conflicts with the other side's edit of it, and its kind is `:both_changed`.
@@ -26,7 +25,7 @@
 - An item's key fields are exempt from policies, so `[].*` never adds up an id.
 - A value that doesn't suit its policy is taken as it is if only one side changed it. If both did, it's a misfit, even if they made the same change.
 - A tally is a misfit if lining up its three versions takes more than 5,000 digits. In an item that may only have a new key, it isn't lined up, so any two numbers are `:both_changed`.
-- JSON is refused if it repeats a field's name, has a number whose exponent is about 2^55 or more either way, or has half a surrogate pair, such as a lone `\ud83d`. To take each half as U+FFFD, read it by `Value.of(json.decode<json.Tree>(text))`.
+- JSON is refused if it repeats a field's name, has a number whose exponent is about 2^55 or more either way, or has half a surrogate pair, such as the lone `\ud83d` of text that was cut inside an emoji. A policy's path or name with such a half is refused too. To take each half as U+FFFD, which can make two ids one, read the JSON by `Value.of(json.decode<json.Tree>(text))`.
 - A caller's type that contains itself can be 256 levels deep in `Value.of` and `decode`, whatever the options say.
 - An added item stays after the item that it followed, or the nearest earlier one if that's deleted. One that was added at the start or the end stays there, and the end is a gap of its own. Where both sides added to one gap, ours comes first.
 - A list's order is judged by the items that both sides have. The sides agree if they have those in one order. They also agree if just one side changed the order of the original's items, and each item that both added is in the same place on both, and then the order is that side's. Anything else is an order conflict.
