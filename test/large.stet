@@ -25,6 +25,21 @@ fn merge_long_list() {
   if merged.finish() != stock(ids.reversed(), 8, "c") { panic("the long list is wrong") }
 }
 
+// Both sides give half of the items new ids, and they also reverse the other half.
+fn merge_renamed_items() {
+  ids = List.filled_by(item_count, id => id)
+  kept = ids[..item_count / 2]
+  renamed = ids[item_count / 2..].map(id => id + item_count)
+  our_ids = copy kept + renamed
+  their_ids = kept.reversed() + renamed
+  policies = Policies.of([:keyed("", ["id"]), :tally("[].count")])
+  var merged = merge(stock(ids, 5, "a"), stock(our_ids, 5, "a"), stock(their_ids, 5, "a"), policies)
+  conflicts = merged.conflicts()
+  if conflicts.size != renamed.size { panic("just each renamed item's count should conflict") }
+  for conflict in conflicts { merged.settle(conflict.path, :ours) }
+  if merged.finish() != stock(their_ids, 5, "a") { panic("the renamed items are wrong") }
+}
+
 fn nested(core: Int) -> Value {
   source = `{"a":`.repeat(depth) + "{core}" + `}`.repeat(depth)
   Value.from_json(source, json.Options { max_depth: depth })
@@ -39,6 +54,8 @@ fn merge_deep_record() {
 fn main() {
   merge_long_list()
   Log.line("merged {item_count} items")
+  merge_renamed_items()
+  Log.line("merged {item_count / 2} renamed items")
   merge_deep_record()
   Log.line("merged {depth} levels")
 }
