@@ -16,7 +16,7 @@
 ## Other rules
 - A unit doesn't span records: it's one whole value, or several fields of one record.
 - A record that both sides added, or an item that both added with one key, is merged field by field.
-- Equal changes to a tally both count: 5 that became 6 on each side is 7. An item that each side added with a count of 1 has 2, if its list has no item that both deleted. So merging a save with a retry of itself counts it twice.
+- Equal changes to a tally both count: 5 that became 6 on each side is 7. So merging a save with a retry of itself counts it twice. An item that each side added with a count of 1 has 2, unless it, or an item that it's in, may only have a new key.
 - Moving an item isn't an edit of it, so one that a side only moved and the other deleted is deleted, with no conflict.
 - Changing an item's key deletes that item and adds another, so it doesn't conflict with the other side's delete. If both sides give it the same new key, it's merged with no original, so whatever only one side deleted inside it comes back.
 - A tally, set or keyed list that's missing or null in the original starts from zero or empty.
