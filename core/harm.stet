@@ -86,6 +86,7 @@ proof fn is_safe_below(
   decreases names.size - place.size
 
   if versions.ruling() is (:take_ours | :take_theirs) {
+    // The merge stops here, but the path goes on down the side that was taken.
     taking_a_side_is_safe(rest, tree, versions.original, versions.ours, versions.theirs)
   } else if versions.ruling() is not :conflict(_) and rest.first() is some(name) {
     if versions.ruling() is :by_field and versions.policies.tied_with(name) is none {

@@ -55,8 +55,10 @@ fn list_conflicts_in(parts: [Part], edit steps: List<Step>, edit found: Conflict
   }
 
   for at, part in parts {
-    // Nothing that was found is replaced, so the earlier parts' conflicts are still listed.
+    // Nothing that was found is replaced.
     invariant steps == old steps and are_filed(found) and extends(found, old found)
+
+    // So the earlier parts' conflicts are still listed.
     invariant every i in 0..at { parts[i].outcome.is_listed(steps + [parts[i].step], found) }
 
     spec before = found
