@@ -41,7 +41,7 @@ With no policy, a record is merged field by field, and anything else, a list inc
 
 In a path, dots join fields, `*` is any field and `[]` is any item of a keyed list, as in `orders[].counts.*`. The root is `""`. A name that's empty, or has a control character or any of `.,*="[]()`, goes in JSON's quotes. `Policies.of` fails with `BadPolicy` if a path is malformed or the policies contradict each other, as `phones.number` does when `phones` is keyed. It can't know your data, so a misspelled name matches nothing. One `Policies` serves any number of merges.
 
-Each name in `:keyed` and `:together` is one field, written just as it is in a path, so `"a.b"` needs its quotes. Anything else, such as `customer.id` or `*`, is refused as `:malformed_path`, and the failure's `path` shows it after the policy's own, as in `orders(customer.id)`. A group ties only the fields of one record, so to tie `billing.country` to `tax_id`, tie `billing` to it.
+Each name in `:keyed` and `:together` is one field, written just as it is in a path, so a field with a dot in its name takes quotes inside the string, as in ``:together("", [`"a.b"`, "c"])``. Anything else, such as `customer.id` or `*`, is refused as `:malformed_path`, and the failure's `path` shows it after the policy's own, as in `orders(customer.id)`. A group ties only the fields of one record, so to tie `billing.country` to `tax_id`, tie `billing` to it.
 
 An item whose key was changed looks like one item deleted and another added. So where both sides deleted the same item from a keyed list, no tally is added up inside an item that both added to it, at any depth. If both have a number for one, that's a `:both_changed` conflict with no original, even when the numbers are equal. **A tally still counts twice** if both sides renamed its field, or moved its item to another list. It can also be miscounted if the item's new key was already in the original list, or a side gave its old key to another item.
 

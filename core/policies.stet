@@ -305,6 +305,12 @@ internal fn Policies.for_items(self, keys: [Text]) -> Policies {
 }
 
 // The same policies, for an item that may be an old one under a new key.
-internal fn Policies.for_renamed(self) -> Policies { Policies { ..self, may_be_renamed: true } }
+internal fn Policies.for_renamed(self) -> Policies {
+  claim result.may_be_renamed
+    and identical(result.rules, @rules)
+    and result.key_fields == @key_fields
+
+  Policies { ..self, may_be_renamed: true }
+}
 
 fn Rule.one_level_down(self) -> Rule { Rule { pattern: copy @pattern[1..], effect: @effect } }
