@@ -1,7 +1,7 @@
 # Notes
 
 ## Open questions about the spec
-- **Should a key that's used again stop a tally from adding up?** It doesn't, so rule 7 holds only if the new key wasn't in the original list, and neither side still has the old one. If we both delete B1, which had 3, and give its key to A1, which has 5, that looks like each of us adding 2 to B1, and it gets 7. Asking there would mean asking about every tally that we both changed in a list where we both deleted an item.
+- **Should a new id avoid the ids that stale references hold?** It doesn't, since the ticket counts from the list's own ids. So a reference to a phone 3 that was deleted before the original was saved points at whichever phone is renumbered to 3, just as it would if a side had added a phone 3.
 
 ## Rules that must always hold
 1. A change that only I made is in the result, unless it's part of a conflict that I'm told about.
@@ -10,19 +10,22 @@
 4. A tally ends up with exactly what both of us added or took away, or else is a conflict that I'm told about.
 5. Settling one conflict changes nothing else, and a settlement that's refused changes nothing at all.
 6. I can't get a finished result while a conflict is still open.
-7. If we both gave an item the same new key, its tallies are never added up without my being asked.
+7. If we both gave an item the same new key, its tallies are never added up without my being asked, so long as the new key wasn't in the original list and neither of us still has the old one. A key that's used again doesn't stop a tally from adding up.
 8. A group is never accepted with a name that looks like a path, unless I put that name in quotes.
+9. Every item that either of us added to a numbered list is in the result once, unmixed, unless it's part of a reported conflict. Only its id and references may differ.
+10. A declared reference never ends up pointing at a different item than it did in the copy that it came from, unless the list is part of a reported conflict.
+11. Renumbering never changes an id in the original or in ours, and never gives two items of a list one id.
 
 ## Other rules
 - A unit doesn't span records: it's one whole value, or several fields of one record.
-- A record that both sides added, or an item that both added with one key, is merged field by field.
+- A record that both sides added, or an item that both added to a `:keyed` list with one key, is merged field by field.
 - Equal changes to a tally both count: 5 that became 6 on each side is 7. So merging a save with a retry of itself counts it twice. An item that each side added with a count of 1 has 2, unless it, or an item that it's in, may only have a new key.
 - Moving an item isn't an edit of it, so one that a side only moved and the other deleted is deleted, with no conflict.
-- Changing an item's key deletes that item and adds another, so it doesn't conflict with the other side's delete. If both sides give it the same new key, it's merged with no original, so whatever only one side deleted inside it comes back.
+- Changing an item's key deletes that item and adds another, so it doesn't conflict with the other side's delete. If both sides give it the same new key in a `:keyed` list, it's merged with no original, so whatever only one side deleted inside it comes back.
 - A tally, set or keyed list that's missing or null in the original starts from zero or empty.
 - Making a value null conflicts with the other side's edit of it, and its kind is `:both_changed`.
-- A null key is no key, so its list is a misfit.
-- An item's key fields are exempt from policies, so `[].*` never adds up an id.
+- A null key is no key, so a `:keyed` list that has one is a misfit.
+- An item's key fields are exempt from policies, so `[].*` never adds up an id. The exception is that a `:keyed` list's key can be a reference.
 - A value that doesn't suit its policy is taken as it is if only one side changed it. If both did, it's a misfit, even if they made the same change.
 - A tally is a misfit if lining up its three versions takes more than 5,000 digits. In an item that may only have a new key, it isn't lined up, so any two numbers are `:both_changed`.
 - JSON is refused if it repeats a field's name, has a number whose exponent is about 2^55 or more either way, or has half a surrogate pair, such as the lone `\ud83d` of text that was cut inside an emoji. A policy's path or name with such a half is refused too. To take each half as U+FFFD, which can make two ids one, read the JSON by `Value.of(json.decode<json.Tree>(text))`.
@@ -32,8 +35,10 @@
 - An added item is in the same place if it's first on both sides, directly follows the same item on both, or is in a run of added items that ends both lists in the same order.
 - If an order conflict is open or settled by the original, an item that both sides added goes where ours has it.
 - A set's order never conflicts: if the sides disagree, it's ours. A set that both sides changed loses any repeats.
-- Two different policies other than `:together` are refused if their paths could match one place, and so is a field in two different groups. The same names in another order count as different. A tally inside a unit is refused, and any other policy there has no effect.
-- A policy is refused if the others leave it no place to apply: `[]` on a list that isn't keyed, or fields of what's always a keyed list, a set or a tally. So with `homes` keyed, `homes.address` is refused, and `*.address` is accepted but doesn't reach the homes.
+- Two different policies other than `:together` and `:refers` are refused if their paths could match one place, and so is a field in two different groups. The same names in another order count as different. A tally inside a unit is refused, and any other policy there has no effect, except to say where references are.
+- A policy is refused if the others leave it no place to apply: `[]` on a list that isn't keyed or numbered, even in a reference's path, or fields of what's always a keyed list, a set or a tally. So with `homes` keyed, `homes.address` is refused, and `*.address` is accepted but doesn't reach the homes.
 - A value of the caller's own has to keep an item's key, or have only a unit's fields. It isn't checked otherwise. The root can't be removed.
 - Conflicts are listed in the order of our fields and items, and then of those that only theirs has. That may not be the merged list's order.
+- A numbered list isn't renumbered if it's in a unit, a group, a misfit or an item that only one side has. References follow before the items of a `:keyed` list are matched, so two items whose keys then differ don't have their inner lists merged.
+- An id counts by its value, so `2.0` is the id 2. In a list of references, each id follows, and anything else, an inner list included, is left alone.
 - Settling a conflict again replaces the earlier choice.
