@@ -3,16 +3,16 @@
 part promises
 
 import ./conflicts { ConflictKind, Dispute }
-import ./identities {
-  Identity, Index, KeyField, has_identity, is_made_of, item_at, items_by_key, suits_keys,
-}
+import ./identities { Identity, Index, KeyField, Keying, has_identity, is_made_of, item_at }
 import ./locations { Step }
 import ./ordering { Orders }
 import ./outcomes {
   ItemOrder, Lead, Outcome, Part, are_apart, are_sound, has_places_for, keeps_key,
 }
 import ./policies { Policies }
-import ./rulings { Ruling, both_deleted_an_item, policies_for_item, ruling, whole_ruling }
+import ./rulings {
+  Ruling, both_deleted_an_item, can_match_items, policies_for_item, ruling, whole_ruling,
+}
 import ./sets
 import ./tallies
 import ./values { Fields, Value, alike, field_at, fields_of, is_only, is_scalar, only, same }
@@ -64,7 +64,8 @@ fn combine(policies: Policies, original: read Value?, ours: Value, theirs: Value
       Outcome.disputed(Dispute { kind: :both_changed, original, ours, theirs })
     :tally => Outcome.decided(try tallies.merge_tally(original, ours, theirs))
     :set => Outcome.decided(try sets.merge_set(original, ours, theirs))
-    :keyed(keys) => compare_items(policies.for_items(keys), keys, original, ours, theirs)
+    :keyed(keying) =>
+      compare_items(policies.for_items(keying.keys()), keying, original, ours, theirs)
   }
 }
 
@@ -137,26 +138,32 @@ fn step_to(policies: Policies, name: Str) -> Step {
 }
 
 // `policies` are those for each item. One that only the original has was deleted by both sides.
-// Returns none if a version's items can't be told apart.
+// Returns none if a version's items can't be told apart, or two new ones have one id.
 fn compare_items(
   policies: Policies,
-  keys: [Text],
+  keying: Keying,
   original: read Value?,
   ours: Value,
   theirs: Value,
 ) -> Outcome? {
-  proved require every name in keys { policies.is_key(name) }
+  proved require every name in keying.keys() { policies.is_key(name) }
   claim if result is some(outcome) { outcome.is_sound() }
-  claim (result is not none)
-    == (suits_keys(original, keys) and suits_keys(ours, keys) and suits_keys(theirs, keys))
+  claim (result is not none) == can_match_items(keying, original, ours, theirs)
   claim if result is some(outcome) {
     outcome is :list(parts, _)
-      and items_keep_promises(parts, policies, keys, original, ours, theirs)
+      and items_keep_promises(parts, policies, keying.keys(), original, ours, theirs)
   }
 
-  original_items = try items_by_key(original, keys)
-  our_items = try items_by_key(ours, keys)
-  their_items = try items_by_key(theirs, keys)
+  keys = keying.keys()
+  lists = try keying.lists(original, ours, theirs)
+  original_items = lists.original
+  our_items = lists.ours
+  their_items = lists.theirs
+  if keying is :by_number(_)
+      and our_items.any((item, _) => their_items.has(item) and not original_items.has(item)) {
+    return none
+  }
+
   items = Set.of(our_items.keys() + their_items.keys())
   identities_in_order = items.keys()
   prove every item in identities_in_order { is_made_of(item, keys) }

@@ -1,6 +1,17 @@
 // What tells one item of a keyed list from another.
 
+import ./ids { id_of }
 import ./values { Scalar, Value, field_at, is_gone, is_plain, is_scalar, items_in }
+
+// A numbered list is a keyed list whose one key field holds an id.
+pub type Keying = by_fields(List<Text>) | by_number(Text)
+
+pub fn Keying.keys(self) -> List<Text> {
+  match self {
+    :by_fields(names) => names
+    :by_number(name) => [name]
+  }
+}
 
 pub data KeyField { name: Text, value: Scalar }
 
@@ -72,7 +83,7 @@ pub spec fn is_index_of(index: Index, version: Value?, keys: [Text]) -> Bool {
 }
 
 // Returns none if it isn't a list, if an item has no identity, or if two have the same one.
-pub fn items_by_key(version: read Value?, keys: [Text]) -> Index? {
+fn items_by_key(version: read Value?, keys: [Text]) -> Index? {
   from version
   claim (result is not none) == suits_keys(version, keys)
   claim if result is some(index) { is_index_of(index, version, keys) }
@@ -117,6 +128,40 @@ pub fn items_by_key(version: read Value?, keys: [Text]) -> Index? {
   }
 
   by_identity
+}
+
+// A list's three versions.
+pub data Lists { original: Index, ours: Index, theirs: Index }
+
+pub spec fn Keying.suits(self, original: Value?, ours: Value?, theirs: Value?) -> Bool {
+  @suits_version(original) and @suits_version(ours) and @suits_version(theirs)
+}
+
+spec fn Keying.suits_version(self, version: Value?) -> Bool {
+  suits_keys(version, @keys())
+    and if self is :by_number(name) {
+      every item in items_in(version) { suits_numbering(item, name) }
+    }
+}
+
+fn suits_numbering(item: Value, name: Str) -> Bool {
+  item is :record(fields) and id_of(fields.get(name)) is not none
+}
+
+// Returns none if a version doesn't suit the keying.
+pub fn Keying.lists(self, original: read Value?, ours: Value, theirs: Value) -> Lists? {
+  from original, ours, theirs
+  claim (result is not none) == @suits(original, ours, theirs)
+
+  Lists { original: try @index(original), ours: try @index(ours), theirs: try @index(theirs) }
+}
+
+fn Keying.index(self, version: read Value?) -> Index? {
+  from version
+
+  items = try values.items_of(version)
+  if self is :by_number(name) and not items.all(item => suits_numbering(item, name)) { return none }
+  items_by_key(version, @keys())
 }
 
 pub fn as_record(identity: Identity) -> Value {

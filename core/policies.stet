@@ -1,5 +1,6 @@
 // What the caller knows about the data that its shape doesn't show.
 
+import ./identities { Keying }
 import ./locations { Step }
 import ./patterns { Pattern, Segment }
 
@@ -15,6 +16,8 @@ pub type Policy =
   | set(Text)
   // The list holds records, which are matched up by these fields.
   | keyed(Text, List<Text>)
+  // The list is keyed by this field, which holds a whole number. New items are never matched up.
+  | numbered(Text, Text)
 
 pub table PolicyProblem | reason: Str {
   malformed_path        | "its path is malformed"
@@ -33,7 +36,7 @@ pub BadPolicy is Shown {
 }
 
 // How a value is merged when both sides have changed it.
-pub type Treatment = usual | unit | tally | set | keyed(List<Text>)
+pub type Treatment = usual | unit | tally | set | keyed(Keying)
 
 type Effect = treat(Treatment) | tie(List<Text>)
 
@@ -107,7 +110,8 @@ spec fn Rule.stands_for(self, policy: Policy) -> Bool {
     :together(_, names) => @effect is :tie(tied) and spell(names, tied)
     :tally(_) => @effect is :treat(:tally)
     :set(_) => @effect is :treat(:set)
-    :keyed(_, keys) => @effect is :treat(:keyed(own)) and spell(keys, own)
+    :keyed(_, keys) => @effect is :treat(:keyed(:by_fields(own))) and spell(keys, own)
+    :numbered(_, key) => @effect is :treat(:keyed(:by_number(own))) and spell([key], [own])
   }
 }
 
@@ -139,7 +143,8 @@ pub fn Policies.of(declared: [Policy]) -> Policies fails BadPolicy {
       :tally(_) => :treat(:tally)
       :set(_) => :treat(:set)
       :keyed(_, []) => fail BadPolicy { path, problem: :no_key }
-      :keyed(_, keys) => :treat(:keyed(parse_names(keys, path)))
+      :keyed(_, keys) => :treat(:keyed(:by_fields(parse_names(keys, path))))
+      :numbered(_, key) => :treat(:keyed(:by_number(parse_names([key], path)[0])))
     }
 
     pattern = patterns.parse(path) else fail BadPolicy { path, problem: :malformed_path }
@@ -177,6 +182,7 @@ fn parse_names(written: [Text], path: Str) -> List<Text> fails BadPolicy {
 fn Policy.path(self) -> Str {
   match self {
     :unit(path) | :together(path, _) | :tally(path) | :set(path) | :keyed(path, _) => path
+    :numbered(path, _) => path
   }
 }
 

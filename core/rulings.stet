@@ -1,7 +1,7 @@
 // What has to happen at one place, given its policy and its three versions. Only claims use this.
 
 import ./conflicts { ConflictKind }
-import ./identities { Identity, is_made_of, item_at, suits_keys }
+import ./identities { Identity, Keying, is_made_of, item_at }
 import ./policies { Policies }
 import ./sets { has_both_memberships, is_set }
 import ./tallies { can_add_up, has_both_changes }
@@ -30,10 +30,33 @@ pub spec fn ruling(policies: Policies, original: Value?, ours: Value?, theirs: V
       :conflict(:both_changed)
     :tally if can_add_up(original, ours, theirs) => :add_changes
     :set if is_set(original) and is_set(ours) and is_set(theirs) => :merge_members
-    :keyed(keys)
-      if suits_keys(original, keys) and suits_keys(ours, keys) and suits_keys(theirs, keys) =>
-        :by_item(keys)
+    :keyed(keying) if can_match_items(keying, original, ours, theirs) => :by_item(keying.keys())
     else => :conflict(:misfit)
+  }
+}
+
+// A numbered list's new items are never matched, so no two of them may have one id.
+pub spec fn can_match_items(
+  keying: Keying,
+  original: Value?,
+  ours: Value?,
+  theirs: Value?,
+) -> Bool {
+  keying.suits(original, ours, theirs)
+    and not (keying is :by_number(_) and both_added_an_item(keying.keys(), original, ours, theirs))
+}
+
+pub spec fn both_added_an_item(
+  keys: [Text],
+  original: Value?,
+  ours: Value?,
+  theirs: Value?,
+) -> Bool {
+  any item: Identity {
+    is_made_of(item, keys)
+      and item_at(original, item) is none
+      and item_at(ours, item) is not none
+      and item_at(theirs, item) is not none
   }
 }
 

@@ -1,4 +1,4 @@
-import recordmerge { Merge, Policies, Policy, Value, merge }
+import recordmerge { BadPolicy, Merge, Policies, Policy, PolicyProblem, Value, merge }
 
 pub fn value(source: Str) -> Value { Value.from_json(source) }
 
@@ -7,6 +7,19 @@ pub fn merge_json(original: Str, ours: Str, theirs: Str, declared: [Policy] = []
 }
 
 pub fn open_paths(merged: Merge) -> List<Text> { merged.conflicts().map(conflict => conflict.path) }
+
+// Tries the policies from each starting point, in both directions.
+pub fn expect_refusal(declared: [Policy], problem: PolicyProblem) {
+  for start in 0..declared.size {
+    turned = copy declared[start..] + declared[..start]
+    expect problem_with(turned) == problem and problem_with(turned.reversed()) == problem
+  }
+}
+
+fn problem_with(declared: [Policy]) -> PolicyProblem? {
+  _ = Policies.of(declared) catch BadPolicy(refused) { return refused.problem }
+  none
+}
 
 // Where both sides added to one gap in a list, ours comes first, so some comparisons ignore order.
 pub fn unordered(tree: Value) -> Text {

@@ -1,0 +1,61 @@
+import recordmerge { Merge, Policy, PolicyProblem }
+import ./helpers { expect_refusal, merge_json, open_paths, value }
+
+fn with_phones(phones: Str) -> Text { `{"phones": ` + phones + "}" }
+
+fn merge_phones(original: Str, ours: Str, theirs: Str, more: List<Policy> = []) -> Merge {
+  declared = more + [:numbered("phones", "id")]
+  merge_json(with_phones(original), with_phones(ours), with_phones(theirs), declared)
+}
+
+fn expect_phones(merged: Merge, phones: Str) {
+  expect merged.finish() == value(with_phones(phones))
+}
+
+fn expect_misfit(original: Str, ours: Str, theirs: Str) {
+  merged = merge_phones(original, ours, theirs)
+  expect merged.conflicts().map(each => (each.path, each.kind, each.theirs))
+    == [("phones", :misfit, value(theirs))]
+}
+
+test "the original's items are merged as in a keyed list" {
+  var merged = merge_phones(
+    `[{"id": 0, "calls": 1}, {"id": 1}, {"id": 2}]`,
+    `[{"id": 1}, {"id": 0, "calls": 2}, {"id": 999999999999999999}]`,
+    `[{"id": 0, "calls": 4}, {"id": 1.0}, {"id": 2, "calls": 1}, {"id": 1e2}]`,
+    [:tally("phones[].*")],
+  )
+
+  expect open_paths(merged) == ["phones[id=2]"]
+  merged.settle("phones[id=2]", :ours)
+  expect_phones(merged, `[{"id":1},{"id":0,"calls":5},{"id":999999999999999999},{"id":100}]`)
+}
+
+test "an id of another sort, a repeated id or an item that isn't a record is a misfit" {
+  bad_ids = [`"x"`, `"2"`, "1.5", "-1", "1", "true", "[2]", `{}`, "1e18", "1e19", "1e999999999"]
+  for item in bad_ids.map(id => "\{\"id\": {id}}") + ["2", "null", "[]"] {
+    bad = "[{item}, \{\"id\": 1}]"
+    expect_misfit(bad, `[{"id": 5}]`, `[{"id": 6}]`)
+    expect_misfit(`[{"id": 1}]`, bad, `[{"id": 6}]`)
+    expect_misfit(`[{"id": 1}]`, `[{"id": 5}]`, bad)
+    expect_phones(merge_phones(`[{"id": 1}]`, `[{"id": 1}]`, bad), bad)
+  }
+}
+
+test "two new items with one id are never fused" {
+  expect_misfit("[]", `[{"id": 2, "tel": "b"}]`, `[{"id": 2, "ext": "9"}]`)
+}
+
+test "a numbered list is declared under a keyed list's rules" {
+  (other, problem) = each(
+    (Policy.keyed("phones", ["id"]), PolicyProblem.clash),
+    (Policy.numbered("*", "no"), PolicyProblem.clash),
+    (Policy.unit("phones"), PolicyProblem.clash),
+    (Policy.unit("phones.tel"), PolicyProblem.not_a_record),
+    (Policy.numbered("orders[].lines", "n"), PolicyProblem.not_keyed),
+    (Policy.numbered("orders", "customer.id"), PolicyProblem.malformed_path),
+    (Policy.numbered("orders", ""), PolicyProblem.malformed_path),
+  )
+
+  expect_refusal([:numbered("phones", "id"), :numbered("phones", `"id"`), other], problem)
+}
