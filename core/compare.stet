@@ -3,7 +3,7 @@
 part promises
 
 import ./conflicts { ConflictKind, Dispute }
-import ./identities { Identity, Index, KeyField, Keying, has_identity, is_made_of, item_at }
+import ./identities { Identity, Items, KeyField, Keying, has_identity, is_made_of, item_at }
 import ./locations { Step }
 import ./ordering { Orders }
 import ./outcomes {
@@ -156,9 +156,9 @@ fn compare_items(
 
   keys = keying.keys()
   lists = try keying.lists(original, ours, theirs)
-  original_items = lists.original
-  our_items = lists.ours
-  their_items = lists.theirs
+  original_items = lists.original.by_key
+  our_items = lists.ours.by_key
+  their_items = lists.theirs.by_key
   if keying is :by_number(_)
       and our_items.any((item, _) => their_items.has(item) and not original_items.has(item)) {
     return none
@@ -211,37 +211,47 @@ fn compare_items(
 
   prove are_sound(parts)
 
-  (our_order, their_order) = (positions(our_items, items), positions(their_items, items))
+  keyless = copy lists.ours.keyless + lists.theirs.keyless
+  our_order = positions(lists.ours, items)
+  their_order = positions(lists.theirs, items, keyless_before: lists.ours.keyless.size)
   prove every at in 0..parts.size {
     our_items.has(items.key_at(at)) or their_items.has(items.key_at(at))
   }
 
   prove every at in 0..parts.size { our_order.has(at) or their_order.has(at) }
   orders = Orders.of(
-    positions(original_items, items),
+    positions(lists.original, items),
     our_order,
     their_order,
-    at => parts[at].outcome is :decided(none),
+    at => at < parts.size and parts[at].outcome is :decided(none),
   )
 
-  prove has_places_for(orders, parts)
+  prove has_places_for(orders, parts, keyless)
   lead: Lead = if orders.lead() is some(version) {
     :decided(version)
   } else {
     :disputed(order_dispute(orders, items))
   }
 
-  Outcome.list(parts, Box.of(ItemOrder { orders, lead }))
+  Outcome.list(parts, Box.of(ItemOrder { orders, lead, keyless }))
 }
 
-// Returns where each of a version's items is in `items`, in that version's order.
-fn positions(version: Index, items: Set<Identity>) -> Set<Int> {
-  claim every at in result { 0 <= at < items.size }
-  claim every at in 0..items.size {
-    if version.has(items.key_at(at)) { result.has(at) }
+// Returns where each of a version's items is in `items`, in that version's order. Those that have
+// no key count on from the end of `items`, after any that another version has put there.
+fn positions(version: Items, items: Set<Identity>, keyless_before: Size = 0) -> Set<Int> {
+  spec start = items.size + keyless_before
+  claim every at in result {
+    0 <= at < items.size or start <= at < start + version.keyless.size
   }
 
-  Set.of(version.filter_map((identity, _) => items.position(identity)))
+  claim every at in 0..items.size {
+    if version.by_key.has(items.key_at(at)) { result.has(at) }
+  }
+
+  Set.of(version.slots.filter_map(slot => match slot {
+    :by_key(at) => items.position(version.by_key.key_at(at))
+    :keyless(at) => some(items.size + keyless_before + at)
+  }))
 }
 
 fn order_dispute(orders: Orders<Int>, items: Set<Identity>) -> Dispute {

@@ -55,6 +55,20 @@ pub spec fn suits_keys(version: Value?, keys: [Text]) -> Bool {
   }
 }
 
+// The same, but only of the items that have keys.
+pub spec fn has_distinct_keys(version: Value?, keys: [Text]) -> Bool {
+  items = items_in(version)
+  (is_gone(version) or version is some(:list(_))) and every at, item in items {
+    if has_keys(item, keys) {
+      every earlier in 0..at { not share_keys(items[earlier], item, keys) }
+    }
+  }
+}
+
+pub spec fn keyless_in(version: Value?, keys: [Text]) -> [Value] {
+  items_in(version).filter(item => not has_keys(item, keys))
+}
+
 // Returns none unless the item is a record with a plain value in each key field. Null doesn't
 // count, since two new items that have no id yet aren't the same item.
 pub fn identity_of(item: Value, keys: [Text]) -> Identity? {
@@ -82,70 +96,72 @@ pub spec fn is_index_of(index: Index, version: Value?, keys: [Text]) -> Bool {
   }
 }
 
-// Returns none if it isn't a list, if an item has no identity, or if two have the same one.
-fn items_by_key(version: read Value?, keys: [Text]) -> Index? {
+// One version of a list. `slots` says where each of its items is kept, in the list's order.
+pub data Items { by_key: Index, keyless: List<Value>, slots: List<Slot> }
+
+pub type Slot = by_key(Int) | keyless(Int)
+
+// Returns none if it isn't a list, or if two items have the same identity.
+fn items_by_key(version: read Value?, keys: [Text]) -> Items? {
   from version
-  claim (result is not none) == suits_keys(version, keys)
-  claim if result is some(index) { is_index_of(index, version, keys) }
+  claim (result is not none) == has_distinct_keys(version, keys)
+  claim if result is some(found) { is_index_of(found.by_key, version, keys) }
 
   items = try values.items_of(version)
-  var by_identity = Index()
+  var by_identity = Index(), keyless = List<Value>(), slots = List<Slot>()
   for at, item in items {
-    invariant by_identity.size == at
+    invariant slots.size == at
     invariant every i in 0..at {
-      is_made_of(by_identity.key_at(i), keys)
-        and has_identity(items[i], by_identity.key_at(i))
-        and identical(by_identity.value_at(i), items[i])
-        and has_keys(items[i], keys)
-    }
-
-    invariant every i in 0..at {
-      every j in 0..i { not share_keys(items[j], items[i], keys) }
-    }
-
-    identity = try identity_of(item, keys)
-    prove every i in 0..at {
-      share_keys(items[i], item, keys) == (by_identity.key_at(i) == identity)
-    } by {
-      identities_tell_apart(items[i], by_identity.key_at(i), item, identity, keys)
-    }
-
-    if by_identity.put(identity, item) is not none { return none }
-  }
-
-  prove every identity: Identity {
-    if is_made_of(identity, keys) {
-      identical(by_identity.get(identity), item_at(version, identity))
-    }
-  } by {
-    prove every i in 0..items.size {
-      has_identity(items[i], identity) == (by_identity.key_at(i) == identity)
-    } by {
-      if has_identity(items[i], identity) {
-        has_one_identity(items[i], identity, by_identity.key_at(i), keys)
+      match slots[i] {
+        :by_key(own) => 0 <= own < by_identity.size
+          and is_made_of(by_identity.key_at(own), keys)
+          and has_identity(items[i], by_identity.key_at(own))
+          and identical(by_identity.value_at(own), items[i])
+          and has_keys(items[i], keys)
+        :keyless(own) => 0 <= own < keyless.size and not has_keys(items[i], keys)
       }
     }
+
+    invariant every i in 0..at {
+      if has_keys(items[i], keys) {
+        every j in 0..i { not share_keys(items[j], items[i], keys) }
+      }
+    }
+
+    if identity_of(item, keys) is some(identity) {
+      slots.push(:by_key(by_identity.size))
+      if by_identity.put(identity, item) is not none { return none }
+    } else {
+      slots.push(:keyless(keyless.size))
+      keyless.push(item)
+    }
   }
 
-  by_identity
+  Items { by_key: by_identity, keyless, slots }
 }
 
 // A list's three versions.
-pub data Lists { original: Index, ours: Index, theirs: Index }
+pub data Lists { original: Items, ours: Items, theirs: Items }
 
+// Only a numbered list's new items may have no key.
 pub spec fn Keying.suits(self, original: Value?, ours: Value?, theirs: Value?) -> Bool {
-  @suits_version(original) and @suits_version(ours) and @suits_version(theirs)
+  @suits_version(original)
+    and @suits_version(ours)
+    and @suits_version(theirs)
+    and keyless_in(original, @keys()).is_empty()
 }
 
 spec fn Keying.suits_version(self, version: Value?) -> Bool {
-  suits_keys(version, @keys())
-    and if self is :by_number(name) {
-      every item in items_in(version) { suits_numbering(item, name) }
-    }
+  match self {
+    :by_fields(keys) => suits_keys(version, keys)
+    :by_number(name) => has_distinct_keys(version, @keys())
+      and every item in items_in(version) { suits_numbering(item, name) }
+  }
 }
 
 fn suits_numbering(item: Value, name: Str) -> Bool {
-  item is :record(fields) and id_of(fields.get(name)) is not none
+  :record(fields) = item else return false
+  fields.get(name) is (none | some(:null)) or id_of(fields.get(name)) is not none
 }
 
 // Returns none if a version doesn't suit the keying.
@@ -153,15 +169,21 @@ pub fn Keying.lists(self, original: read Value?, ours: Value, theirs: Value) -> 
   from original, ours, theirs
   claim (result is not none) == @suits(original, ours, theirs)
 
-  Lists { original: try @index(original), ours: try @index(ours), theirs: try @index(theirs) }
+  before = try @items(original)
+  if not before.keyless.is_empty() { return none }
+  Lists { original: before, ours: try @items(ours), theirs: try @items(theirs) }
 }
 
-fn Keying.index(self, version: read Value?) -> Index? {
+fn Keying.items(self, version: read Value?) -> Items? {
   from version
 
-  items = try values.items_of(version)
-  if self is :by_number(name) and not items.all(item => suits_numbering(item, name)) { return none }
-  items_by_key(version, @keys())
+  items = try items_by_key(version, @keys())
+  is_suited = match self {
+    :by_fields(_) => items.keyless.is_empty()
+    :by_number(name) => (try values.items_of(version)).all(item => suits_numbering(item, name))
+  }
+
+  if is_suited { items } else { none }
 }
 
 pub fn as_record(identity: Identity) -> Value {

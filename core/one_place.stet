@@ -147,6 +147,7 @@ proof fn changes_one_place(
         keeps_other_items(
           settlement,
           parts,
+          order.keyless,
           next,
           sequence,
           sequence.size,
@@ -230,6 +231,7 @@ proof fn spares_other_places(settlement: Settlement, outcome: Outcome, place: [S
         keeps_other_items(
           settlement,
           parts,
+          order.keyless,
           none,
           sequence,
           sequence.size,
@@ -264,6 +266,7 @@ proof fn keeps_other_fields(
 proof fn keeps_other_items(
   settlement: Settlement,
   parts: [Part],
+  keyless: [Value],
   step: Step?,
   order: [Int],
   count: Int,
@@ -278,18 +281,32 @@ proof fn keeps_other_items(
       and if step is some(own) { part.step == own or outcomes.are_apart(part.step, own) }
   }
 
-  require build_in_order(parts, order, count, these, place, settlement.found, settlement.before)
-  require build_in_order(parts, order, count, those, place, settlement.found, settlement.after)
+  require build_in_order(
+    parts, keyless, order, count, these, place, settlement.found, settlement.before,
+  )
+  require build_in_order(
+    parts, keyless, order, count, those, place, settlement.found, settlement.after,
+  )
   claim are_alike(apart_from(these, step), apart_from(those, step))
   decreases count
 
   if count <= 0 { return }
   spec part = parts[order[count - 1]]
   spec (this, these_before) =
-    last_built(parts, order, count, these, place, settlement.found, settlement.before)
+    last_built(parts, keyless, order, count, these, place, settlement.found, settlement.before)
   spec (that, those_before) =
-    last_built(parts, order, count, those, place, settlement.found, settlement.after)
-  keeps_other_items(settlement, parts, step, order, count - 1, these_before, those_before, place)
+    last_built(parts, keyless, order, count, those, place, settlement.found, settlement.after)
+  keeps_other_items(
+    settlement,
+    parts,
+    keyless,
+    step,
+    order,
+    count - 1,
+    these_before,
+    those_before,
+    place,
+  )
   builds_what_fits(part, this, place, settlement.found, settlement.before)
   builds_what_fits(part, that, place, settlement.found, settlement.after)
   prove settlement.turns(this, that, part.outcome, place + [part.step])
@@ -298,6 +315,7 @@ proof fn keeps_other_items(
 // What the last of these positions came to, and the items that came before it.
 spec fn last_built(
   parts: [Part],
+  keyless: [Value],
   order: [Int],
   count: Int,
   items: [Value],
@@ -308,7 +326,7 @@ spec fn last_built(
   if order.get(count - 1) is some(at)
       and parts.get(at) is some(part)
       and part.outcome.builds(none, place + [part.step], found, choices)
-      and build_in_order(parts, order, count - 1, items, place, found, choices) {
+      and build_in_order(parts, keyless, order, count - 1, items, place, found, choices) {
     return (none, items)
   }
 
@@ -335,6 +353,15 @@ proof fn finds_parts(
 
   if outcome is :list(parts, order) {
     spec sequence = order.orders.arranged(order.leader(place, found, choices))
-    finds_each_item(parts, sequence, sequence.size, items_in(tree), place, found, choices)
+    finds_each_item(
+      parts,
+      order.keyless,
+      sequence,
+      sequence.size,
+      items_in(tree),
+      place,
+      found,
+      choices,
+    )
   }
 }

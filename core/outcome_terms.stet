@@ -80,7 +80,7 @@ pub spec fn Outcome.is_sound(self) -> Bool {
     :record(parts) => are_sound(parts) and every part in parts { part.step is not :item(_) }
     :list(parts, order) => are_sound(parts)
       and (every part in parts { part.step is :item(_) })
-      and has_places_for(order.orders, parts)
+      and has_places_for(order.orders, parts, order.keyless)
       and if order.lead is :disputed(dispute) { dispute.kind is :order }
   }
 }
@@ -122,10 +122,13 @@ pub spec fn keeps_key(parts: [Part], key: KeyField) -> Bool {
 }
 
 // The order has each item that isn't deleted, and only positions that exist.
-pub spec fn has_places_for(orders: Orders<Int>, parts: [Part]) -> Bool {
+pub spec fn has_places_for(orders: Orders<Int>, parts: [Part], keyless: [Value]) -> Bool {
   (every at: Int {
-    if orders.ours.has(at) or orders.theirs.has(at) { 0 <= at < parts.size }
+    if orders.ours.has(at) or orders.theirs.has(at) { 0 <= at < parts.size + keyless.size }
   })
+    and (every at in parts.size..parts.size + keyless.size {
+      orders.ours.has(at) or orders.theirs.has(at)
+    })
     and every at, part in parts {
       part.outcome is :decided(none) or orders.ours.has(at) or orders.theirs.has(at)
     }
@@ -152,6 +155,7 @@ pub spec fn Outcome.builds(
         and order.orders.arranged(lead) returns _
         and build_in_order(
           parts,
+          order.keyless,
           order.orders.arranged(lead),
           order.orders.arranged(lead).size,
           items,
@@ -199,9 +203,10 @@ pub spec fn ItemOrder.leader(self, place: [Step], found: Conflicts, choices: Cho
 }
 
 // `items` are what the parts at the first `count` positions come to, leaving out those that come to
-// nothing.
+// nothing. A position past the parts has an item of `keyless`.
 pub spec fn build_in_order(
   parts: [Part],
+  keyless: [Value],
   order: [Int],
   count: Int,
   items: [Value],
@@ -211,13 +216,36 @@ pub spec fn build_in_order(
 ) -> Bool {
   if count <= 0 { return items.is_empty() }
   at = order.get(count - 1) else return false
+  if keyless.get(at - parts.size) is some(added) {
+    return identical(items.last(), some(added))
+      and build_in_order(
+        parts,
+        keyless,
+        order,
+        count - 1,
+        items[..items.size - 1],
+        place,
+        found,
+        choices,
+      )
+  }
+
   if not (0 <= at < parts.size) { return false }
   inner = place + [parts[at].step]
   (parts[at].outcome.builds(none, inner, found, choices)
-      and build_in_order(parts, order, count - 1, items, place, found, choices))
+      and build_in_order(parts, keyless, order, count - 1, items, place, found, choices))
     or (items.last() is some(item)
       and parts[at].outcome.builds(item, inner, found, choices)
-      and build_in_order(parts, order, count - 1, items[..items.size - 1], place, found, choices))
+      and build_in_order(
+        parts,
+        keyless,
+        order,
+        count - 1,
+        items[..items.size - 1],
+        place,
+        found,
+        choices,
+      ))
 }
 
 pub proof fn builds_what_fits(

@@ -18,8 +18,9 @@ pub type Outcome =
 
 pub data Part { step: Step, outcome: Outcome }
 
-// The items in `orders` are positions in the list's parts.
-pub data ItemOrder { orders: Orders<Int>, lead: Lead }
+// The items in `orders` are positions in the list's parts, followed by `keyless`. Those are a
+// numbered list's new items that have no id yet, so no step leads to them.
+pub data ItemOrder { orders: Orders<Int>, lead: Lead, keyless: List<Value> }
 
 pub type Lead = decided(Version) | disputed(Dispute)
 
@@ -108,7 +109,8 @@ pub fn Outcome.build(
         :disputed(_) => lead_for(choice_at(steps, choices))
       }
 
-      Value.list(build_items(parts, order.orders.arranged(lead), edit steps, choices, found))
+      arranged = order.orders.arranged(lead)
+      Value.list(build_items(parts, order.keyless, arranged, edit steps, choices, found))
     }
   }
 }
@@ -192,9 +194,10 @@ fn put_fields(edit fields: Fields, step: Step, take value: Value) {
   }
 }
 
-// `order` has the positions of the parts.
+// `order` has the positions in the parts, followed by `keyless`.
 fn build_items(
   parts: [Part],
+  keyless: [Value],
   order: [Int],
   edit steps: List<Step>,
   choices: Choices,
@@ -204,17 +207,21 @@ fn build_items(
     and are_listed(parts, steps, found)
     and are_filed(found)
     and are_accepted(choices, found)
-  proved require every at in order { 0 <= at < parts.size }
+  proved require every at in order { 0 <= at < parts.size + keyless.size }
   claim steps == old steps
-  claim build_in_order(parts, order, order.size, result, steps, found, choices)
+  claim build_in_order(parts, keyless, order, order.size, result, steps, found, choices)
 
   var items = List<Value>()
   for done, at in order {
     // The items so far are what the positions so far came to.
     invariant steps == old steps
-      and build_in_order(parts, order, done, items, steps, found, choices)
+      and build_in_order(parts, keyless, order, done, items, steps, found, choices)
 
-    if parts[at].build(edit steps, choices, found) is some(item) { items.push(item) }
+    if at >= parts.size {
+      items.push(keyless[at - parts.size])
+    } else if parts[at].build(edit steps, choices, found) is some(item) {
+      items.push(item)
+    }
   }
 
   items

@@ -128,7 +128,7 @@ pub proof fn builds_what_is_ruled(
       and versions.ruling() is :by_item(keys)
       and tree is some(:list(items)) {
     spec sequence = order.orders.arranged(order.leader(place, found, choices))
-    finds_each_item(parts, sequence, sequence.size, items, place, found, choices)
+    finds_each_item(parts, order.keyless, sequence, sequence.size, items, place, found, choices)
     prove every part in parts { part.step is :item(identity) and is_made_of(identity, keys) }
     prove every item in items {
       any part in parts { has_identity(item, identity_in(part)) }
@@ -225,6 +225,7 @@ pub spec fn identity_in(part: Part) -> [KeyField] {
 // Searching the built list for a part's identity finds what that part came to, and only that.
 pub proof fn finds_each_item(
   parts: [Part],
+  keyless: [Value],
   order: [Int],
   count: Int,
   items: [Value],
@@ -237,7 +238,7 @@ pub proof fn finds_each_item(
     every part in parts { part.step is :item(_) }
   require are_filed(found), are_accepted(choices, found)
   require 0 <= count <= order.size, order.all_distinct(at => at)
-  require build_in_order(parts, order, count, items, place, found, choices)
+  require build_in_order(parts, keyless, order, count, items, place, found, choices)
   claim every item in items {
     any part in parts { has_identity(item, identity_in(part)) }
   }
@@ -265,12 +266,12 @@ pub proof fn finds_each_item(
   spec last = parts[order[count - 1]]
 
   if last.outcome.builds(none, place + [last.step], found, choices)
-      and build_in_order(parts, order, count - 1, items, place, found, choices) {
-    finds_each_item(parts, order, count - 1, items, place, found, choices)
+      and build_in_order(parts, keyless, order, count - 1, items, place, found, choices) {
+    finds_each_item(parts, keyless, order, count - 1, items, place, found, choices)
   } else {
     spec before = items[..items.size - 1]
     spec newest = items[items.size - 1]
-    finds_each_item(parts, order, count - 1, before, place, found, choices)
+    finds_each_item(parts, keyless, order, count - 1, before, place, found, choices)
     builds_what_fits(last, newest, place, found, choices)
     prove every at, part in parts {
       has_identity(newest, identity_in(part)) == (at == order[count - 1])

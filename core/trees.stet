@@ -2,7 +2,7 @@
 // in. Nothing here mentions how the merge is worked out. Only claims use this.
 
 import ./conflicts { Choices, Conflict, Conflicts, conflict_at }
-import ./identities { Identity, is_made_of, item_at, suits_keys }
+import ./identities { Identity, has_distinct_keys, is_made_of, item_at, keyless_in }
 import ./locations { Step }
 import ./policies { Policies }
 import ./rulings { Ruling, policies_for_item, ruling, whole_ruling }
@@ -73,7 +73,11 @@ pub spec fn is_merged(
       }
     }
     :by_item(keys) => tree is some(:list(_))
-      and suits_keys(tree, keys)
+      and has_distinct_keys(tree, keys)
+      and is_permutation(
+        keyless_in(tree, keys),
+        keyless_in(versions.ours, keys) + keyless_in(versions.theirs, keys),
+      )
       and every identity: Identity {
         if is_made_of(identity, keys) {
           is_merged(

@@ -42,6 +42,44 @@ test "an id of another sort, a repeated id or an item that isn't a record is a m
   }
 }
 
+test "a new item with no id is kept as it is" {
+  original = `[{"id":1,"tel":"a"}]`
+  ours = `[{"id":1,"tel":"a"},{"id":null,"tel":"b"},{"id":null,"tel":"c"}]`
+  merged = merge_phones(original, ours, `[{"tel":"d"},{"id":1,"tel":"z"}]`)
+  expect_phones(
+    merged,
+    `[{"tel":"d"},{"id":1,"tel":"z"},{"id":null,"tel":"b"},{"id":null,"tel":"c"}]`,
+  )
+  for id in [`"x"`, "1.5", "-1", "1"] {
+    expect_misfit(original, ours, `[{"id":` + id + `,"tel":"d"},{"id":1,"tel":"z"}]`)
+  }
+}
+
+test "equal items with no id are all kept, each where its side put it" {
+  merged =
+    merge_phones(`[{"id":1},{"id":2}]`, `[{"id":1},{},{},{"id":2}]`, `[{"id":2},{"id":1},{}]`)
+  expect_phones(merged, `[{"id":2},{"id":1},{},{},{}]`)
+}
+
+test "an item with no id follows its neighbor however an order is settled" {
+  var merged = merge_phones(
+    `[{"id":1},{"id":2},{"id":3}]`,
+    `[{"id":2},{"tel":"a"},{"id":1},{"id":3}]`,
+    `[{"id":1},{"id":3},{"tel":"b"},{"id":2}]`,
+  )
+
+  expect merged.conflicts().map(each => (each.kind, each.ours))
+    == [(:order, value(`[{"id":2},{"id":1},{"id":3}]`))]
+  merged.settle("phones", :ours)
+  expect_phones(merged, `[{"id":2},{"tel":"a"},{"id":1},{"id":3},{"tel":"b"}]`)
+  merged.settle("phones", :theirs)
+  expect_phones(merged, `[{"id":1},{"id":3},{"tel":"b"},{"id":2},{"tel":"a"}]`)
+}
+
+test "an original item with no id is a misfit" {
+  expect_misfit(each(`[{}]`, `[{"id": null}]`), `[{"id": 1}]`, `[{"id": 2}]`)
+}
+
 test "two new items with one id are never fused" {
   expect_misfit("[]", `[{"id": 2, "tel": "b"}]`, `[{"id": 2, "ext": "9"}]`)
 }
