@@ -11,6 +11,7 @@ import ./core/locations
 import ./core/one_place { Settlement, differ_only_at, settling_changes_one_place }
 import ./core/outcomes { Outcome }
 import ./core/policies as policy_module
+import ./core/renumbering { renumber }
 import ./core/tree_proofs { builds_what_is_ruled, is_outcome_of, raises_what_is_called_for }
 import ./core/trees { Versions, is_called_for, is_merged }
 import ./core/values
@@ -30,14 +31,16 @@ pub type Conflict = conflicts.Conflict
 pub type ConflictKind = conflicts.ConflictKind
 pub type Choice = conflicts.Choice
 pub type Refusal = conflicts.Refusal
+pub type Renumbered = renumbering.Renumbered
 
 // The merged tree, its conflicts, and the choices that have been made. Both maps are keyed by path.
-// `versions` is what `merge` was given, which the claims measure the tree and the conflicts
-// against.
+// `versions` is what `merge` was given, with their copy renumbered. The claims measure the tree and
+// the conflicts against it.
 pub type Merge {
   outcome: Outcome,
   found: Conflicts,
   choices: Choices,
+  renumbered_items: List<Renumbered>,
   versions: ProofOnly<Versions>,
 }
   claim is_outcome_of(@outcome, @versions) and are_accepted(@choices, @found)
@@ -65,21 +68,40 @@ pub Unsettled is Shown {
 
 // Merges all that can be merged. What can't is in the result's `conflicts`.
 pub fn merge(original: Value, ours: Value, theirs: Value, policies: Policies) -> Merge {
-  claim identical(result.versions, Versions { policies, original, ours, theirs })
+  // Only their copy is ever rewritten, and only if an item is listed as renumbered.
+  claim identical(result.versions, Versions {
+    policies,
+    original,
+    ours,
+    theirs: result.versions.theirs,
+  })
+
+  claim if result.renumbered_items.is_empty() { identical(result.versions.theirs, some(theirs)) }
 
   // It lists as many conflicts as the comparison found, and all of them start out open.
   claim result.found.size == result.outcome.dispute_count() and result.choices.is_empty()
 
-  outcome = compare(policies, original, ours, theirs)
+  rewritten = renumber(policies, original, ours, theirs)
+  their_copy = if rewritten is some(done) { done.theirs } else { theirs }
+  outcome = compare(policies, original, ours, their_copy)
   var steps = List<Step>(), found = Conflicts()
   outcome.list_conflicts(edit steps, edit found)
-  spec versions = Versions { policies, original, ours, theirs }
+  spec versions = Versions { policies, original, ours, theirs: their_copy }
   prove every _, conflict in found { is_called_for(conflict, versions, 0) } by {
     raises_what_is_called_for(outcome, versions, conflict, 0)
   }
 
-  Merge { outcome, found, choices: Map(), versions: proof_only(versions) }
+  Merge {
+    outcome,
+    found,
+    choices: Map(),
+    renumbered_items: rewritten?.items else [],
+    versions: proof_only(versions),
+  }
 }
+
+// Returns each of their items that was given a new id. One list's are in order of new id.
+pub fn Merge.renumbered(self) -> List<Renumbered> { @renumbered_items }
 
 // Returns the conflicts that are still open. They follow the order of our fields and items, and
 // then of those that only they have.

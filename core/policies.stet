@@ -249,6 +249,11 @@ internal fn Policies.treatment(self) -> Treatment {
   :usual
 }
 
+// Whether one is declared for this value or any inside it.
+internal fn Policies.has_numbered_list(self) -> Bool {
+  @rules.any(rule => rule.effect is :treat(:keyed(:by_number(_))))
+}
+
 // Returns the fields that travel with this one, itself included, or none if it travels alone.
 internal fn Policies.tied_with(self, name: Str) -> List<Text>? {
   claim if @is_key(name) { result is none }

@@ -29,3 +29,7 @@ pub fn unordered(tree: Value) -> Text {
     else => tree.json()
   }
 }
+
+pub fn renumbered_in(merged: Merge) -> List<Text> {
+  merged.renumbered().map(item => "{item.path}: {item.old_id} to {item.new_id}")
+}

@@ -1,5 +1,5 @@
 import recordmerge { Merge, Policy, PolicyProblem }
-import ./helpers { expect_refusal, merge_json, open_paths, value }
+import ./helpers { expect_refusal, merge_json, open_paths, renumbered_in, value }
 
 fn with_phones(phones: Str) -> Text { `{"phones": ` + phones + "}" }
 
@@ -16,6 +16,7 @@ fn expect_misfit(original: Str, ours: Str, theirs: Str) {
   merged = merge_phones(original, ours, theirs)
   expect merged.conflicts().map(each => (each.path, each.kind, each.theirs))
     == [("phones", :misfit, value(theirs))]
+  expect merged.renumbered().is_empty()
 }
 
 test "the original's items are merged as in a keyed list" {
@@ -50,6 +51,7 @@ test "a new item with no id is kept as it is" {
     merged,
     `[{"tel":"d"},{"id":1,"tel":"z"},{"id":null,"tel":"b"},{"id":null,"tel":"c"}]`,
   )
+  expect merged.renumbered().is_empty()
   for id in [`"x"`, "1.5", "-1", "1"] {
     expect_misfit(original, ours, `[{"id":` + id + `,"tel":"d"},{"id":1,"tel":"z"}]`)
   }
@@ -80,8 +82,63 @@ test "an original item with no id is a misfit" {
   expect_misfit(each(`[{}]`, `[{"id": null}]`), `[{"id": 1}]`, `[{"id": 2}]`)
 }
 
-test "two new items with one id are never fused" {
-  expect_misfit("[]", `[{"id": 2, "tel": "b"}]`, `[{"id": 2, "ext": "9"}]`)
+test "two new items with one id are never fused, even if they're equal" {
+  rest = each(`"ext":"9"}]`, `"tel":"b"}]`)
+  merged = merge_phones(
+    `[{"id":1,"tel":"a"}]`,
+    `[{"id":1,"tel":"a"},{"id":2,"tel":"b"}]`,
+    `[{"id":1,"tel":"a"},{"id":2,` + rest,
+  )
+
+  expect_phones(merged, `[{"id":1,"tel":"a"},{"id":2,"tel":"b"},{"id":3,` + rest)
+  expect renumbered_in(merged) == ["phones: 2 to 3"]
+}
+
+test "new ids count up in their order, from above the largest in any version" {
+  merged = merge_phones(
+    `[{"id":1},{"id":9}]`,
+    `[{"id":1},{"id":2,"tel":"a"},{"id":3,"tel":"b"}]`,
+    `[{"id":1},{"id":3,"tel":"c"},{"id":4,"tel":"d"},{"id":2,"tel":"e"}]`,
+  )
+
+  expect_phones(
+    merged,
+    `[{"id":1},{"id":2,"tel":"a"},{"id":3,"tel":"b"},`
+      + `{"id":10,"tel":"c"},{"id":4,"tel":"d"},{"id":11,"tel":"e"}]`,
+  )
+  expect renumbered_in(merged) == ["phones: 3 to 10", "phones: 2 to 11"]
+}
+
+test "the last id can be given out, and a list that needs more is a misfit" {
+  original = `[{"id":999999999999999998}]`
+  merged = merge_phones(original, `[{"id":1}]`, `[{"id":1}]`)
+  expect_phones(merged, `[{"id":1},{"id":999999999999999999}]`)
+  expect_misfit(original, `[{"id":1},{"id":2}]`, `[{"id":1},{"id":2}]`)
+}
+
+test "a list inside an old item is renumbered, and one inside a new item isn't" {
+  merged = merge_json(
+    `{"orders":[{"no":1,"lines":[{"n":1,"qty":5}]}]}`,
+    `{"orders":[{"no":1,"lines":[{"n":1,"qty":6},{"n":2,"qty":1}]},`
+      + `{"no":2,"lines":[{"n":1,"qty":3}]}]}`,
+    `{"orders":[{"no":1,"lines":[{"n":1,"qty":7},{"n":2,"qty":1}]},`
+      + `{"no":2,"lines":[{"n":1,"qty":4}]}]}`,
+    [:numbered("orders", "no"), :numbered("orders[].lines", "n"), :tally("orders[].lines[].qty")],
+  )
+
+  expect merged.finish() == value(
+    `{"orders":[{"no":1,"lines":[{"n":1,"qty":8},{"n":2,"qty":1},{"n":3,"qty":1}]},`
+      + `{"no":2,"lines":[{"n":1,"qty":3}]},{"no":3,"lines":[{"n":1,"qty":4}]}]}`
+  )
+  expect renumbered_in(merged) == ["orders: 2 to 3", "orders[no=1].lines: 2 to 3"]
+}
+
+test "a list in a unit or a group isn't renumbered" {
+  whole = each(Policy.unit(""), Policy.together("", ["phones"]))
+  var merged = merge_phones("[]", `[{"id":1,"tel":"a"}]`, `[{"id":1}]`, [whole])
+  for path in open_paths(merged) { merged.settle(path, :theirs) }
+  expect_phones(merged, `[{"id":1}]`)
+  expect merged.renumbered().is_empty()
 }
 
 test "a numbered list is declared under a keyed list's rules" {

@@ -1,0 +1,123 @@
+// Before the versions are compared, this rewrites their copy so that none of its new items has the
+// same id as one of ours.
+
+import ./identities { Items, Keying, identity_of }
+import ./ids { Id, NewIds, id_of, id_value, new_ids_for }
+import ./locations { Step, path_of }
+import ./policies { Policies }
+import ./values { Value, fields_of }
+
+// One of their items that was given a new id. `path` is its list's, as a conflict would spell it.
+pub data Renumbered { path: Text, old_id: Int, new_id: Int }
+
+pub data Renumbering { theirs: Value, items: List<Renumbered> }
+
+// Returns none if their copy stays as it is.
+pub fn renumber(policies: Policies, original: Value, ours: Value, theirs: Value) -> Renumbering? {
+  claim if result is some(done) { policies.has_numbered_list() and not done.items.is_empty() }
+
+  if not policies.has_numbered_list() { return none }
+
+  var their_copy = theirs, walk = Walk {}
+  walk.renumber(policies, original, ours, edit their_copy)
+  items = walk.renumbered()
+  if items.is_empty() { return none }
+  Renumbering { theirs: their_copy, items }
+}
+
+// `steps` leads to the current place, and `lists` has those that have been renumbered.
+type Walk { steps: List<Step> = [], lists: Map<List<Step>, NewIds> = Map() }
+
+// Goes only where `compare` would. It needn't ask whether both sides changed a place, since they
+// did if both added an item somewhere inside it.
+fn Walk.renumber(
+  edit self,
+  policies: Policies,
+  original: read Value?,
+  ours: Value,
+  edit theirs: Value,
+) {
+  if not policies.has_numbered_list() { return }
+  match policies.treatment() {
+    // allow(may-not-terminate): each call is a level deeper in the caller's trees.
+    :usual => @renumber_fields(policies, original, ours, edit theirs)
+    :keyed(keying) =>
+      @renumber_items(policies.for_items(keying.keys()), keying, original, ours, edit theirs)
+    :unit | :tally | :set => {}
+  }
+}
+
+fn Walk.renumber_fields(
+  edit self,
+  policies: Policies,
+  original: read Value?,
+  ours: Value,
+  edit theirs: Value,
+) {
+  if edit theirs is :record(fields) {
+    for name, edit field in fields {
+      our_field = fields_of(ours).get(name) else continue
+      if policies.tied_with(name) is not none { continue }
+      @steps.push(:field(name))
+      @renumber(policies.for_field(name), fields_of(original).get(name), our_field, edit field)
+      _ = @steps.pop()
+    }
+  }
+}
+
+// `policies` are those for each item.
+fn Walk.renumber_items(
+  edit self,
+  policies: Policies,
+  keying: Keying,
+  original: read Value?,
+  ours: Value,
+  edit theirs: Value,
+) {
+  saved = copy theirs
+  lists = keying.lists(original, ours, saved) else return
+  if edit theirs is :list(items) {
+    if keying is :by_number(name) {
+      // If the ids run out, they're left to collide, and `compare` reports that as a misfit.
+      new_ids = new_ids_for(
+        ids_in(lists.original, name),
+        ids_in(lists.ours, name),
+        ids_in(lists.theirs, name),
+      ) else return
+      for edit item in items {
+        if edit item is :record(fields) and edit fields.get(name) is some(id) {
+          replace_id(edit id, new_ids)
+        }
+      }
+
+      if not new_ids.is_empty() { @lists[@steps] = new_ids }
+    }
+
+    keys = keying.keys()
+    for edit item in items {
+      identity = identity_of(item, keys) else continue
+      our_item = lists.ours.by_key.get(identity) else continue
+      @steps.push(:item(identity))
+      @renumber(policies, lists.original.by_key.get(identity), our_item, edit item)
+      _ = @steps.pop()
+    }
+  }
+}
+
+fn ids_in(items: Items, name: Str) -> Set<Id> {
+  Set.of(items.by_key.filter_map((_, item) => id_of(fields_of(item).get(name))))
+}
+
+fn replace_id(edit value: Value, new_ids: NewIds) {
+  if id_of(value) is some(id) and new_ids.get(id) is some(new_id) { value = id_value(new_id) }
+}
+
+fn Walk.renumbered(self) -> List<Renumbered> {
+  var items = List<Renumbered>()
+  for steps, new_ids in @lists {
+    path = path_of(steps)
+    for old_id, new_id in new_ids { items.push(Renumbered { path, old_id, new_id }) }
+  }
+
+  items
+}
