@@ -2,9 +2,9 @@
 // Some of the values don't suit their policies, and conflicts are settled by every kind of choice.
 
 import recordmerge { CannotSettle, Choice, Conflict, ConflictKind, KeyField, Merge, Number }
-import recordmerge { Refusal, Step, Unsettled, Value, merge }
+import recordmerge { Refusal, Renumbered, Step, Unsettled, Value, merge }
 import ./orders { agreed_order }
-import ./shapes { Author, Shape, joined, spellings }
+import ./shapes { Author, Shape, joined, last_id, spellings }
 
 data Versions { original: Value?, ours: Value?, theirs: Value? }
 
@@ -58,6 +58,16 @@ fn has_no_repeats(values: [Value]) -> Bool {
   values.all(value => values.count(other => other == value) == 1)
 }
 
+fn id_in(item: Value, key: Str) -> Int? {
+  some(:number(number)) = field(item, key) else return none
+  id = try number.int()
+  if 0 <= id <= last_id { id } else { none }
+}
+
+fn ids_in(version: Value?, key: Str) -> List<Int> {
+  items(version).filter_map(item => id_in(item, key))
+}
+
 fn suits(version: Value?, shape: Shape) -> Bool {
   is_gone(version) or match shape {
     :tally => version is some(:number(_))
@@ -65,6 +75,10 @@ fn suits(version: Value?, shape: Shape) -> Bool {
     :keyed(keys, _) => version is some(:list(all))
       and all.all(item => has_key(item, keys))
       and has_no_repeats(keys_of(version, keys))
+    :numbered(key, _) => version is some(:list(all))
+      and all.all(item => item is :record(_))
+      and all.all(item => is_gone(field(item, key)) or id_in(item, key) is not none)
+      and has_no_repeats(keys_of(with_ids(version, key), [key]))
     else => true
   }
 }
@@ -77,7 +91,11 @@ fn count(version: Value?) -> Count {
 }
 
 // Walks a merged tree beside its three versions, and gathers the conflicts that there should be.
-type Model { choices: Map<Text, Choice> = Map(), conflicts: List<Conflict> = [] }
+type Model {
+  choices: Map<Text, Choice> = Map(),
+  conflicts: List<Conflict> = [],
+  renumbered: List<Renumbered> = [],
+}
 
 // Notes a conflict, and returns what has been chosen for it.
 fn Model.conflict(edit self, place: Place, kind: ConflictKind, versions: Versions) -> Value? {
@@ -122,6 +140,8 @@ fn Model.check(
     }
   } else if shape is :keyed(own_keys, item) {
     @check_items(result, place, item, versions, own_keys)
+  } else if shape is :numbered(key, item) {
+    @check_numbered(result, place, item, versions, key)
   } else if shape is not :unit and ours is some(:record(_)) and theirs is some(:record(_)) {
     @check_fields(result, place, shape, versions, keys)
   } else {
@@ -205,6 +225,46 @@ fn Model.check_items(
   expect kept.filter(key => items(order).has(key)) == items(order).filter(key => kept.has(key))
 }
 
+fn Model.check_numbered(
+  edit self,
+  result: Value?,
+  place: Place,
+  shape: Shape,
+  versions: Versions,
+  key: Text,
+) {
+  Versions { original, ours, theirs } = versions
+  var next = (versions.all().flat_map(version => ids_in(version, key)).max() else 0) + 1
+  var their_items = items(theirs), renumbered = List<Renumbered>()
+  for edit item in their_items {
+    id = id_in(item, key) else continue
+    if ids_in(original, key).has(id) or not ids_in(ours, key).has(id) { continue }
+    if edit item is :record(fields) { fields[key] = :number(Number.of_int(next)) }
+    renumbered.push(Renumbered { path: place.path, old_id: id, new_id: next })
+    next += 1
+  }
+
+  if renumbered.any(each => each.new_id > last_id)
+      or items(original).any(item => id_in(item, key) is none) {
+    expect result == @conflict(place, :misfit, versions)
+    return
+  }
+
+  @renumbered.extend(renumbered)
+  expect result is some(:list(_))
+  added = items(ours) + their_items
+  for item in (items(result) + added).filter(each => id_in(each, key) is none) {
+    expect items(result).count(each => each == item) == added.count(each => each == item)
+  }
+
+  saved = Versions { original, ours, theirs: Value.list(their_items) }
+  @check_items(with_ids(result, key), place, shape, saved.map(each => with_ids(each, key)), [key])
+}
+
+fn with_ids(version: Value?, key: Str) -> Value {
+  :list(items(version).filter(item => id_in(item, key) is not none))
+}
+
 fn refusal_of(conflict: Conflict, choice: Choice) -> Refusal? {
   if choice is (:ours | :theirs | :original) { return none }
   if conflict.kind is :order { return :not_an_order }
@@ -235,6 +295,8 @@ fn expect_agreement(merged: Merge, shape: Shape, versions: Versions, choices: Ma
   model.check(merged.draft(), Place {}, shape, versions)
   open = model.conflicts.filter(conflict => not choices.has(conflict.path))
   expect merged.conflicts().sorted_by(each => each.path) == open.sorted_by(each => each.path)
+  expect merged.renumbered().sorted_by(each => each.path)
+    == model.renumbered.sorted_by(each => each.path)
   if open.is_empty() {
     expect merged.finish() == merged.draft()
   } else {
@@ -248,14 +310,17 @@ fn try_settling(edit merged: Merge, path: Str, choice: Choice) -> Refusal? {
 }
 
 // Merges and settles one random case, and returns the kinds of thing that happened in it.
-fn run_case(seed: u64) -> Set<Text> {
+fn run_case(seed: u64, given: Shape? = none) -> Set<Text> {
   var author = Author.new(seed), choices = Map<Text, Choice>(), seen = Set<Text>()
-  shape = author.shape(1 + author.below(3))
+  shape = given else author.shape(1 + author.below(3))
   original = author.value(shape)
   (ours, theirs) = (author.edited(original, shape), author.edited(original, shape))
   versions = Versions { original, ours, theirs }
   var merged = merge(original, ours, theirs, author.policies(shape))
   expect_agreement(merged, shape, versions, choices)
+  for item in merged.renumbered() {
+    seen.add(if item.path.contains("[") { "renumbered_in_item" } else { "renumbered" })
+  }
 
   // The second round settles each conflict again.
   found = merged.conflicts()
@@ -290,6 +355,15 @@ test "fixed cases agree too, and reach every kind of conflict and refusal" {
   for seed in 0..1000 { seen.add_all(run_case(u64(seed))) }
   expect seen == Set.of([
     "both_changed", "deleted_and_edited", "misfit", "order", "own_fields", "own_item",
-    "removes_root", "not_these_fields", "not_this_item", "not_an_order",
+    "removes_root", "not_these_fields", "not_this_item", "not_an_order", "renumbered",
   ])
+}
+
+// Random shapes seldom go this deep.
+test "numbered lists inside other lists' items agree too" {
+  item = Shape.uniform(Box.of(:numbered("a", Box.of(:uniform(Box.of(:tally))))))
+  shape = each(Shape.keyed(["id"], Box.of(item)), Shape.numbered("id", Box.of(item)))
+  var seen = Set<Text>()
+  for seed in 0..200 { seen.add_all(run_case(u64(seed), shape)) }
+  expect seen.has("renumbered_in_item")
 }

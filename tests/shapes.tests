@@ -15,10 +15,13 @@ pub type Shape =
   | uniform(Box<Shape>)
   // The key fields, and the shape of each item.
   | keyed(List<Text>, Box<Shape>)
+  | numbered(Text, Box<Shape>)
 
 // Each field's name, and how a path spells it.
 pub const spellings: Map<Text, Text> =
   Map.of_pairs([("a", "a"), ("b", "b"), ("id", "id"), ("a.b", `"a.b"`), ("*", `"*"`), ("", `""`)])
+
+pub const last_id = 999_999_999_999_999_999
 
 pub fn joined(path: Str, name: Str) -> Text {
   if path.is_empty() { name } else { "{path}.{name}" }
@@ -39,6 +42,10 @@ fn Shape.declare(self, path: Str, edit declared: List<Policy>) {
     :uniform(field) => field.declare(joined(path, "*"), edit declared)
     :keyed(keys, item) => {
       declared.push(:keyed(path, spelled(keys)))
+      item.declare("{path}[]", edit declared)
+    }
+    :numbered(key, item) => {
+      declared.push(:numbered(path, spellings[key]))
       item.declare("{path}[]", edit declared)
     }
   }
@@ -75,9 +82,10 @@ pub fn Author.shape(edit self, levels: Int, may_tally: Bool = true) -> Shape {
   }
 
   names = @shuffled(spellings.keys())
-  match @below(5) {
+  match @below(6) {
     0 => :uniform(Box.of(@shape(levels - 1, may_tally)))
     1 | 2 => :keyed(copy names[..1 + @below(2)], Box.of(@shape(levels - 1, may_tally)))
+    3 => :numbered(names[0], Box.of(@shape(levels - 1, may_tally)))
     else => {
       groups = [copy names[..1 + @below(3)], copy names[3..5]].filter(_ => @one_in(2))
       var fields = Map<Text, Shape>()
@@ -105,6 +113,8 @@ pub fn Author.value(edit self, shape: Shape) -> Value {
     :tally => :number(Number.read("{@below(41) - 20}e{@below(4) - 2}") else panic("it's a number"))
     :set => :list(List.filled_by(@below(5), _ => @scalar()))
     :keyed(keys, item) => :list(@shuffled([0, 1, 2, 3])[@below(4)..].map(n => @item(keys, item, n)))
+    :numbered(key, item) =>
+      :list(@shuffled([0, 1, 2, 7])[@below(4)..].map(n => @numbered_item(key, item, n)))
     :unit | :record(_, _) | :uniform(_) => {
       names = @shuffled(spellings.keys())[@below(5)..]
       :record(Map.of(names, name => (name, @value(shape.of_field(name)))))
@@ -126,6 +136,20 @@ fn Author.item(edit self, keys: [Text], shape: Shape, n: Int) -> Value {
   for at, key in keys {
     part = if keys.size == 1 { n } else if at == 0 { n % 2 } else { n / 2 }
     fields[key] = if part == 2 { :text("1") } else { :number(Number.of_int(part)) }
+  }
+
+  :record(fields)
+}
+
+// Now and then the id is the last that there is.
+fn Author.numbered_item(edit self, key: Str, shape: Shape, n: Int?) -> Value {
+  var fields = if @value(shape) is :record(drawn) { copy drawn } else { Map<Text, Value>() }
+  if n is some(id) {
+    fields[key] = :number(Number.of_int(if @one_in(30) { last_id } else { id }))
+  } else if @one_in(2) {
+    fields[key] = :null
+  } else {
+    fields.swap_remove(key)
   }
 
   :record(fields)
@@ -155,6 +179,17 @@ pub fn Author.edited(edit self, value: Value, shape: Shape, keys: [Text] = []) -
       if @one_in(3) { items = @shuffled(items) }
       if @one_in(2) {
         items.insert(@below(items.size + 1), @item(own_keys, item, 4 + @below(2)))
+      }
+
+      :list(items)
+    }
+    :list(before) if shape is :numbered(key, item) and not @one_in(@junk_odds) => {
+      var items = before.filter(_ => not @one_in(6)).map(each => @edited(each, item, [key]))
+      if @one_in(3) { items = @shuffled(items) }
+      for n in [some(4), some(5), none] {
+        if @one_in(2) {
+          items.insert(@below(items.size + 1), @numbered_item(key, item, n))
+        }
       }
 
       :list(items)
