@@ -41,6 +41,17 @@ fn parse_name(edit input: scan.Scanner) -> Text? {
   if json.has_lone_surrogate(quoted) { none } else { json.unquote(quoted) }
 }
 
+// Returns the one place that the pattern matches, or none if it has a `*` or a `[]`.
+pub fn only_place(pattern: [Segment]) -> List<Step>? {
+  var place = List<Step>()
+  for segment in pattern {
+    :field(name) = segment else return none
+    place.push(:field(name))
+  }
+
+  place
+}
+
 // What a pattern means: it has one segment for each step from the root to the place.
 pub spec fn matches(pattern: [Segment], place: [Step]) -> Bool {
   pattern.size == place.size and every at in 0..pattern.size { allows(pattern[at], place[at]) }

@@ -18,6 +18,8 @@ pub type Policy =
   | keyed(Text, List<Text>)
   // The list is keyed by this field, which holds a whole number. New items are never matched up.
   | numbered(Text, Text)
+  // The value is an id from the numbered list at the second path, or a list of such ids.
+  | refers(Text, Text)
 
 pub table PolicyProblem | reason: Str {
   malformed_path        | "its path is malformed"
@@ -26,9 +28,10 @@ pub table PolicyProblem | reason: Str {
   no_key                | "a keyed list needs at least one key field"
   not_keyed             | "it's for the items of a list that isn't keyed"
   not_a_record          | "it's for the fields of a list or a tally. A keyed list's items need []"
+  not_numbered          | "it has to refer to a numbered list's own path, with no * or []"
 }
 
-// If one of the policy's names is malformed, `path` ends with it, as in `orders(customer.id)`.
+// If a name or a second path is malformed, `path` ends with it, as in `orders(customer.id)`.
 pub data BadPolicy { path: Text, problem: PolicyProblem }
 
 pub BadPolicy is Shown {
@@ -38,7 +41,7 @@ pub BadPolicy is Shown {
 // How a value is merged when both sides have changed it.
 pub type Treatment = usual | unit | tally | set | keyed(Keying)
 
-type Effect = treat(Treatment) | tie(List<Text>)
+type Effect = treat(Treatment) | tie(List<Text>) | refer(List<Step>)
 
 data Rule { pattern: Pattern, effect: Effect }
 
@@ -52,7 +55,8 @@ pub type Policies {
 }
   claim agree(@rules)
 
-// No place has two treatments, and no field is in two different units.
+// No place has two treatments, and no field is in two different units. A reference is to one list,
+// and isn't a tally or a keyed list.
 spec fn agree(rules: [Rule]) -> Bool {
   every a in rules {
     every b in rules { not contradict(a, b) }
@@ -61,7 +65,9 @@ spec fn agree(rules: [Rule]) -> Bool {
 
 spec fn contradict(a: Rule, b: Rule) -> Bool {
   a.effect != b.effect and patterns.share_a_place(a.pattern, b.pattern) and match a.effect {
+    :treat(:tally | :keyed(_)) => b.effect is (:treat(_) | :refer(_))
     :treat(_) => b.effect is :treat(_)
+    :refer(_) => b.effect is (:refer(_) | :treat(:tally | :keyed(_)))
     :tie(names) => b.effect is :tie(others) and any name in names { others.has(name) }
   }
 }
@@ -80,6 +86,7 @@ spec fn is_in_unit(pattern: [Segment], rule: Rule) -> Bool {
   depth <= pattern.size
     and patterns.share_a_place(rule.pattern, pattern[..depth])
     and match rule.effect {
+      :refer(_) => false
       :treat(treatment) => treatment is :unit
       :tie(names) => depth < pattern.size
         and any name in names { pattern[depth].matches_field(name) }
@@ -112,6 +119,9 @@ spec fn Rule.stands_for(self, policy: Policy) -> Bool {
     :set(_) => @effect is :treat(:set)
     :keyed(_, keys) => @effect is :treat(:keyed(:by_fields(own))) and spell(keys, own)
     :numbered(_, key) => @effect is :treat(:keyed(:by_number(own))) and spell([key], [own])
+    :refers(_, list) => @effect is :refer(place)
+      and patterns.parse(list) is some(target)
+      and patterns.only_place(target) == some(place)
   }
 }
 
@@ -145,6 +155,7 @@ pub fn Policies.of(declared: [Policy]) -> Policies fails BadPolicy {
       :keyed(_, []) => fail BadPolicy { path, problem: :no_key }
       :keyed(_, keys) => :treat(:keyed(:by_fields(parse_names(keys, path))))
       :numbered(_, key) => :treat(:keyed(:by_number(parse_names([key], path)[0])))
+      :refers(_, list) => :refer(parse_place(list, path))
     }
 
     pattern = patterns.parse(path) else fail BadPolicy { path, problem: :malformed_path }
@@ -155,6 +166,11 @@ pub fn Policies.of(declared: [Policy]) -> Policies fails BadPolicy {
     }
 
     rules.push(rule)
+  }
+
+  if rules.find_where(rule => rule.effect is :refer(list) and not is_numbered(list, rules))
+      is some(at) {
+    fail BadPolicy { path: declared[at].path(), problem: :not_numbered }
   }
 
   if rules.find_where(rule => not can_reach(rule.pattern, rules)) is some(at) {
@@ -179,10 +195,23 @@ fn parse_names(written: [Text], path: Str) -> List<Text> fails BadPolicy {
   })
 }
 
+// An id doesn't say which list it's from, so a reference has to name just one.
+fn parse_place(written: Str, path: Str) -> List<Step> fails BadPolicy {
+  pattern = patterns.parse(written)
+    else fail BadPolicy { path: "{path}({written})", problem: :malformed_path }
+  patterns.only_place(pattern) else fail BadPolicy { path, problem: :not_numbered }
+}
+
+fn is_numbered(place: List<Step>, rules: [Rule]) -> Bool {
+  rules.any(rule => rule.numbers_a_list() and patterns.only_place(rule.pattern) == place)
+}
+
+fn Rule.numbers_a_list(self) -> Bool { @effect is :treat(:keyed(:by_number(_))) }
+
 fn Policy.path(self) -> Str {
   match self {
     :unit(path) | :together(path, _) | :tally(path) | :set(path) | :keyed(path, _) => path
-    :numbered(path, _) => path
+    :numbered(path, _) | :refers(path, _) => path
   }
 }
 
@@ -218,9 +247,11 @@ fn clash(a: Rule, b: Rule) -> Bool {
 
   if a.effect == b.effect or not patterns.overlap(a.pattern, b.pattern) { return false }
   match (a.effect, b.effect) {
-    (:treat(_), :treat(_)) => true
+    (:treat(_), :treat(_)) | (:refer(_), :refer(_)) => true
+    (:treat(treatment), :refer(_)) | (:refer(_), :treat(treatment)) =>
+      treatment is (:tally | :keyed(_))
     (:tie(names), :tie(others)) => names.any(name => others.has(name))
-    (:treat(_), :tie(_)) | (:tie(_), :treat(_)) => false
+    (:treat(_) | :refer(_), :tie(_)) | (:tie(_), :treat(_) | :refer(_)) => false
   }
 }
 
@@ -230,6 +261,7 @@ fn Rule.holds_tally(self, other: Rule) -> Bool {
 
   if other.effect is not :treat(:tally) { return false }
   match @effect {
+    :refer(_) => false
     :treat(treatment) => treatment is :unit and patterns.encloses(@pattern, other.pattern)
     :tie(names) =>
       names.any(name => patterns.encloses(copy @pattern + [:field(name)], other.pattern))
@@ -250,8 +282,17 @@ internal fn Policies.treatment(self) -> Treatment {
 }
 
 // Whether one is declared for this value or any inside it.
-internal fn Policies.has_numbered_list(self) -> Bool {
-  @rules.any(rule => rule.effect is :treat(:keyed(:by_number(_))))
+internal fn Policies.has_numbered_list(self) -> Bool { @rules.any(rule => rule.numbers_a_list()) }
+
+internal fn Policies.has_reference(self) -> Bool { @rules.any(rule => rule.effect is :refer(_)) }
+
+// If this value is a reference, returns the steps from the root to its list.
+internal fn Policies.referred_list(self) -> List<Step>? {
+  for rule in @rules {
+    if rule.pattern.is_empty() and rule.effect is :refer(list) { return list }
+  }
+
+  none
 }
 
 // Returns the fields that travel with this one, itself included, or none if it travels alone.

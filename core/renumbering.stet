@@ -1,5 +1,5 @@
 // Before the versions are compared, this rewrites their copy so that none of its new items has the
-// same id as one of ours.
+// same id as one of ours, and its references still point at the same items.
 
 import ./identities { Items, Keying, identity_of }
 import ./ids { Id, NewIds, id_of, id_value, new_ids_for }
@@ -20,13 +20,23 @@ pub fn renumber(policies: Policies, original: Value, ours: Value, theirs: Value)
 
   var their_copy = theirs, walk = Walk {}
   walk.renumber(policies, original, ours, edit their_copy)
+  follow_references(policies, edit their_copy, walk.lists)
+
+  // A reference can be a key, so only now is it known which items are matched. Nothing refers to a
+  // list that's inside an item, so those could wait.
+  walk.enters_items = true
+  walk.renumber(policies, original, ours, edit their_copy)
   items = walk.renumbered()
   if items.is_empty() { return none }
   Renumbering { theirs: their_copy, items }
 }
 
 // `steps` leads to the current place, and `lists` has those that have been renumbered.
-type Walk { steps: List<Step> = [], lists: Map<List<Step>, NewIds> = Map() }
+type Walk {
+  steps: List<Step> = [],
+  lists: Map<List<Step>, NewIds> = Map(),
+  enters_items: Bool = false,
+}
 
 // Goes only where `compare` would. It needn't ask whether both sides changed a place, since they
 // did if both added an item somewhere inside it.
@@ -93,6 +103,7 @@ fn Walk.renumber_items(
       if not new_ids.is_empty() { @lists[@steps] = new_ids }
     }
 
+    if not @enters_items { return }
     keys = keying.keys()
     for edit item in items {
       identity = identity_of(item, keys) else continue
@@ -106,6 +117,30 @@ fn Walk.renumber_items(
 
 fn ids_in(items: Items, name: Str) -> Set<Id> {
   Set.of(items.by_key.filter_map((_, item) => id_of(fields_of(item).get(name))))
+}
+
+// Goes wherever a reference is declared, whether or not the merge would.
+fn follow_references(policies: Policies, edit value: Value, lists: Map<List<Step>, NewIds>) {
+  if not policies.has_reference() { return }
+  if policies.referred_list() is some(list) and lists.get(list) is some(new_ids) {
+    if edit value is :list(members) {
+      for edit member in members { replace_id(edit member, new_ids) }
+    } else {
+      replace_id(edit value, new_ids)
+    }
+  }
+
+  if edit value is :record(fields) {
+    // allow(may-not-terminate): each call is a level deeper in their tree.
+    for name, edit field in fields {
+      follow_references(policies.for_field(name), edit field, lists)
+    }
+  } else if policies.treatment() is :keyed(keying) and edit value is :list(items) {
+    // A key can be a reference, unless it's a numbered item's own id.
+    exempt: List<Text> = if keying is :by_number(name) { [name] } else { [] }
+    for_each = policies.for_items(exempt)
+    for edit item in items { follow_references(for_each, edit item, lists) }
+  }
 }
 
 fn replace_id(edit value: Value, new_ids: NewIds) {
