@@ -3,7 +3,9 @@
 part promises
 
 import ./conflicts { ConflictKind, Dispute }
-import ./identities { Identity, Items, KeyField, Keying, has_identity, is_made_of, item_at }
+import ./identities {
+  Identity, Items, KeyField, Keying, has_identity, is_made_of, item_at, keyless_in,
+}
 import ./locations { Step }
 import ./ordering { Orders }
 import ./outcomes {
@@ -150,7 +152,11 @@ fn compare_items(
   claim if result is some(outcome) { outcome.is_sound() }
   claim (result is not none) == can_match_items(keying, original, ours, theirs)
   claim if result is some(outcome) {
-    outcome is :list(parts, _)
+    outcome is :list(parts, order)
+      and identical(
+        order.keyless,
+        keyless_in(ours, keying.keys()) + keyless_in(theirs, keying.keys()),
+      )
       and items_keep_promises(parts, policies, keying.keys(), original, ours, theirs)
   }
 
@@ -239,13 +245,21 @@ fn compare_items(
 // Returns where each of a version's items is in `items`, in that version's order. Those that have
 // no key count on from the end of `items`, after any that another version has put there.
 fn positions(version: Items, items: Set<Identity>, keyless_before: Size = 0) -> Set<Int> {
+  proved require version.are_slotted()
   spec start = items.size + keyless_before
   claim every at in result {
     0 <= at < items.size or start <= at < start + version.keyless.size
   }
 
+  claim every at in start..start + version.keyless.size { result.has(at) }
   claim every at in 0..items.size {
     if version.by_key.has(items.key_at(at)) { result.has(at) }
+  }
+
+  prove every at in 0..items.size {
+    if version.by_key.position(items.key_at(at)) is some(own) {
+      version.slots.has(:by_key(own)) and items.position(version.by_key.key_at(own)) == some(at)
+    }
   }
 
   Set.of(version.slots.filter_map(slot => match slot {

@@ -59,10 +59,12 @@ pub spec fn suits_keys(version: Value?, keys: [Text]) -> Bool {
 pub spec fn has_distinct_keys(version: Value?, keys: [Text]) -> Bool {
   items = items_in(version)
   (is_gone(version) or version is some(:list(_))) and every at, item in items {
-    if has_keys(item, keys) {
-      every earlier in 0..at { not share_keys(items[earlier], item, keys) }
-    }
+    every earlier in 0..at { not have_one_key(items[earlier], item, keys) }
   }
+}
+
+pub spec fn have_one_key(a: Value, b: Value, keys: [Text]) -> Bool {
+  has_keys(a, keys) and has_keys(b, keys) and share_keys(a, b, keys)
 }
 
 pub spec fn keyless_in(version: Value?, keys: [Text]) -> [Value] {
@@ -101,11 +103,28 @@ pub data Items { by_key: Index, keyless: List<Value>, slots: List<Slot> }
 
 pub type Slot = by_key(Int) | keyless(Int)
 
+pub spec fn Items.are_slotted(self) -> Bool {
+  (every slot in @slots {
+    match slot {
+      :by_key(at) => 0 <= at < @by_key.size
+      :keyless(at) => 0 <= at < @keyless.size
+    }
+  })
+    and (every at in 0..@by_key.size { @slots.has(:by_key(at)) })
+    and every at in 0..@keyless.size { @slots.has(:keyless(at)) }
+}
+
+spec fn Items.are_those_of(self, version: Value?, keys: [Text]) -> Bool {
+  is_index_of(@by_key, version, keys)
+    and identical(@keyless, keyless_in(version, keys))
+    and @are_slotted()
+}
+
 // Returns none if it isn't a list, or if two items have the same identity.
 fn items_by_key(version: read Value?, keys: [Text]) -> Items? {
   from version
   claim (result is not none) == has_distinct_keys(version, keys)
-  claim if result is some(found) { is_index_of(found.by_key, version, keys) }
+  claim if result is some(found) { found.are_those_of(version, keys) }
 
   items = try values.items_of(version)
   var by_identity = Index(), keyless = List<Value>(), slots = List<Slot>()
@@ -122,18 +141,52 @@ fn items_by_key(version: read Value?, keys: [Text]) -> Items? {
       }
     }
 
+    invariant every own in 0..by_identity.size { slots.has(:by_key(own)) }
+    invariant every own in 0..keyless.size { slots.has(:keyless(own)) }
+    invariant identical(keyless, items[..at].filter(each => not has_keys(each, keys)))
     invariant every i in 0..at {
-      if has_keys(items[i], keys) {
-        every j in 0..i { not share_keys(items[j], items[i], keys) }
-      }
+      every j in 0..i { not have_one_key(items[j], items[i], keys) }
     }
 
     if identity_of(item, keys) is some(identity) {
+      prove every i in 0..at {
+        if slots[i] is :by_key(own) {
+          share_keys(items[i], item, keys) == (by_identity.key_at(own) == identity)
+        }
+      } by {
+        if slots[i] is :by_key(own) {
+          identities_tell_apart(items[i], by_identity.key_at(own), item, identity, keys)
+        }
+      }
+
+      prove if by_identity.position(identity) is some(own) {
+        slots.find(:by_key(own)) is some(earlier) and have_one_key(items[earlier], items[at], keys)
+      }
+
+      prove if by_identity.has(identity) { not has_distinct_keys(version, keys) }
       slots.push(:by_key(by_identity.size))
       if by_identity.put(identity, item) is not none { return none }
     } else {
       slots.push(:keyless(keyless.size))
       keyless.push(item)
+    }
+  }
+
+  prove every identity: Identity {
+    if is_made_of(identity, keys) {
+      identical(by_identity.get(identity), item_at(version, identity))
+    }
+  } by {
+    prove every i in 0..items.size {
+      has_identity(items[i], identity)
+        == (slots[i] is :by_key(own) and by_identity.key_at(own) == identity)
+    } by {
+      if has_identity(items[i], identity) {
+        prove has_keys(items[i], keys)
+        if slots[i] is :by_key(own) {
+          has_one_identity(items[i], identity, by_identity.key_at(own), keys)
+        }
+      }
     }
   }
 
@@ -168,6 +221,11 @@ fn suits_numbering(item: Value, name: Str) -> Bool {
 pub fn Keying.lists(self, original: read Value?, ours: Value, theirs: Value) -> Lists? {
   from original, ours, theirs
   claim (result is not none) == @suits(original, ours, theirs)
+  claim if result is some(lists) {
+    lists.original.are_those_of(original, @keys())
+      and lists.ours.are_those_of(ours, @keys())
+      and lists.theirs.are_those_of(theirs, @keys())
+  }
 
   before = try @items(original)
   if not before.keyless.is_empty() { return none }
@@ -176,6 +234,8 @@ pub fn Keying.lists(self, original: read Value?, ours: Value, theirs: Value) -> 
 
 fn Keying.items(self, version: read Value?) -> Items? {
   from version
+  claim (result is not none) == @suits_version(version)
+  claim if result is some(found) { found.are_those_of(version, @keys()) }
 
   items = try items_by_key(version, @keys())
   is_suited = match self {

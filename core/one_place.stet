@@ -4,7 +4,7 @@ import ./conflicts { Choices, Conflict, Conflicts, are_accepted, are_filed }
 import ./identities { KeyField, first_with, has_identity, item_at }
 import ./locations { Step }
 import ./outcomes { Outcome, Part, are_listed, are_sound, build_in_order, builds_what_fits }
-import ./tree_proofs { finds_each_item, identity_in }
+import ./tree_proofs { finds_each_item, identity_in, is_among }
 import ./values { Value, alike, field_at, items_in }
 
 // The trees are alike except where the conflict's steps lead, from this depth on.
@@ -189,13 +189,16 @@ proof fn changes_one_place(
         alike(item_at(a, identity_in(part)), item_at(b, identity_in(part)))
       }
 
-      have_the_same_parts(parts, a, b)
+      if outcome is :list(_, order) { have_the_same_parts(parts, order.keyless, a, b) }
     }
   }
 }
 
-proof fn have_the_same_parts(parts: [Part], a: Value?, b: Value?) {
-  require a is some(:list(_)), b is some(:list(_)), is_made_from(a, parts), is_made_from(b, parts)
+proof fn have_the_same_parts(parts: [Part], keyless: [Value], a: Value?, b: Value?) {
+  require a is some(:list(_)),
+    b is some(:list(_)),
+    is_made_from(a, parts, keyless),
+    is_made_from(b, parts, keyless)
   require every part in parts {
     alike(item_at(a, identity_in(part)), item_at(b, identity_in(part)))
   }
@@ -203,9 +206,10 @@ proof fn have_the_same_parts(parts: [Part], a: Value?, b: Value?) {
   claim have_same_items(a, b)
 }
 
-spec fn is_made_from(list: Value?, parts: [Part]) -> Bool {
-  every item in items_in(list) {
-    any part in parts { identical(item_at(list, identity_in(part)), some(item)) }
+spec fn is_made_from(list: Value?, parts: [Part], keyless: [Value]) -> Bool {
+  (every item in keyless { is_among(item, items_in(list)) }) and every item in items_in(list) {
+    is_among(item, keyless)
+      or any part in parts { identical(item_at(list, identity_in(part)), some(item)) }
   }
 }
 
@@ -276,6 +280,7 @@ proof fn keeps_other_items(
 ) {
   require settlement.is_valid(), settlement.spares_others(parts, step, place)
   require are_sound(parts), are_listed(parts, place, settlement.found)
+  require every item in keyless { not is_item(item, step) }
   require every part in parts {
     part.step is :item(_)
       and if step is some(own) { part.step == own or outcomes.are_apart(part.step, own) }
@@ -291,6 +296,22 @@ proof fn keeps_other_items(
   decreases count
 
   if count <= 0 { return }
+  if order[count - 1] >= parts.size {
+    spec (these_rest, those_rest) = (these[..these.size - 1], those[..those.size - 1])
+    keeps_other_items(
+      settlement,
+      parts,
+      keyless,
+      step,
+      order,
+      count - 1,
+      these_rest,
+      those_rest,
+      place,
+    )
+    return
+  }
+
   spec part = parts[order[count - 1]]
   spec (this, these_before) =
     last_built(parts, keyless, order, count, these, place, settlement.found, settlement.before)
@@ -349,10 +370,11 @@ proof fn finds_parts(
     part.outcome.builds(item_at(tree, identity_in(part)), place + [part.step], found, choices)
   }
 
-  claim outcome is :list(parts, _) and is_made_from(tree, parts)
+  claim outcome is :list(parts, order) and is_made_from(tree, parts, order.keyless)
 
   if outcome is :list(parts, order) {
     spec sequence = order.orders.arranged(order.leader(place, found, choices))
+    prove every at, _ in order.keyless { sequence.has(parts.size + at) }
     finds_each_item(
       parts,
       order.keyless,
@@ -363,5 +385,8 @@ proof fn finds_parts(
       found,
       choices,
     )
+    prove every at, item in order.keyless { is_among(item, items_in(tree)) } by {
+      prove sequence.find(parts.size + at) is some(i) and sequence[i] - parts.size == at
+    }
   }
 }

@@ -80,6 +80,7 @@ pub spec fn Outcome.is_sound(self) -> Bool {
     :record(parts) => are_sound(parts) and every part in parts { part.step is not :item(_) }
     :list(parts, order) => are_sound(parts)
       and (every part in parts { part.step is :item(_) })
+      and belong_to_none(order.keyless, parts)
       and has_places_for(order.orders, parts, order.keyless)
       and if order.lead is :disputed(dispute) { dispute.kind is :order }
   }
@@ -90,6 +91,14 @@ pub spec fn are_sound(parts: [Part]) -> Bool {
     part.outcome.is_sound()
       and part.outcome.fits(part.step)
       and every earlier in 0..at { are_apart(parts[earlier].step, part.step) }
+  }
+}
+
+pub spec fn belong_to_none(keyless: [Value], parts: [Part]) -> Bool {
+  every item in keyless {
+    every part in parts {
+      not (part.step is :item(identity) and has_identity(item, identity))
+    }
   }
 }
 

@@ -3,11 +3,13 @@
 import ./compare { field_keeps_promises, keeps_promises }
 import ./conflicts { Choices, Conflict, Conflicts, are_accepted, are_filed }
 import ./identities {
-  Identity, KeyField, first_with, has_identity, has_keys, is_made_of, item_at, share_keys,
-  suits_keys,
+  Identity, KeyField, first_with, has_identity, has_keys, is_made_of, item_at, keyless_in,
+  have_one_key,
 }
 import ./locations { Step }
-import ./outcomes { Outcome, Part, are_listed, are_sound, build_in_order, builds_what_fits }
+import ./outcomes {
+  Outcome, Part, are_listed, are_sound, belong_to_none, build_in_order, builds_what_fits,
+}
 import ./policies
 import ./trees { Versions, is_called_for, is_merged, is_unit_merged }
 import ./values { Value, field_at, fields_of }
@@ -130,16 +132,19 @@ pub proof fn builds_what_is_ruled(
     spec sequence = order.orders.arranged(order.leader(place, found, choices))
     finds_each_item(parts, order.keyless, sequence, sequence.size, items, place, found, choices)
     prove every part in parts { part.step is :item(identity) and is_made_of(identity, keys) }
+    prove every item in order.keyless { not has_keys(item, keys) }
     prove every item in items {
-      any part in parts { has_identity(item, identity_in(part)) }
+      if has_keys(item, keys) {
+        any part in parts { has_identity(item, identity_in(part)) }
+      }
     }
 
-    prove every item in items { has_keys(item, keys) }
-    prove every at, item in items {
-      every earlier in 0..at { not share_keys(items[earlier], item, keys) }
-    }
-
-    prove suits_keys(tree, keys)
+    keys_stay_distinct(parts, items, keys)
+    keeps_keyless_items(
+      parts, order.keyless, sequence, sequence.size, items, keys, place, found, choices,
+    )
+    picks_each_once(order.keyless, sequence, parts.size)
+    prove is_permutation(keyless_in(tree, keys), order.keyless)
     prove every at, part in parts {
       part.outcome.builds(item_at(tree, identity_in(part)), place + [part.step], found, choices)
     } by {
@@ -222,6 +227,10 @@ pub spec fn identity_in(part: Part) -> [KeyField] {
   if part.step is :item(identity) { identity } else { [] }
 }
 
+pub spec fn is_among(item: Value, items: [Value]) -> Bool {
+  any other in items { identical(item, other) }
+}
+
 // Searching the built list for a part's identity finds what that part came to, and only that.
 pub proof fn finds_each_item(
   parts: [Part],
@@ -237,10 +246,14 @@ pub proof fn finds_each_item(
     are_listed(parts, place, found),
     every part in parts { part.step is :item(_) }
   require are_filed(found), are_accepted(choices, found)
-  require 0 <= count <= order.size, order.all_distinct(at => at)
+  require 0 <= count <= order.size, order.all_distinct(at => at), belong_to_none(keyless, parts)
   require build_in_order(parts, keyless, order, count, items, place, found, choices)
   claim every item in items {
-    any part in parts { has_identity(item, identity_in(part)) }
+    is_among(item, keyless) or any part in parts { has_identity(item, identity_in(part)) }
+  }
+
+  claim every at in order[..count] {
+    if keyless.get(at - parts.size) is some(item) { is_among(item, items) }
   }
 
   claim every at, part in parts {
@@ -263,6 +276,21 @@ pub proof fn finds_each_item(
   decreases count
 
   if count == 0 { return }
+  if order[count - 1] >= parts.size {
+    finds_each_item(
+      parts,
+      keyless,
+      order,
+      count - 1,
+      items[..items.size - 1],
+      place,
+      found,
+      choices,
+    )
+    prove every part in parts { not has_identity(items[items.size - 1], identity_in(part)) }
+    return
+  }
+
   spec last = parts[order[count - 1]]
 
   if last.outcome.builds(none, place + [last.step], found, choices)
@@ -277,6 +305,124 @@ pub proof fn finds_each_item(
       has_identity(newest, identity_in(part)) == (at == order[count - 1])
     }
   }
+}
+
+proof fn keys_stay_distinct(parts: [Part], items: [Value], keys: [Text]) {
+  require every part in parts { is_made_of(identity_in(part), keys) }
+  require every item in items {
+    if has_keys(item, keys) {
+      any part in parts { has_identity(item, identity_in(part)) }
+    }
+  }
+
+  require every part in parts {
+    every at, item in items {
+      every earlier in 0..at {
+        not (has_identity(item, identity_in(part))
+          and has_identity(items[earlier], identity_in(part)))
+      }
+    }
+  }
+
+  claim every at, item in items {
+    every earlier in 0..at { not have_one_key(items[earlier], item, keys) }
+  }
+}
+
+// The items that these positions pick out, if `keyless` begins at the position `start`.
+spec fn picked(keyless: [Value], order: [Int], start: Int) -> [Value] {
+  order.filter(at => at >= start).map(at => keyless.get(at - start) else Value.null)
+}
+
+// The built list's items that have no key are just those that the order picks.
+proof fn keeps_keyless_items(
+  parts: [Part],
+  keyless: [Value],
+  order: [Int],
+  count: Int,
+  items: [Value],
+  keys: [Text],
+  place: [Step],
+  found: Conflicts,
+  choices: Choices,
+) {
+  require are_sound(parts), are_listed(parts, place, found)
+  require are_filed(found), are_accepted(choices, found)
+  require every part in parts { part.step is :item(identity) and is_made_of(identity, keys) }
+  require every item in keyless { not has_keys(item, keys) }
+  require 0 <= count <= order.size
+  require build_in_order(parts, keyless, order, count, items, place, found, choices)
+  claim identical(
+    items.filter(item => not has_keys(item, keys)),
+    picked(keyless, order[..count], parts.size),
+  )
+  decreases count
+
+  if count == 0 { return }
+  spec last = parts.get(order[count - 1])
+  if last is not none
+      and build_in_order(parts, keyless, order, count - 1, items, place, found, choices) {
+    keeps_keyless_items(parts, keyless, order, count - 1, items, keys, place, found, choices)
+  } else {
+    spec before = items[..items.size - 1]
+    spec newest = items[items.size - 1]
+    keeps_keyless_items(parts, keyless, order, count - 1, before, keys, place, found, choices)
+    if last is some(part) { builds_what_fits(part, newest, place, found, choices) }
+    prove has_keys(newest, keys) == (last is not none)
+  }
+}
+
+proof fn is_there_once(order: [Int], wanted: Int) {
+  require order.all_distinct(at => at)
+  claim order.count_of(wanted) == if order.has(wanted) { 1 } else { 0 }
+
+  if not order.is_empty() { is_there_once(order[..order.size - 1], wanted) }
+}
+
+proof fn picks_each_once(keyless: [Value], order: [Int], start: Int) {
+  spec end = start + keyless.size
+
+  require order.all_distinct(at => at), every at in order { at < end }
+  require every at in start..end { order.has(at) }
+
+  claim is_permutation(picked(keyless, order, start), keyless)
+
+  spec positions = order.filter(at => at >= start)
+  prove positions.all_distinct(at => at)
+  prove every at in positions + range_list(start, end) {
+    positions.count_of(at) == 1 and range_list(start, end).count_of(at) == 1
+  } by {
+    prove start <= at < end and range_list(start, end)[at - start] == at
+    is_there_once(positions, at)
+    is_there_once(range_list(start, end), at)
+  }
+
+  prove is_permutation(positions, range_list(start, end))
+  permutation_map(positions, range_list(start, end), at => keyless.get(at - start) else Value.null)
+  prove identical(
+    range_list(start, end).map(at => keyless.get(at - start) else Value.null),
+    keyless,
+  )
+}
+
+// A numbered list has each new item that has an id, just as its side has it.
+pub proof fn new_items_stay_whole(
+  tree: Value?,
+  list: Versions,
+  item: Identity,
+  place: [Step],
+  found: Conflicts,
+  choices: Choices,
+) {
+  require list.policies.treatment() is :keyed(:by_number(_))
+  require list.ruling() is :by_item(keys) and is_made_of(item, keys)
+  require is_merged(tree, list, place, found, choices), item_at(list.original, item) is none
+  claim every side in [list.ours, list.theirs] {
+    item_at(side, item) is none or identical(item_at(tree, item), item_at(side, item))
+  }
+
+  prove item_at(list.ours, item) is none or item_at(list.theirs, item) is none
+  prove is_merged(item_at(tree, item), list.at(:item(item)), place + [:item(item)], found, choices)
 }
 
 // If both sides changed an item's key from `before` to `after`, nothing in it is added up.
