@@ -34,16 +34,50 @@ With no policy, a record is merged field by field, and anything else, a list inc
 | Policy | When both sides have changed it |
 |-|-|
 | `:keyed("phones", ["id"])` | The list's records are matched by these fields, and merged one by one. One side's reordering is kept, unless both added an item and put it in different places. |
+| `:numbered("phones", "id")` | It's keyed by a whole number, and both sides' new items are kept apart. See Numbered lists. |
+| `:refers("main", "phones")` | The value is an id from that numbered list, or a list of them. It follows a renumbered item, even if only they changed it. |
 | `:set("tags")` | The list of plain values gets both sides' additions and removals. |
 | `:tally("points")` | The number gets what each side added or took away. |
 | `:unit("address")` | The value conflicts as a whole, unless the two changes are the same. |
 | `:together("billing", ["plan", "price"])` | These fields of the record are a unit, and its others are merged as usual. |
 
-In a path, dots join fields, `*` is any field and `[]` is any item of a keyed list, as in `orders[].counts.*`. The root is `""`. A name that's empty, or has a control character or any of `.,*="[]()`, goes in JSON's quotes. `Policies.of` fails with `BadPolicy` if a path is malformed or the policies contradict each other, as `phones.number` does when `phones` is keyed. It can't know your data, so a misspelled name matches nothing. One `Policies` serves any number of merges.
+In a path, dots join fields, `*` is any field and `[]` is any item of a keyed or numbered list, as in `orders[].counts.*`. The root is `""`. A name that's empty, or has a control character or any of `.,*="[]()`, goes in JSON's quotes. `Policies.of` fails with `BadPolicy` if a path is malformed or the policies contradict each other, as `phones.number` does when `phones` is keyed. It can't know your data, so a misspelled name matches nothing. One `Policies` serves any number of merges.
 
-Each name in `:keyed` and `:together` is one field, written just as it is in a path, so a field with a dot in its name takes quotes inside the string, as in ``:together("", [`"a.b"`, "c"])``. Anything else, such as `customer.id` or `*`, is refused as `:malformed_path`, and the failure's `path` shows it after the policy's own, as in `orders(customer.id)`. A group ties only the fields of one record, so to tie `billing.country` to `tax_id`, tie `billing` to it.
+Each name in `:keyed`, `:numbered` and `:together` is one field, written just as it is in a path, so a field with a dot in its name takes quotes inside the string, as in ``:together("", [`"a.b"`, "c"])``. Anything else, such as `customer.id` or `*`, is refused as `:malformed_path`, and the failure's `path` shows it after the policy's own, as in `orders(customer.id)`. A group ties only the fields of one record, so to tie `billing.country` to `tax_id`, tie `billing` to it.
 
 An item whose key was changed looks like one item deleted and another added. So where both sides deleted the same item from a keyed list, no tally is added up inside an item that both added to it, at any depth. If both have a number for one, that's a `:both_changed` conflict with no original, even when the numbers are equal. **A tally still counts twice** if both sides renamed its field, or moved its item to another list. It can also be miscounted if the item's new key was already in the original list, or a side gave its old key to another item.
+
+## Numbered lists
+Use `:numbered` where each copy gives a new item the next id. **Pass the copy that's already stored as ours,** since only theirs is ever renumbered.
+
+```stet
+policies = Policies.of([:numbered("phones", "id"), :refers("main", "phones")])
+original = Value.from_json(`{"phones": [{"id": 1}], "main": 1}`)
+stored = Value.from_json(`{"phones": [{"id": 1}, {"id": 2, "tel": "b"}], "main": 1}`)
+incoming = Value.from_json(`{"phones": [{"id": 1}, {"id": 2, "tel": "c"}], "main": 2}`)
+merged = merge(original, stored, incoming, policies)
+
+// {"phones":[{"id":1},{"id":2,"tel":"b"},{"id":3,"tel":"c"}],"main":3}
+Console.print(merged.finish().json())
+for item in merged.renumbered() {
+  Console.print("{item.path}: {item.old_id} to {item.new_id}")  // phones: 2 to 3
+}
+```
+
+A numbered list follows a keyed list's rules, except that:
+- An id is a whole number from 0 to 999,999,999,999,999,999.
+- An item is new if its id is missing, null or not in the original list. New items are never matched. Each is kept whole, and one without an id stays without.
+- Where both sides have a new item with one id, theirs is renumbered. New ids count up in their list's order, from one above the largest in its three versions. That happens at any depth, but only in a list that's merged item by item, and so not in a unit or a group.
+- If both changed the list, it's a misfit when an id is of another sort or repeated, an item isn't a record, an original item has no id, or the ids would run out.
+
+Every declared reference in their copy follows its item, even in a unit, a group, a set or a `:keyed` list's key. Anything else there, such as the text `"2"`, is left alone, and a numbered item's own id is never a reference. The merge goes on as if they had saved their copy that way, so conflicts show the new ids. Settling never changes `renumbered()`, and a value that you settle with isn't renumbered.
+
+A reference's second path has to be a `:numbered` policy's, with no `*` or `[]`, or it's refused as `:not_numbered`. Sharing a place with a tally, a keyed or numbered list, or a reference to another list is a `:clash`. As with any policy, `orders[].phone` needs `orders` to be keyed or numbered.
+
+**The limits:**
+- An item that both sides added appears twice, even if the two are equal.
+- A reused id looks like an edit. If a side deletes an item and gives its id to a new one, they're taken for one item.
+- A reference to a deleted item isn't reported. If a new or renumbered item gets that id, the reference points at it.
 
 ## Conflicts
 A `Conflict` has a `path` such as `phones[id=2].number` or `billing.(plan,price)`, the same as `steps`, the `original`, `ours` and `theirs` values (none where there's nothing), and a `kind`:
@@ -65,17 +99,18 @@ A `Conflict` has a `path` such as `phones[id=2].number` or `billing.(plan,price)
 NOTES.md has the finer rules. Time grows with a tree's size times its depth. Reading, merging and settling 100,000 items with a conflict in each takes about a second.
 
 ## What's proved
-These are proved of the tree that `draft` and `finish` return, against the three values that you passed to `merge`, after any settlements. They hold at every place that the merge goes into, at any depth (core/rulings.stet and core/trees.stet):
+These are proved of the tree that `draft` and `finish` return, against the three values that you passed to `merge`, after any settlements. If `renumbered()` lists anything, their value is the renumbered one. A keyed list here includes a numbered one. They hold at every place that the merge goes into, at any depth (core/rulings.stet and core/trees.stet):
 - Where only one side changed a value, the tree has that side's. Moving an item doesn't count as changing it.
 - If one side deleted a value or made it null, and the other changed it to anything else that isn't null, that's a conflict.
 - A unit, or a group of fields that travel together, is all from one side, or else is one conflict.
 - Outside a conflict, a record or a keyed list has no field or item that neither side has. A list that's merged item by item never has two with one key.
+- A numbered list that's merged item by item has each new item of either side once, just as that side has it, whether or not it has an id.
 - A set that both sides changed and kept is a misfit, or else has each member that either added, and none that either removed. Its other members are as they were.
 - A tally that both sides changed and kept is a conflict, or else is the original plus both changes. The proof counts in whole numbers, and scaling a decimal to one and back is only tested.
 - Where both sides deleted one item of a keyed list, no tally is added up at any depth in an item that both added to it, and two numbers there are a `:both_changed` conflict. Anywhere else, a tally that both sides changed and kept only conflicts as a misfit.
 - A conflict's place has the original while it's open, and then what was chosen.
 
-A value is a misfit only if a version doesn't suit its policy. The first two rules are proved again in words that don't use the policies, for any path that's made of fields' names and that no conflict covers (core/harm.stet).
+A value is a misfit only if a version doesn't suit its policy, or if it's a numbered list that still has one new id on both sides. The first two rules are proved again in words that don't use the policies, for any path that's made of fields' names and that no conflict covers (core/harm.stet).
 
 Of conflicts and settling, it's proved that:
 - `conflicts()` lists each open conflict once, with its own place's steps, path, kind and three versions. It lists none that the rules above and the table of kinds don't call for. Of an `:order` conflict, it's only proved that its steps and path are those of a keyed list that both sides changed.
@@ -84,9 +119,12 @@ Of conflicts and settling, it's proved that:
 - `finish` fails exactly when a conflict is open, and otherwise returns the draft.
 - No choice that was accepted makes `draft` panic, apart from running out of stack or a panic in std's code that writes a number.
 
-Of policies, it's proved that each step down the tree keeps just those whose paths match it, that the one that's left for a place is the one that's used, and that key fields are exempt. `Policies.of` keeps each policy that it's given. It never accepts a name in a group or a key that the path parser doesn't read as one field, two ways to merge one place, a field in two different groups, or a tally inside a unit.
+Of renumbering, it's proved that it never changes the original or ours, and that theirs is only changed if a numbered list is declared and an item is listed as renumbered.
+
+Of policies, it's proved that each step down the tree keeps just those whose paths match it, that the one that's left for a place is the one that's used, and that key fields are exempt. `Policies.of` keeps each policy that it's given. It never accepts a name in a group or a key that the path parser doesn't read as one field, two ways to merge one place, a reference that clashes, a field in two different groups, or a tally inside a unit.
 
 **Where the proofs stop.** They're about calls that return, and `merge` isn't proved never to panic. A tree that's built in code with tens of thousands of levels can use up the stack. That no two conflicts share a path is checked on every call. These are only tested:
+- How their copy is renumbered: which lists, which new ids, that references follow, that nothing else changes, and what `renumbered()` lists.
 - The order of a keyed list or a set, including that one side's reordering is kept and where added items go. Also when there's an `:order` conflict, and the versions that it shows.
 - That a merged set has no repeats, and the order in which conflicts are listed.
 - How a policy's path or name is parsed, including which names need quotes, and how a conflict's path is spelled.
