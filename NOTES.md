@@ -1,7 +1,7 @@
 # Notes
 
 ## Open questions about the spec
-- **Should a new id avoid the ids that stale references hold?** It doesn't, since the ticket counts from the list's own ids. So a reference to a phone 3 that was deleted before the original was saved points at whichever phone is renumbered to 3, just as it would if a side had added a phone 3.
+- **Should a new id avoid the ids that stale references hold?** It doesn't, since the ticket counts from the list's own ids. So a reference to a phone 3 that was deleted before the original was saved points at whichever phone is renumbered to 3, just as it would if a side had added a phone 3. If that reference is in the original, renumbering can also break rule 1 or 2: they repoint an order from 3 to their new 2, it becomes 3 again, and our deleting the order no longer conflicts. Those rules outrank the ticket, so such a merge renumbers nothing, and its lists with colliding ids are misfits. Skipping those ids would avoid most such misfits.
 
 ## Rules that must always hold
 1. A change that only I made is in the result, unless it's part of a conflict that I'm told about.

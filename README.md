@@ -78,6 +78,7 @@ A reference's second path has to be a `:numbered` policy's, with no `*` or `[]`,
 - An item that both sides added appears twice, even if the two are equal.
 - A reused id looks like an edit. If a side deletes an item and gives its id to a new one, they're taken for one item.
 - A reference to a deleted item isn't reported. If a new or renumbered item gets that id, the reference points at it.
+- If the original has such a stale reference, renumbering can hide a change. Say that an order has a deleted phone 3, they point it at their new phone 2, and we delete the order: making their 2 a 3 would undo their edit. Wherever it would hide a conflict between a delete and an edit, or lose a member or an item that they added, nothing in the merge is renumbered, and each list whose new ids collide is a misfit.
 
 ## Conflicts
 A `Conflict` has a `path` such as `phones[id=2].number` or `billing.(plan,price)`, the same as `steps`, the `original`, `ours` and `theirs` values (none where there's nothing), and a `kind`:
@@ -124,7 +125,7 @@ Of renumbering, it's proved that it never changes the original or ours, and that
 Of policies, it's proved that each step down the tree keeps just those whose paths match it, that the one that's left for a place is the one that's used, and that key fields are exempt. `Policies.of` keeps each policy that it's given. It never accepts a name in a group or a key that the path parser doesn't read as one field, two ways to merge one place, a reference that clashes, a field in two different groups, or a tally inside a unit.
 
 **Where the proofs stop.** They're about calls that return, and `merge` isn't proved never to panic. A tree that's built in code with tens of thousands of levels can use up the stack. That no two conflicts share a path is checked on every call. These are only tested:
-- How their copy is renumbered: which lists, which new ids, that references follow, that nothing else changes, and what `renumbered()` lists.
+- How their copy is renumbered: which lists, which new ids, that references follow, that nothing else changes, that no change is hidden by a stale reference, and what `renumbered()` lists.
 - The order of a keyed list or a set, including that one side's reordering is kept and where added items go. Also when there's an `:order` conflict, and the versions that it shows.
 - That a merged set has no repeats, and the order in which conflicts are listed.
 - How a policy's path or name is parsed, including which names need quotes, and how a conflict's path is spelled.

@@ -5,6 +5,7 @@ import ./identities { Items, Keying, identity_of }
 import ./ids { Id, NewIds, id_of, id_value, new_ids_for }
 import ./locations { Step, path_of }
 import ./policies { Policies }
+import ./stale_references { hides_a_change }
 import ./values { Value, fields_of }
 
 // One of their items that was given a new id. `path` is its list's, as a conflict would spell it.
@@ -28,6 +29,9 @@ pub fn renumber(policies: Policies, original: Value, ours: Value, theirs: Value)
   walk.renumber(policies, original, ours, edit their_copy)
   items = walk.renumbered()
   if items.is_empty() { return none }
+
+  // Leaving the ids to collide makes their lists misfits, which is better than a silent loss.
+  if hides_a_change(policies, original, ours, theirs, their_copy) { return none }
   Renumbering { theirs: their_copy, items }
 }
 

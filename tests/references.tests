@@ -137,3 +137,51 @@ test "a reference clashes with a tally, a keyed list, or a reference to another 
   )
   expect_refusal([phones, :numbered("orders", "no"), main_phone, other], :clash)
 }
+
+// In each case, the original has a stale reference to a phone 2 or 3 that was deleted before it.
+test "renumbering never hides an edit of a deleted record, or loses an addition" {
+  (original, ours, theirs, also_open) = each(
+    (`"home":{"phone":3}`, `"a":0`, `"home":{"phone":2}`, some("home")),
+    (
+      `"orders":[{"no":1,"phone":3}]`,
+      `"orders":[]`,
+      `"orders":[{"no":1,"phone":2}]`,
+      some("orders[no=1]"),
+    ),
+    (
+      `"calls":[{"phone":3}]`,
+      `"calls":[{"phone":3,"n":1}]`,
+      `"calls":[{"phone":2}]`,
+      some("calls[phone=3]"),
+    ),
+    (`"calls":[{"phone":2}]`, `"calls":[]`, `"calls":[{"phone":2,"n":1}]`, some("calls[phone=2]")),
+    (`"calls":[{"phone":3}]`, `"calls":[]`, `"calls":[{"phone":2}]`, none),
+    (`"alerts":[3]`, `"alerts":[]`, `"alerts":[3,2]`, none),
+  )
+
+  merged = merge_rest(original, ours, theirs, everywhere)
+  var expected: List<Text> = ["phones"]
+  if also_open is some(path) { expected.push(path) }
+  expect open_paths(merged) == expected and merged.renumbered().is_empty()
+  expect merged.conflicts()[0].kind == :misfit
+}
+
+test "a stale reference that hides no change doesn't stop renumbering" {
+  merged = merge_rest(
+    `"home":{"phone":3},"alerts":[3],"orders":[{"no":1,"phone":3}]`,
+    `"home":{"phone":3,"floor":1},"alerts":[3,2],"orders":[]`,
+    `"home":{"phone":2},"alerts":[3,2],"orders":[{"no":1,"phone":3}]`,
+    everywhere,
+  )
+
+  expect_rest(merged, `"home":{"phone":3,"floor":1},"alerts":[3,2],"orders":[]`)
+}
+
+const everywhere: List<Policy> = [
+  :set("alerts"),
+  :keyed("calls", ["phone"]),
+  :numbered("orders", "no"),
+  :refers("alerts", "phones"),
+  :refers("home.phone", "phones"),
+  :refers("*[].phone", "phones"),
+]

@@ -1,0 +1,93 @@
+// Finds the changes that following references would hide. That takes a stale reference: if the
+// original's order still has a deleted phone 3, and they point it at their new phone 2, making that
+// 3 looks like no edit at all. If we deleted the order, it would go with no conflict.
+
+import ./identities { Keying, identity_of }
+import ./policies { Policies }
+import ./sets { members_of }
+import ./values { Value, fields_of, items_of, same }
+
+// `saved` is their version as it was given, and `followed` is the same once it's been renumbered.
+pub fn hides_a_change(
+  policies: Policies,
+  original: read Value?,
+  ours: read Value?,
+  saved: Value,
+  followed: Value,
+) -> Bool {
+  if not policies.has_reference() or same(ours, original) or same(saved, followed) { return false }
+  our_value = ours else Value.null
+  if our_value is :null {
+    return saved is (:record(_) | :list(_)) and same(followed, original)
+  }
+
+  if saved is :record(fields) {
+    // allow(may-not-terminate): each call is a level deeper in the caller's trees.
+    return fields.any(
+      (name, field) => hides_a_change(
+        policies.for_field(name),
+        fields_of(original).get(name),
+        fields_of(ours).get(name),
+        field,
+        fields_of(followed)[name],
+      )
+    )
+  }
+
+  is_hidden = match policies.treatment() {
+    :keyed(keying) =>
+      hides_an_item(policies.for_items(keying.keys()), keying, original, our_value, saved, followed)
+    :set => hides_a_member(original, our_value, saved, followed)
+    :usual | :unit | :tally => some(false)
+  }
+
+  // A misfit is reported, unless they now seem not to have changed it.
+  is_hidden else same(followed, original)
+}
+
+// `policies` are those for each item. Returns none if the list is a misfit.
+fn hides_an_item(
+  policies: Policies,
+  keying: Keying,
+  original: read Value?,
+  ours: Value,
+  saved: Value,
+  followed: Value,
+) -> Bool? {
+  lists = try keying.lists(original, ours, followed)
+  keys = keying.keys()
+  saved_items = try items_of(saved)
+  for at, item in try items_of(followed) {
+    key = identity_of(item, keys) else continue
+    was = lists.original.by_key.get(key)
+    our_item = lists.ours.by_key.get(key)
+    if hides_a_change(policies, was, our_item, saved_items[at], item) { return true }
+
+    saved_key = identity_of(saved_items[at], keys) else panic("only numbers are replaced")
+    if saved_key == key { continue }
+
+    // It would stand in for an item that they deleted and we edited.
+    if was is not none and our_item is not none and not same(our_item, was) { return true }
+
+    // They edited it and we deleted it, but it would pass for a new one.
+    if lists.original.by_key.get(saved_key) is some(before)
+        and not lists.ours.by_key.has(saved_key)
+        and not same(saved_items[at], before) {
+      return true
+    }
+  }
+
+  false
+}
+
+// Whether one of their members would pass for one that we removed. Returns none for a misfit.
+fn hides_a_member(original: read Value?, ours: Value, saved: Value, followed: Value) -> Bool? {
+  members = try members_of(try items_of(original))
+  removed = members.difference(try members_of(try items_of(ours)))
+  saved_members = try items_of(saved)
+  for at, member in try items_of(followed) {
+    if member != saved_members[at] and removed.has(try member.scalar()) { return true }
+  }
+
+  false
+}
