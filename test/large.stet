@@ -40,6 +40,27 @@ fn merge_renamed_items() {
   if merged.finish() != stock(their_ids, 5, "a") { panic("the renamed items are wrong") }
 }
 
+fn phone_book(ids: [Int]) -> Value {
+  phones = json.raw_list(ids.map(id => json.object().int("id", id).finish()))
+  orders = json.raw_list(ids.map(id => json.object().int("no", id).int("phone", id).finish()))
+  Value.from_json(json.object().raw("phones", phones).raw("orders", orders).finish())
+}
+
+// Both sides add phones with the same ids, and an order for each.
+fn merge_numbered_items() {
+  added = phone_book(List.filled_by(item_count / 2, id => id))
+  policies = Policies.of([
+    :numbered("phones", "id"),
+    :numbered("orders", "no"),
+    :refers("orders[].phone", "phones"),
+  ])
+  merged = merge(phone_book([]), added, added, policies)
+  if merged.renumbered().size != item_count { panic("each of their items should be renumbered") }
+  if merged.finish() != phone_book(List.filled_by(item_count, id => id)) {
+    panic("the renumbered items are wrong")
+  }
+}
+
 fn nested(core: Int) -> Value {
   source = `{"a":`.repeat(depth) + "{core}" + `}`.repeat(depth)
   Value.from_json(source, json.Options { max_depth: depth })
@@ -56,6 +77,8 @@ fn main() {
   Log.line("merged {item_count} items")
   merge_renamed_items()
   Log.line("merged {item_count / 2} renamed items")
+  merge_numbered_items()
+  Log.line("renumbered {item_count / 2} phones and their orders")
   merge_deep_record()
   Log.line("merged {depth} levels")
 }
