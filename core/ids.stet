@@ -19,9 +19,33 @@ pub type NewIds = Map<Id, Id>
 // Takes each version's ids in its own order, and replaces those of theirs that are new on both
 // sides. Returns none if the ids would run out.
 pub fn new_ids_for(original: Set<Id>, ours: Set<Id>, theirs: Set<Id>) -> NewIds? {
-  var largest = (original.keys() + ours.keys() + theirs.keys()).max() else return NewIds()
-  var new_ids = NewIds()
+  claim if result is some(replaced) {
+    every id: Id {
+      replaced.has(id) == (theirs.has(id) and ours.has(id) and not original.has(id))
+    }
+  }
+
+  // No new id is in use, or is given out twice.
+  claim if result is some(replaced) {
+    every id, new_id in replaced {
+      not (original.has(new_id) or ours.has(new_id) or theirs.has(new_id))
+        and every other, its_id in replaced { other == id or its_id != new_id }
+    }
+  }
+
+  largest_used = (original.keys() + ours.keys() + theirs.keys()).max() else return NewIds()
+  prove every id: Id {
+    if original.has(id) or ours.has(id) or theirs.has(id) { id <= largest_used }
+  }
+
+  var new_ids = NewIds(), largest = largest_used
   for id in theirs {
+    invariant largest_used <= largest
+      and every _, given in new_ids { largest_used < given <= largest }
+    invariant every one, given in new_ids {
+      every other, its_id in new_ids { other == one or its_id != given }
+    }
+
     if original.has(id) or not ours.has(id) { continue }
     largest = try Id.of(largest + 1)
     new_ids[id] = largest
