@@ -130,6 +130,7 @@ Of policies, it's proved that each step down the tree keeps just those whose pat
 - That a merged set has no repeats, and the order in which conflicts are listed.
 - How a policy's path or name is parsed, including which names need quotes, and how a conflict's path is spelled.
 - That `Policies.of` accepts good policies, and refuses one that has no place to apply, such as `[]` on a list that isn't keyed. Which reason a refused policy or choice is given.
+- Which values count as a numbered list's ids.
 - Scaling decimals, and JSON.
 
 Besides examples, two separate models check whole merges after each settlement. tests/model.tests uses random profiles. tests/any_policies.tests uses random policies, values that don't suit them, and every kind of choice. That model has numbered lists but no references, so tests/following.tests checks that each reference still points at the item that was meant. tests/renamed_items.tests checks tallies against edits whose true counts are known, tests/reordering.tests whose order a list gets, tests/added_items.tests where added items go, and tests/declaring.tests and tests/names.tests that an accepted policy has its effect.

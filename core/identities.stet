@@ -144,6 +144,8 @@ fn items_by_key(version: read Value?, keys: [Text]) -> Items? {
     invariant every own in 0..by_identity.size { slots.has(:by_key(own)) }
     invariant every own in 0..keyless.size { slots.has(:keyless(own)) }
     invariant identical(keyless, items[..at].filter(each => not has_keys(each, keys)))
+
+    // A repeated key would have ended the loop.
     invariant every i in 0..at {
       every j in 0..i { not have_one_key(items[j], items[i], keys) }
     }
@@ -163,7 +165,6 @@ fn items_by_key(version: read Value?, keys: [Text]) -> Items? {
         slots.find(:by_key(own)) is some(earlier) and have_one_key(items[earlier], items[at], keys)
       }
 
-      prove if by_identity.has(identity) { not has_distinct_keys(version, keys) }
       slots.push(:by_key(by_identity.size))
       if by_identity.put(identity, item) is not none { return none }
     } else {

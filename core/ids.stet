@@ -40,6 +40,7 @@ pub fn new_ids_for(original: Set<Id>, ours: Set<Id>, theirs: Set<Id>) -> NewIds?
 
   var new_ids = NewIds(), largest = largest_used
   for id in theirs {
+    // Each new id is above all those before it, so no two are the same.
     invariant largest_used <= largest
       and every _, given in new_ids { largest_used < given <= largest }
     invariant every one, given in new_ids {

@@ -385,8 +385,5 @@ proof fn finds_parts(
       found,
       choices,
     )
-    prove every at, item in order.keyless { is_among(item, items_in(tree)) } by {
-      prove sequence.find(parts.size + at) is some(i) and sequence[i] - parts.size == at
-    }
   }
 }

@@ -287,7 +287,6 @@ pub proof fn finds_each_item(
       found,
       choices,
     )
-    prove every part in parts { not has_identity(items[items.size - 1], identity_in(part)) }
     return
   }
 
@@ -368,7 +367,6 @@ proof fn keeps_keyless_items(
     spec newest = items[items.size - 1]
     keeps_keyless_items(parts, keyless, order, count - 1, before, keys, place, found, choices)
     if last is some(part) { builds_what_fits(part, newest, place, found, choices) }
-    prove has_keys(newest, keys) == (last is not none)
   }
 }
 
@@ -389,6 +387,8 @@ proof fn picks_each_once(keyless: [Value], order: [Int], start: Int) {
 
   spec positions = order.filter(at => at >= start)
   prove positions.all_distinct(at => at)
+
+  // Both lists have each position once, so they pick out the same items.
   prove every at in positions + range_list(start, end) {
     positions.count_of(at) == 1 and range_list(start, end).count_of(at) == 1
   } by {
@@ -421,6 +421,7 @@ pub proof fn new_items_stay_whole(
     item_at(side, item) is none or identical(item_at(tree, item), item_at(side, item))
   }
 
+  // Only one side has it, so it's taken as any change of one side's is.
   prove item_at(list.ours, item) is none or item_at(list.theirs, item) is none
   prove is_merged(item_at(tree, item), list.at(:item(item)), place + [:item(item)], found, choices)
 }
