@@ -1,7 +1,7 @@
 # Notes
 
 ## Open questions about the spec
-- **Should a new id avoid the ids that stale references hold?** It doesn't, since the ticket counts from the list's own ids. So a reference to a phone 3 that was deleted before the original was saved points at whichever phone is renumbered to 3, just as it would if a side had added a phone 3. If that reference is in the original, renumbering can also break rule 1 or 2: they repoint an order from 3 to their new 2, it becomes 3 again, and our deleting the order no longer conflicts. Those rules outrank the ticket, so such a merge renumbers nothing, and its lists with colliding ids are misfits. Skipping those ids would avoid most such misfits.
+- **May a unit have one side's edit with the other side's stamp?** It can't, since rule 3 and SPEC.md say that a unit is never mixed, and the ticket on stamps doesn't lift that. Say the address was `{"city":"Leeds","at":1}`, they save `{"city":"York","at":3}`, and we only stamp it again, at 4. Taking theirs breaks rule 12, taking ours breaks rule 13, and York at 4 breaks rule 3. So it's a conflict, though the ticket asks for none where one of us only stamped it again. The same goes if the side that edited it left the stamp alone, or if each side has the later of two stamps. Exempting stamps from rule 3 would merge all of these.
 
 ## Rules that must always hold
 1. A change that only I made is in the result, unless it's part of a conflict that I'm told about.
@@ -13,8 +13,10 @@
 7. If we both gave an item the same new key, its tallies are never added up without my being asked, so long as the new key wasn't in the original list and neither of us still has the old one. A key that's used again doesn't stop a tally from adding up.
 8. A group is never accepted with a name that looks like a path, unless I put that name in quotes.
 9. Every item that either of us added to a numbered list is in the result once, unmixed, unless it's part of a reported conflict. Only its id and references may differ.
-10. A declared reference never ends up pointing at a different item than it did in the copy that it came from, unless the list is part of a reported conflict.
+10. A declared reference never ends up pointing at a different item than it did in the copy that it came from, unless the list is part of a reported conflict. New ids don't skip those that stale references hold, so a reference to an item that was deleted points at whichever item gets its id.
 11. Renumbering never changes an id in the original or in ours, and never gives two items of a list one id.
+12. If we both changed a stamp and the two can be compared, the result has the later, unless it's part of a reported conflict.
+13. Declaring a stamp never loses a change to anything that isn't a stamp.
 
 ## Other rules
 - A unit doesn't span records: it's one whole value, or several fields of one record.
@@ -35,10 +37,13 @@
 - An added item is in the same place if it's first on both sides, directly follows the same item on both, or is in a run of added items that ends both lists in the same order.
 - If an order conflict is open or settled by the original, an item that both sides added goes where ours has it.
 - A set's order never conflicts: if the sides disagree, it's ours. A set that both sides changed loses any repeats.
-- Two different policies other than `:together` and `:refers` are refused if their paths could match one place, and so is a field in two different groups. The same names in another order count as different. A tally inside a unit is refused, and any other policy there has no effect, except to say where references are.
-- A policy is refused if the others leave it no place to apply: `[]` on a list that isn't keyed or numbered, even in a reference's path, or fields of what's always a keyed list, a set or a tally. So with `homes` keyed, `homes.address` is refused, and `*.address` is accepted but doesn't reach the homes.
+- Two different policies other than `:together` and `:refers` are refused if their paths could match one place, and so is a field in two different groups. The same names in another order count as different. A tally inside a unit is refused, and any other policy there has no effect, except to say where references and stamps are.
+- A policy is refused if the others leave it no place to apply: `[]` on a list that isn't keyed or numbered, even in a reference's path, or fields of what's always a keyed list, a set, a tally or a stamp. So with `homes` keyed, `homes.address` is refused, and `*.address` is accepted but doesn't reach the homes.
 - A value of the caller's own has to keep an item's key, or have only a unit's fields. It isn't checked otherwise. The root can't be removed.
 - Conflicts are listed in the order of our fields and items, and then of those that only theirs has. That may not be the merged list's order.
 - A numbered list isn't renumbered if it's in a unit, a group, a misfit or an item that only one side has. References follow before the items of a `:keyed` list are matched, so two items whose keys then differ don't have their inner lists merged.
 - An id counts by its value, so `2.0` is the id 2. In a list of references, each id follows, and anything else, an inner list included, is left alone.
+- Stamping a record again is an edit of it, so it conflicts with the other side's delete.
+- In a unit or a group, a stamp that's missing or null on either side can't be compared, so it's an ordinary field. If the two can be compared and only one side changed it, that side's counts as the later.
+- In a unit or a group, the stamps of a keyed list's items are paired by key, and moving an item is an edit. Those in a list that doesn't suit its policy, or in a numbered list's new items, are ordinary fields.
 - Settling a conflict again replaces the earlier choice.
