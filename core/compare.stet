@@ -16,6 +16,7 @@ import ./rulings {
   Ruling, both_deleted_an_item, can_match_items, policies_for_item, ruling, whole_ruling,
 }
 import ./sets
+import ./stamps { is_later }
 import ./tallies
 import ./values { Fields, Value, alike, field_at, fields_of, is_only, is_scalar, only, same }
 
@@ -66,6 +67,7 @@ fn combine(policies: Policies, original: read Value?, ours: Value, theirs: Value
       Outcome.disputed(Dispute { kind: :both_changed, original, ours, theirs })
     :tally => Outcome.decided(try tallies.merge_tally(original, ours, theirs))
     :set => Outcome.decided(try sets.merge_set(original, ours, theirs))
+    :latest => Outcome.decided(if try is_later(theirs, ours) { theirs } else { ours })
     :keyed(keying) =>
       compare_items(policies.for_items(keying.keys()), keying, original, ours, theirs)
   }

@@ -20,6 +20,8 @@ pub type Policy =
   | numbered(Text, Text)
   // The value is an id from the numbered list at the second path, or a list of such ids.
   | refers(Text, Text)
+  // The value is a stamp, and gets the later of the two sides' numbers or texts.
+  | latest(Text)
 
 pub table PolicyProblem | reason: Str {
   malformed_path        | "its path is malformed"
@@ -27,7 +29,7 @@ pub table PolicyProblem | reason: Str {
   tally_in_unit         | "a tally mixes both sides' changes, so it can't be part of a unit"
   no_key                | "a keyed list needs at least one key field"
   not_keyed             | "it's for the items of a list that isn't keyed"
-  not_a_record          | "it's for the fields of a list or a tally. A keyed list's items need []"
+  not_a_record          | "it's for the fields of a list, tally or stamp. A keyed list's items need []"
   not_numbered          | "it has to refer to a numbered list's own path, with no * or []"
 }
 
@@ -39,7 +41,7 @@ pub BadPolicy is Shown {
 }
 
 // How a value is merged when both sides have changed it.
-pub type Treatment = usual | unit | tally | set | keyed(Keying)
+pub type Treatment = usual | unit | tally | set | keyed(Keying) | latest
 
 type Effect = treat(Treatment) | tie(List<Text>) | refer(List<Step>)
 
@@ -56,7 +58,7 @@ pub type Policies {
   claim agree(@rules)
 
 // No place has two treatments, and no field is in two different units. A reference is to one list,
-// and isn't a tally or a keyed list.
+// and isn't a tally, a keyed list or a stamp.
 spec fn agree(rules: [Rule]) -> Bool {
   every a in rules {
     every b in rules { not contradict(a, b) }
@@ -65,9 +67,9 @@ spec fn agree(rules: [Rule]) -> Bool {
 
 spec fn contradict(a: Rule, b: Rule) -> Bool {
   a.effect != b.effect and patterns.share_a_place(a.pattern, b.pattern) and match a.effect {
-    :treat(:tally | :keyed(_)) => b.effect is (:treat(_) | :refer(_))
+    :treat(:tally | :keyed(_) | :latest) => b.effect is (:treat(_) | :refer(_))
     :treat(_) => b.effect is :treat(_)
-    :refer(_) => b.effect is (:refer(_) | :treat(:tally | :keyed(_)))
+    :refer(_) => b.effect is (:refer(_) | :treat(:tally | :keyed(_) | :latest))
     :tie(names) => b.effect is :tie(others) and any name in names { others.has(name) }
   }
 }
@@ -117,6 +119,7 @@ spec fn Rule.stands_for(self, policy: Policy) -> Bool {
     :together(_, names) => @effect is :tie(tied) and spell(names, tied)
     :tally(_) => @effect is :treat(:tally)
     :set(_) => @effect is :treat(:set)
+    :latest(_) => @effect is :treat(:latest)
     :keyed(_, keys) => @effect is :treat(:keyed(:by_fields(own))) and spell(keys, own)
     :numbered(_, key) => @effect is :treat(:keyed(:by_number(own))) and spell([key], [own])
     :refers(_, list) => @effect is :refer(place)
@@ -152,6 +155,7 @@ pub fn Policies.of(declared: [Policy]) -> Policies fails BadPolicy {
       :together(_, names) => :tie(parse_names(names, path))
       :tally(_) => :treat(:tally)
       :set(_) => :treat(:set)
+      :latest(_) => :treat(:latest)
       :keyed(_, []) => fail BadPolicy { path, problem: :no_key }
       :keyed(_, keys) => :treat(:keyed(:by_fields(parse_names(keys, path))))
       :numbered(_, key) => :treat(:keyed(:by_number(parse_names([key], path)[0])))
@@ -211,7 +215,7 @@ fn Rule.numbers_a_list(self) -> Bool { @effect is :treat(:keyed(:by_number(_))) 
 fn Policy.path(self) -> Str {
   match self {
     :unit(path) | :together(path, _) | :tally(path) | :set(path) | :keyed(path, _) => path
-    :numbered(path, _) | :refers(path, _) => path
+    :numbered(path, _) | :refers(path, _) | :latest(path) => path
   }
 }
 
@@ -229,10 +233,10 @@ fn can_reach(pattern: Pattern, rules: [Rule]) -> Bool {
   true
 }
 
-// Whether this rule says that there's a list or a number wherever the other one needs a record. The
-// other would silently do nothing, as `homes.address` would in place of `homes[].address`.
+// Whether this rule says that there's a list or a plain value wherever the other needs a record.
+// The other would silently do nothing, as `homes.address` would in place of `homes[].address`.
 fn Rule.shuts_out(self, other: Rule) -> Bool {
-  if @effect is not :treat(:keyed(_) | :set | :tally) { return false }
+  if @effect is not :treat(:keyed(_) | :set | :tally | :latest) { return false }
   needs_record = match other.pattern.get(@pattern.size) {
     some(next) => next is not :any_item
     none => other.effect is :tie(_)
@@ -249,7 +253,7 @@ fn clash(a: Rule, b: Rule) -> Bool {
   match (a.effect, b.effect) {
     (:treat(_), :treat(_)) | (:refer(_), :refer(_)) => true
     (:treat(treatment), :refer(_)) | (:refer(_), :treat(treatment)) =>
-      treatment is (:tally | :keyed(_))
+      treatment is (:tally | :keyed(_) | :latest)
     (:tie(names), :tie(others)) => names.any(name => others.has(name))
     (:treat(_) | :refer(_), :tie(_)) | (:tie(_), :treat(_) | :refer(_)) => false
   }

@@ -57,7 +57,7 @@ fn Walk.renumber(
     :usual => @renumber_fields(policies, original, ours, edit theirs)
     :keyed(keying) =>
       @renumber_items(policies.for_items(keying.keys()), keying, original, ours, edit theirs)
-    :unit | :tally | :set => {}
+    :unit | :tally | :set | :latest => {}
   }
 }
 

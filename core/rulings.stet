@@ -4,6 +4,7 @@ import ./conflicts { ConflictKind }
 import ./identities { Identity, Keying, is_made_of, item_at }
 import ./policies { Policies }
 import ./sets { has_both_memberships, is_set }
+import ./stamps { is_later }
 import ./tallies { can_add_up, has_both_changes }
 import ./values { Value, alike, is_gone }
 
@@ -31,6 +32,11 @@ pub spec fn ruling(policies: Policies, original: Value?, ours: Value?, theirs: V
     :tally if can_add_up(original, ours, theirs) => :add_changes
     :set if is_set(original) and is_set(ours) and is_set(theirs) => :merge_members
     :keyed(keying) if can_match_items(keying, original, ours, theirs) => :by_item(keying.keys())
+    :latest if is_later(theirs, ours) is some(is_theirs) => if is_theirs {
+      :take_theirs
+    } else {
+      :take_ours
+    }
     else => :conflict(:misfit)
   }
 }

@@ -38,7 +38,7 @@ pub fn hides_a_change(
     :keyed(keying) =>
       hides_an_item(policies.for_items(keying.keys()), keying, original, our_value, saved, followed)
     :set => hides_a_member(original, our_value, saved, followed)
-    :usual | :unit | :tally => some(false)
+    :usual | :unit | :tally | :latest => some(false)
   }
 
   // A misfit is reported, unless they now seem not to have changed it.
