@@ -16,7 +16,7 @@ import ./rulings {
   Ruling, both_deleted_an_item, can_match_items, policies_for_item, ruling, whole_ruling,
 }
 import ./sets
-import ./stamps { is_later }
+import ./stamps { is_later, supersedes }
 import ./tallies
 import ./values { Fields, Value, alike, field_at, fields_of, is_only, is_scalar, only, same }
 
@@ -61,7 +61,8 @@ fn combine(policies: Policies, original: read Value?, ours: Value, theirs: Value
     :usual if ours is :record(our_fields) and theirs is :record(their_fields) => {
       Outcome.record(compare_fields(policies, fields_of(original), our_fields, their_fields))
     }
-    :usual | :unit => compare_whole(original, ours, theirs)
+    :usual => compare_whole(original, ours, theirs)
+    :unit => compare_unit(policies, original, ours, theirs)
     // Both numbers may include a count that the item had under its old key, even if they're equal.
     :tally if policies.may_be_renamed and ours is :number(_) and theirs is :number(_) =>
       Outcome.disputed(Dispute { kind: :both_changed, original, ours, theirs })
@@ -71,6 +72,22 @@ fn combine(policies: Policies, original: read Value?, ours: Value, theirs: Value
     :keyed(keying) =>
       compare_items(policies.for_items(keying.keys()), keying, original, ours, theirs)
   }
+}
+
+// A unit or a group is taken whole, but its stamps needn't make it conflict.
+fn compare_unit(
+  policies: Policies,
+  original: read Value?,
+  ours: read Value?,
+  theirs: read Value?,
+) -> Outcome {
+  outcome = compare_whole(original, ours, theirs)
+  if outcome is :disputed(_) {
+    if supersedes(policies, original, ours, theirs) { return :decided(ours) }
+    if supersedes(policies, original, theirs, ours) { return :decided(theirs) }
+  }
+
+  outcome
 }
 
 // Takes one side's value as it is, or neither.
@@ -114,7 +131,8 @@ fn compare_fields(
       :field(name) => {
         compare(policies.for_field(name), original.get(name), ours.get(name), theirs.get(name))
       }
-      :fields(names) => compare_whole(only(original, names), only(ours, names), only(theirs, names))
+      :fields(names) =>
+        compare_unit(policies, only(original, names), only(ours, names), only(theirs, names))
       :item(_) => panic("a record has no items")
     }
 

@@ -290,6 +290,8 @@ internal fn Policies.has_numbered_list(self) -> Bool { @rules.any(rule => rule.n
 
 internal fn Policies.has_reference(self) -> Bool { @rules.any(rule => rule.effect is :refer(_)) }
 
+internal fn Policies.has_stamp(self) -> Bool { @rules.any(rule => rule.effect is :treat(:latest)) }
+
 // If this value is a reference, returns the steps from the root to its list.
 internal fn Policies.referred_list(self) -> List<Step>? {
   for rule in @rules {

@@ -1,6 +1,7 @@
-// Chooses between two sides' stamps.
+// Chooses between two sides' stamps, and between units that would only conflict over their stamps.
 
-import ./values { Value }
+import ./policies { Policies }
+import ./values { Value, fields_of, same }
 
 // Returns none unless they're two numbers or two texts. UTF-8 sorts by code point.
 pub fn is_later(stamp: read Value?, other: read Value?) -> Bool? {
@@ -9,4 +10,66 @@ pub fn is_later(stamp: read Value?, other: read Value?) -> Bool? {
     (some(:text(this)), some(:text(that))) => this > that
     else => none
   }
+}
+
+// Whether one side's unit can be taken whole, because the other side made the same edit or only
+// stamped it again. A unit is never mixed, so `kept` has to have each of the later stamps itself.
+pub fn supersedes(
+  policies: Policies,
+  original: read Value?,
+  kept: read Value?,
+  dropped: read Value?,
+) -> Bool {
+  policies.has_stamp()
+    and (only_restamps(kept, policies, original, kept, dropped)
+      or only_restamps(original, policies, original, kept, dropped))
+}
+
+// Whether `dropped` is the same as `base`, apart from stamps that give way to those of `kept`.
+fn only_restamps(
+  base: read Value?,
+  policies: Policies,
+  original: read Value?,
+  kept: read Value?,
+  dropped: read Value?,
+) -> Bool {
+  if same(dropped, base) { return true }
+
+  // A change that only one side made never gives way, even if it's to an earlier stamp.
+  if not policies.has_stamp() or same(kept, original) { return false }
+  match policies.treatment() {
+    :latest =>
+      is_later(dropped, kept) is some(is_newer) and (not is_newer or same(dropped, original))
+    // allow(may-not-terminate): each call is a level deeper in the caller's trees.
+    :usual | :unit => only_restamps_fields(base, policies, original, kept, dropped)
+    :tally | :set | :keyed(_) => false
+  }
+}
+
+fn only_restamps_fields(
+  base: read Value?,
+  policies: Policies,
+  original: read Value?,
+  kept: read Value?,
+  dropped: read Value?,
+) -> Bool {
+  some(:record(kept_fields)) = kept else return false
+  some(:record(fields)) = dropped else return false
+
+  // A record may have been added just to hold its stamps.
+  is_added = base is (none | some(:null)) and not fields.is_empty()
+  if base is not some(:record(_)) and not is_added { return false }
+  for name in Set.of(fields.keys() + fields_of(base).keys()) {
+    if not only_restamps(
+      fields_of(base).get(name),
+      policies.for_field(name),
+      fields_of(original).get(name),
+      kept_fields.get(name),
+      fields.get(name),
+    ) {
+      return false
+    }
+  }
+
+  true
 }
