@@ -219,7 +219,7 @@ fn suits_numbering(item: Value, name: Str) -> Bool {
 }
 
 // Returns none if a version doesn't suit the keying.
-pub fn Keying.lists(self, original: read Value?, ours: Value, theirs: Value) -> Lists? {
+pub fn Keying.lists(self, original: read Value?, ours: read Value?, theirs: read Value?) -> Lists? {
   from original, ours, theirs
   claim (result is not none) == @suits(original, ours, theirs)
   claim if result is some(lists) {

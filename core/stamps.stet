@@ -1,5 +1,6 @@
 // Chooses between two sides' stamps, and between units that would only conflict over their stamps.
 
+import ./identities { Keying, identity_of }
 import ./policies { Policies }
 import ./values { Value, fields_of, same }
 
@@ -42,7 +43,9 @@ fn only_restamps(
       is_later(dropped, kept) is some(is_newer) and (not is_newer or same(dropped, original))
     // allow(may-not-terminate): each call is a level deeper in the caller's trees.
     :usual | :unit => only_restamps_fields(base, policies, original, kept, dropped)
-    :tally | :set | :keyed(_) => false
+    :keyed(keying) =>
+      only_restamps_items(base, policies.for_items(keying.keys()), keying, original, kept, dropped)
+    :tally | :set => false
   }
 }
 
@@ -67,6 +70,35 @@ fn only_restamps_fields(
       kept_fields.get(name),
       fields.get(name),
     ) {
+      return false
+    }
+  }
+
+  true
+}
+
+// `policies` are those for each item. Moving an item is an edit of its unit.
+fn only_restamps_items(
+  base: read Value?,
+  policies: Policies,
+  keying: Keying,
+  original: read Value?,
+  kept: read Value?,
+  dropped: read Value?,
+) -> Bool {
+  some(:list(base_items)) = base else return false
+  some(:list(items)) = dropped else return false
+  if kept is not some(:list(_)) or items.size != base_items.size { return false }
+  lists = keying.lists(original, kept, dropped) else return false
+  keys = keying.keys()
+  for at, item in items {
+    if same(item, base_items[at]) { continue }
+    key = identity_of(item, keys) else return false
+    was = lists.original.by_key.get(key)
+
+    // A numbered list's new items are never matched, so their stamps aren't a pair.
+    if keying is :by_number(_) and was is none { return false }
+    if not only_restamps(base_items[at], policies, was, lists.ours.by_key.get(key), item) {
       return false
     }
   }

@@ -105,3 +105,49 @@ test "a group conflicts if no side has both" {
     each(`{"plan":"basic","price":6,"priced_at":3}`, `{"plan":"basic","price":5,"priced_at":5}`)
   expect open_paths(merge_json(basic, pro, other, in_group)) == ["(plan,price,priced_at)"]
 }
+
+const two_phones = `[{"id":1,"tel":"a","at":1},{"id":2,"at":1}]`
+const keyed: Policy = :keyed("phones", ["id"])
+const numbered: Policy = :numbered("phones", "id")
+
+fn book(phones: Str) -> Text { `{"phones":` + phones + "}" }
+
+fn merge_phones(ours: Str, theirs: Str, list: Policy) -> Merge {
+  merge_json(book(two_phones), book(ours), book(theirs), [
+    list,
+    :together("", ["phones", "main"]),
+    :latest("phones[].at"),
+    :latest("phones[].id"),
+  ])
+}
+
+test "the stamps of a group's items are paired by key" {
+  kept = `[{"id":2,"at":1},{"id":1,"tel":"b","at":3}]`
+  dropped = each(
+    `[{"id":1,"tel":"a","at":2},{"id":2,"at":1}]`,
+    `[{"id":2,"at":1},{"id":1,"tel":"b","at":2}]`,
+  )
+  list = each(keyed, numbered)
+  expect merge_phones(kept, dropped, list).finish() == value(book(kept))
+  expect merge_phones(dropped, kept, list).finish() == value(book(kept))
+}
+
+test "moving, deleting or rekeying an item isn't only stamping, and a later stamp isn't lost" {
+  ours = each(
+    `[{"id":2,"at":1},{"id":1,"tel":"a","at":2}]`,
+    `[{"id":1,"tel":"a","at":2}]`,
+    `[{"id":0,"tel":"a","at":1},{"id":2,"at":1}]`,
+    `[{"id":1,"tel":"a","at":2},{"id":1,"at":1}]`,
+    `[{"id":1,"tel":"a","at":4},{"id":2,"at":1}]`,
+    `[{"id":1,"tel":"a","at":2},{"id":2,"at":2}]`,
+  )
+
+  merged = merge_phones(ours, `[{"id":1,"tel":"b","at":3}]`, each(keyed, numbered))
+  expect open_paths(merged) == ["(phones,main)"]
+}
+
+test "two new items' stamps are a pair in a keyed list, but not in a numbered one" {
+  (ours, theirs) = (`[{"id":3,"at":2}]`, `[{"id":3,"at":3}]`)
+  expect merge_phones(ours, theirs, keyed).finish() == value(book(theirs))
+  expect open_paths(merge_phones(ours, theirs, numbered)) == ["(phones,main)"]
+}
