@@ -5,7 +5,8 @@
 import ./identities { Keying, identity_of }
 import ./policies { Policies }
 import ./sets { members_of }
-import ./values { Value, fields_of, items_of, same }
+import ./stamps { supersedes }
+import ./values { Value, fields_of, items_of, only, same }
 
 // `saved` is their version as it was given, and `followed` is the same once it's been renumbered.
 pub fn hides_a_change(
@@ -21,6 +22,7 @@ pub fn hides_a_change(
     return saved is (:record(_) | :list(_)) and same(followed, original)
   }
 
+  if hides_an_edit_of_a_unit(policies, original, our_value, saved, followed) { return true }
   if saved is :record(fields) {
     // allow(may-not-terminate): each call is a level deeper in the caller's trees.
     return fields.any(
@@ -43,6 +45,43 @@ pub fn hides_a_change(
 
   // A misfit is reported, unless they now seem not to have changed it.
   is_hidden else same(followed, original)
+}
+
+// Whether their edit of this unit, or of one of this record's groups, would pass for a new stamp.
+fn hides_an_edit_of_a_unit(
+  policies: Policies,
+  original: read Value?,
+  ours: Value,
+  saved: Value,
+  followed: Value,
+) -> Bool {
+  if not policies.has_stamp() { return false }
+  if policies.treatment() is :unit {
+    return now_gives_way(policies, original, ours, saved, followed)
+  }
+
+  fields_of(saved).any((name, _) => {
+    policies.tied_with(name) is some(names)
+      and now_gives_way(
+        policies,
+        only(fields_of(original), names),
+        only(fields_of(ours), names),
+        only(fields_of(saved), names),
+        only(fields_of(followed), names),
+      )
+  })
+}
+
+// Whether stamps decide the unit for us, but only once theirs has been renumbered.
+fn now_gives_way(
+  policies: Policies,
+  original: read Value?,
+  ours: read Value?,
+  saved: read Value?,
+  followed: read Value?,
+) -> Bool {
+  if same(ours, original) or same(followed, original) or same(ours, followed) { return false }
+  supersedes(policies, original, ours, followed) and not supersedes(policies, original, ours, saved)
 }
 
 // `policies` are those for each item. Returns none if the list is a misfit.

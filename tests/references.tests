@@ -185,3 +185,24 @@ const everywhere: List<Policy> = [
   :refers("home.phone", "phones"),
   :refers("*[].phone", "phones"),
 ]
+
+test "renumbering never makes their edit of a unit pass for only a new stamp" {
+  unit = each(Policy.unit("home"), Policy.together("home", ["phone", "at"]))
+  merged = merge_rest(
+    `"home":{"phone":3,"at":1}`,
+    `"home":{"phone":1,"at":3}`,
+    `"home":{"phone":2,"at":2}`,
+    [unit, :refers("home.phone", "phones"), :latest("home.at")],
+  )
+
+  expect merged.conflicts().map(each => each.kind) == [:misfit, :both_changed]
+  expect merged.renumbered().is_empty()
+}
+
+test "a stamped unit is compared once its references have followed" {
+  policies: List<Policy> = [:unit("home"), :refers("home.phone", "phones"), :latest("home.at")]
+  (original, theirs) = (`"home":{"phone":1,"at":1}`, `"home":{"phone":2,"at":3}`)
+  restamped = merge_rest(original, `"home":{"phone":1,"at":2}`, theirs, policies)
+  expect_rest(restamped, `"home":{"phone":3,"at":3}`)
+  expect open_paths(merge_rest(original, `"home":{"phone":2,"at":2}`, theirs, policies)) == ["home"]
+}
