@@ -132,6 +132,10 @@ fn Model.check(
   } else if shape is :tally {
     change = (count(ours) - count(original)) + (count(theirs) - count(original))
     expect result == Value.number(Number.of(count(original) + change))
+  } else if shape is :stamp {
+    expect result == (later_stamp(versions) else @conflict(place, :misfit, versions))
+  } else if shape is :unit_of(_) {
+    @check_unit(result, place, shape, versions, keys)
   } else if shape is :set {
     expect result is some(:list(members)) and has_no_repeats(members)
     for member in (versions.all() + [result]).flat_map(version => items(version)) {
@@ -159,6 +163,85 @@ fn Model.check_whole(edit self, result: Value?, place: Place, versions: Versions
   }
 }
 
+// Returns none if the sides' stamps can't be compared.
+fn later_stamp(versions: Versions) -> Value? {
+  Versions { original, ours, theirs } = versions
+  is_ours = match (ours, theirs) {
+    (some(:number(this)), some(:number(that))) => (try this.float()) >= (try that.float())
+    (some(:text(this)), some(:text(that))) => this.char_list() >= that.char_list()
+    else => return none
+  }
+
+  if theirs == original or (is_ours and ours != original) { ours } else { theirs }
+}
+
+// Gives `target` the later of each pair of stamps that the sides have.
+fn with_later_stamps(
+  target: Value?,
+  shape: Shape,
+  versions: Versions,
+  keys: [Text] = [],
+) -> Value? {
+  match shape {
+    :plain | :unit | :tally | :set => target
+    :stamp => later_stamp(versions) else target
+    :keyed(own_keys, item) => with_later_items(target, shape, item, versions, own_keys)
+    :numbered(key, item) => with_later_items(target, shape, item, versions, [key])
+    :record(_, _) | :uniform(_) | :unit_of(_) => {
+      if not is_gone(target) and target is not some(:record(_)) { return target }
+      fields = spellings.keys().filter_map(name => {
+        own_shape = if keys.has(name) { :plain } else { shape.of_field(name) }
+        inner = versions.map(version => field(version, name))
+        (name, try with_later_stamps(field(target, name), own_shape, inner))
+      })
+
+      if fields.is_empty() { target } else { :record(Map.of_pairs(fields)) }
+    }
+  }
+}
+
+fn with_later_items(
+  target: Value?,
+  list: Shape,
+  shape: Shape,
+  versions: Versions,
+  keys: [Text],
+) -> Value? {
+  some(:list(all)) = target else return target
+  if not versions.all().all(version => suits(version, list))
+      or not items(versions.original).all(item => has_key(item, keys)) {
+    return target
+  }
+
+  :list(all.map(item => {
+    key = some_fields(item, keys) else return item
+    inner = versions.map(version => item_with(version, key, keys))
+    if list is :numbered(_, _) and inner.original is none { return item }
+    with_later_stamps(item, shape, inner, keys) else panic("stamping removes nothing")
+  }))
+}
+
+// With the later stamps in all three versions, it's merged as any unit is. What comes of that has
+// to be what one side saved.
+fn Model.check_unit(
+  edit self,
+  result: Value?,
+  place: Place,
+  shape: Shape,
+  versions: Versions,
+  keys: [Text],
+) {
+  Versions { original, ours, theirs } =
+    versions.map(version => with_later_stamps(version, shape, versions, keys))
+  edited = if ours == original { theirs } else { ours }
+  is_agreed = ours == original or theirs == original or ours == theirs
+  if is_agreed and (edited == versions.ours or edited == versions.theirs) {
+    expect result == edited
+  } else {
+    @check(result, place, :unit, versions)
+  }
+}
+
 fn Model.check_fields(
   edit self,
   result: Value?,
@@ -172,7 +255,7 @@ fn Model.check_fields(
   groups = declared.map(group => group.filter(name => not keys.has(name)))
   for group in groups {
     tied = versions.map(version => some_fields(version, group))
-    @check(some_fields(result, group), place.then(:fields(group)), :unit, tied)
+    @check_unit(some_fields(result, group), place.then(:fields(group)), shape, tied, keys)
   }
 
   for name, _ in spellings {
@@ -356,6 +439,7 @@ test "fixed cases agree too, and reach every kind of conflict and refusal" {
   expect seen == Set.of([
     "both_changed", "deleted_and_edited", "misfit", "order", "own_fields", "own_item",
     "removes_root", "not_these_fields", "not_this_item", "not_an_order", "renumbered",
+    "renumbered_in_item",
   ])
 }
 
@@ -366,4 +450,38 @@ test "numbered lists inside other lists' items agree too" {
   var seen = Set<Text>()
   for seed in 0..200 { seen.add_all(run_case(u64(seed), shape)) }
   expect seen.has("renumbered_in_item")
+}
+
+// Two random edits are seldom the same, or only to stamps. Returns whether stamps decided the unit.
+fn run_stamped_case(seed: u64) -> Bool {
+  var author = Author.new(seed)
+  var fields = Map.of(spellings.keys(), name => (name, author.shape(author.below(3), false)))
+  fields["a"] = :stamp
+  shape: Shape = if author.below(2) == 0 {
+    :unit_of(fields)
+  } else {
+    :record(fields, [spellings.keys()])
+  }
+
+  original = author.value(shape)
+  edited = author.edited(original, shape)
+  one = author.restamped(edited, shape)
+  other = author.restamped(if author.below(2) == 0 { edited } else { original }, shape)
+  policies = author.policies(shape)
+  for (ours, theirs) in [(one, other), (other, one)] {
+    merged = merge(original, ours, theirs, policies)
+    expect_agreement(merged, shape, Versions { original, ours, theirs }, Map())
+  }
+
+  has_no_repeats([original, one, other])
+    and merge(original, one, other, policies).conflicts().is_empty()
+}
+
+test "a unit that was stamped again agrees with the model" (seed: u64) {
+  _ = run_stamped_case(seed)
+}
+
+test "fixed stamped units agree too, and stamps decide many of them" {
+  expect List.filled_by(500, seed => run_stamped_case(u64(seed))).count(is_decided => is_decided)
+    > 50
 }

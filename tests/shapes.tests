@@ -9,6 +9,9 @@ pub type Shape =
   | unit
   | tally
   | set
+  | stamp
+  // A unit, and the shape of each of its fields.
+  | unit_of(Map<Text, Shape>)
   // The shape of each field, and the groups of fields that travel together.
   | record(Map<Text, Shape>, List<List<Text>>)
   // A record whose fields all have one shape.
@@ -35,6 +38,11 @@ fn Shape.declare(self, path: Str, edit declared: List<Policy>) {
     :unit => declared.push(:unit(path))
     :tally => declared.push(:tally(path))
     :set => declared.push(:set(path))
+    :stamp => declared.push(:latest(path))
+    :unit_of(fields) => {
+      declared.push(:unit(path))
+      Shape.record(fields, []).declare(path, edit declared)
+    }
     :record(fields, groups) => {
       for name, field in fields { field.declare(joined(path, spellings[name]), edit declared) }
       for group in groups { declared.push(:together(path, spelled(group))) }
@@ -77,15 +85,16 @@ pub fn Author.policies(edit self, shape: Shape) -> Policies {
 // A tally can't be declared inside a unit, so fields that travel together get none.
 pub fn Author.shape(edit self, levels: Int, may_tally: Bool = true) -> Shape {
   if levels == 0 or @one_in(5) {
-    leaves: List<Shape> = [:plain, :unit, :set, if may_tally { :tally } else { :plain }]
+    leaves: List<Shape> = [:plain, :unit, :set, :stamp, if may_tally { :tally } else { :plain }]
     return leaves[@below(leaves.size)]
   }
 
   names = @shuffled(spellings.keys())
-  match @below(6) {
+  match @below(7) {
     0 => :uniform(Box.of(@shape(levels - 1, may_tally)))
     1 | 2 => :keyed(copy names[..1 + @below(2)], Box.of(@shape(levels - 1, may_tally)))
     3 => :numbered(names[0], Box.of(@shape(levels - 1, may_tally)))
+    4 => :unit_of(Map.of(names, name => (name, @shape(levels - 1, false))))
     else => {
       groups = [copy names[..1 + @below(3)], copy names[3..5]].filter(_ => @one_in(2))
       var fields = Map<Text, Shape>()
@@ -111,11 +120,12 @@ pub fn Author.value(edit self, shape: Shape) -> Value {
   match shape {
     :plain => @scalar()
     :tally => :number(Number.read("{@below(41) - 20}e{@below(4) - 2}") else panic("it's a number"))
+    :stamp => if @one_in(8) { :text("{@below(3)}") } else { :number(Number.of_int(@below(12))) }
     :set => :list(List.filled_by(@below(5), _ => @scalar()))
     :keyed(keys, item) => :list(@shuffled([0, 1, 2, 3])[@below(4)..].map(n => @item(keys, item, n)))
     :numbered(key, item) =>
       :list(@shuffled([0, 1, 2, 7])[@below(4)..].map(n => @numbered_item(key, item, n)))
-    :unit | :record(_, _) | :uniform(_) => {
+    :unit | :unit_of(_) | :record(_, _) | :uniform(_) => {
       names = @shuffled(spellings.keys())[@below(5)..]
       :record(Map.of(names, name => (name, @value(shape.of_field(name)))))
     }
@@ -124,7 +134,7 @@ pub fn Author.value(edit self, shape: Shape) -> Value {
 
 pub fn Shape.of_field(self, name: Str) -> Shape {
   match self {
-    :record(fields, _) => fields[name]
+    :record(fields, _) | :unit_of(fields) => fields[name]
     :uniform(field) => field
     else => :plain
   }
@@ -195,5 +205,24 @@ pub fn Author.edited(edit self, value: Value, shape: Shape, keys: [Text] = []) -
       :list(items)
     }
     else => @value(shape)
+  }
+}
+
+// Changes or adds some of the value's stamps, and nothing else.
+pub fn Author.restamped(edit self, value: Value, shape: Shape, keys: [Text] = []) -> Value {
+  match (shape, value) {
+    (:stamp, _) => if @one_in(3) { value } else { @value(shape) }
+    (:keyed(own_keys, item), :list(all)) => :list(all.map(each => @restamped(each, item, own_keys)))
+    (:numbered(key, item), :list(all)) => :list(all.map(each => @restamped(each, item, [key])))
+    (_, :record(before)) => {
+      var fields = copy before
+      for name, _ in spellings {
+        if keys.has(name) or not (before.has(name) or shape.of_field(name) is :stamp) { continue }
+        fields[name] = @restamped(before.get(name) else Value.null, shape.of_field(name))
+      }
+
+      :record(fields)
+    }
+    else => value
   }
 }
