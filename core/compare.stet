@@ -13,7 +13,8 @@ import ./outcomes {
 }
 import ./policies { Policies }
 import ./rulings {
-  Ruling, both_deleted_an_item, can_match_items, policies_for_item, ruling, whole_ruling,
+  Ruling, both_deleted_an_item, can_match_items, policies_for_item, ruling, unit_ruling,
+  whole_ruling,
 }
 import ./sets
 import ./stamps { is_later, supersedes }
@@ -81,6 +82,8 @@ fn compare_unit(
   ours: read Value?,
   theirs: read Value?,
 ) -> Outcome {
+  claim follows(result, unit_ruling(policies, original, ours, theirs), original, ours, theirs)
+
   outcome = compare_whole(original, ours, theirs)
   if outcome is :disputed(_) {
     if supersedes(policies, original, ours, theirs) { return :decided(ours) }

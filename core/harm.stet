@@ -3,8 +3,10 @@
 
 import ./conflicts { Choices, Conflicts }
 import ./locations { Step }
+import ./policies { Policies }
+import ./stamps { is_restamp_of, only_one_is_later }
 import ./trees { Versions, is_merged, is_unit_merged }
-import ./values { Value, alike, field_at, is_gone }
+import ./values { Value, alike, field_at, is_gone, likeness_is_mutual }
 
 pub spec fn does_no_harm(tree: Value?, versions: Versions, found: Conflicts) -> Bool {
   every names: List<Text> {
@@ -87,7 +89,8 @@ proof fn is_safe_below(
 
   if versions.ruling() is (:take_ours | :take_theirs) {
     // The merge stops here, but the path goes on down the side that was taken.
-    taking_a_side_is_safe(rest, tree, versions.original, versions.ours, versions.theirs)
+    only_one_is_later(versions.ours, versions.theirs)
+    taking_a_side_is_safe(rest, tree, versions)
   } else if versions.ruling() is not :conflict(_) and rest.first() is some(name) {
     if versions.ruling() is :by_field and versions.policies.tied_with(name) is none {
       is_safe_below(
@@ -103,40 +106,47 @@ proof fn is_safe_below(
         prove tied.has(name)
           and is_unit_merged(tree, versions, :fields(tied), place, found, choices)
         prove leads_along(place + [:fields(tied)], names)
+        spec unit = versions.at(:fields(tied))
+        if unit.unit_ruling() is :take_ours { takes_its_fields(unit.ours, unit, name) }
+        if unit.unit_ruling() is :take_theirs { takes_its_fields(unit.theirs, unit, name) }
       }
 
       if not is_reported(found, names) {
-        taking_a_side_is_safe(
-          rest[1..],
-          field_at(tree, name),
-          field_at(versions.original, name),
-          field_at(versions.ours, name),
-          field_at(versions.theirs, name),
-        )
+        taking_a_side_is_safe(rest[1..], field_at(tree, name), versions.at(:field(name)))
       }
     }
   }
 }
 
+// `dropped` has nothing that `kept` lacks, except for stamps that give way.
+spec fn can_drop(policies: Policies, original: Value?, kept: Value?, dropped: Value?) -> Bool {
+  alike(kept, dropped)
+    or is_restamp_of(kept, policies, original, kept, dropped)
+    or is_restamp_of(original, policies, original, kept, dropped)
+}
+
+spec fn takes_a_side(tree: Value?, versions: Versions) -> Bool {
+  Versions { policies, original, ours, theirs } = versions
+  (identical(tree, ours) and can_drop(policies, original, ours, theirs))
+    or (identical(tree, theirs) and can_drop(policies, original, theirs, ours))
+}
+
+proof fn takes_its_fields(tree: Value?, versions: Versions, name: Text) {
+  require takes_a_side(tree, versions)
+  claim takes_a_side(field_at(tree, name), versions.at(:field(name)))
+}
+
 // One side can be taken whole, if the other has nothing that it lacks.
-proof fn taking_a_side_is_safe(
-  names: [Text],
-  tree: Value?,
-  original: Value?,
-  ours: Value?,
-  theirs: Value?,
-) {
-  require (identical(tree, ours) and (alike(theirs, original) or alike(ours, theirs)))
-    or (identical(tree, theirs) and alike(ours, original))
-  claim is_safe_along(names, tree, original, ours, theirs)
+proof fn taking_a_side_is_safe(names: [Text], tree: Value?, versions: Versions) {
+  require takes_a_side(tree, versions), every name in names { name.size <= Size.max_items() }
+  claim is_safe_along(names, tree, versions.original, versions.ours, versions.theirs)
+  decreases names.size
 
   if names.first() is some(name) {
-    taking_a_side_is_safe(
-      names[1..],
-      field_at(tree, name),
-      field_at(original, name),
-      field_at(ours, name),
-      field_at(theirs, name),
-    )
+    takes_its_fields(tree, versions, name)
+    taking_a_side_is_safe(names[1..], field_at(tree, name), versions.at(:field(name)))
+  } else {
+    if alike(versions.ours, versions.theirs) { likeness_is_mutual(versions.ours, versions.theirs) }
+    if alike(versions.theirs, versions.ours) { likeness_is_mutual(versions.theirs, versions.ours) }
   }
 }

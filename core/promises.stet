@@ -85,7 +85,7 @@ pub spec fn field_keeps_promises(
         and is_only(their_unit, theirs, names)
         and follows(
           part.outcome,
-          whole_ruling(was, our_unit, their_unit),
+          unit_ruling(policies, was, our_unit, their_unit),
           was,
           our_unit,
           their_unit,

@@ -4,7 +4,7 @@ import ./conflicts { ConflictKind }
 import ./identities { Identity, Keying, is_made_of, item_at }
 import ./policies { Policies }
 import ./sets { has_both_memberships, is_set }
-import ./stamps { is_later }
+import ./stamps { can_compare, is_after, stands_for_both }
 import ./tallies { can_add_up, has_both_changes }
 import ./values { Value, alike, is_gone }
 
@@ -26,17 +26,15 @@ pub spec fn ruling(policies: Policies, original: Value?, ours: Value?, theirs: V
 
   match policies.treatment() {
     :usual if ours is some(:record(_)) and theirs is some(:record(_)) => :by_field
-    :usual | :unit => whole_ruling(original, ours, theirs)
+    :usual => whole_ruling(original, ours, theirs)
+    :unit => unit_ruling(policies, original, ours, theirs)
     :tally if policies.may_be_renamed and ours is some(:number(_)) and theirs is some(:number(_)) =>
       :conflict(:both_changed)
     :tally if can_add_up(original, ours, theirs) => :add_changes
     :set if is_set(original) and is_set(ours) and is_set(theirs) => :merge_members
     :keyed(keying) if can_match_items(keying, original, ours, theirs) => :by_item(keying.keys())
-    :latest if is_later(theirs, ours) is some(is_theirs) => if is_theirs {
-      :take_theirs
-    } else {
-      :take_ours
-    }
+    :latest if is_after(theirs, ours) => :take_theirs
+    :latest if can_compare(theirs, ours) => :take_ours
     else => :conflict(:misfit)
   }
 }
@@ -94,6 +92,20 @@ pub spec fn both_deleted_an_item(
       and item_at(original, item) is not none
       and item_at(ours, item) is none
       and item_at(theirs, item) is none
+  }
+}
+
+// For a unit or a group, whose stamps may spare it a conflict.
+pub spec fn unit_ruling(
+  policies: Policies,
+  original: Value?,
+  ours: Value?,
+  theirs: Value?,
+) -> Ruling {
+  match whole_ruling(original, ours, theirs) {
+    :conflict(_) if stands_for_both(policies, original, ours, theirs) => :take_ours
+    :conflict(_) if stands_for_both(policies, original, theirs, ours) => :take_theirs
+    ruled => ruled
   }
 }
 

@@ -1,11 +1,15 @@
 // Chooses between two sides' stamps, and between units that would only conflict over their stamps.
 
-import ./identities { Keying, identity_of }
+part stamp_terms
+
+import ./identities { Keying, identity_of, item_at }
 import ./policies { Policies }
-import ./values { Value, fields_of, same }
+import ./values { Value, alike, field_at, fields_of, height, is_gone, same }
 
 // Returns none unless they're two numbers or two texts. UTF-8 sorts by code point.
 pub fn is_later(stamp: read Value?, other: read Value?) -> Bool? {
+  claim result == if can_compare(stamp, other) { some(is_after(stamp, other)) } else { none }
+
   match (stamp, other) {
     (some(:number(this)), some(:number(that))) => this.compare(that) > 0
     (some(:text(this)), some(:text(that))) => this > that
@@ -21,6 +25,8 @@ pub fn supersedes(
   kept: read Value?,
   dropped: read Value?,
 ) -> Bool {
+  claim result == stands_for_both(policies, original, kept, dropped)
+
   policies.has_stamp()
     and (only_restamps(kept, policies, original, kept, dropped)
       or only_restamps(original, policies, original, kept, dropped))
@@ -34,6 +40,8 @@ fn only_restamps(
   kept: read Value?,
   dropped: read Value?,
 ) -> Bool {
+  claim result == is_restamp_of(base, policies, original, kept, dropped)
+
   if same(dropped, base) { return true }
 
   // A change that only one side made never gives way, even if it's to an earlier stamp.
@@ -56,6 +64,8 @@ fn only_restamps_fields(
   kept: read Value?,
   dropped: read Value?,
 ) -> Bool {
+  claim result == is_restamped_record(base, policies, original, kept, dropped)
+
   some(:record(kept_fields)) = kept else return false
   some(:record(fields)) = dropped else return false
 
@@ -86,6 +96,8 @@ fn only_restamps_items(
   kept: read Value?,
   dropped: read Value?,
 ) -> Bool {
+  claim result == is_restamped_list(base, policies, keying, original, kept, dropped)
+
   some(:list(base_items)) = base else return false
   some(:list(items)) = dropped else return false
   if kept is not some(:list(_)) or items.size != base_items.size { return false }

@@ -219,7 +219,7 @@ proof fn builds_a_unit_whole(
     fields_of(record.theirs),
   )
   claim is_unit_merged(tree, record, part.step, place, found, choices) by {
-    cases record.at(part.step).whole_ruling()
+    cases record.at(part.step).unit_ruling()
   }
 }
 

@@ -5,7 +5,7 @@ import ./conflicts { Choices, Conflict, Conflicts, conflict_at }
 import ./identities { Identity, has_distinct_keys, is_made_of, item_at, keyless_in }
 import ./locations { Step }
 import ./policies { Policies }
-import ./rulings { Ruling, policies_for_item, ruling, whole_ruling }
+import ./rulings { Ruling, policies_for_item, ruling, unit_ruling }
 import ./values { Value, field_at, fields_of, height, is_only, only }
 
 // One place's policies, and its three versions.
@@ -38,7 +38,9 @@ pub spec fn value_at(version: Value?, step: Step) -> Value? {
   }
 }
 
-pub spec fn Versions.whole_ruling(self) -> Ruling { whole_ruling(@original, @ours, @theirs) }
+pub spec fn Versions.unit_ruling(self) -> Ruling {
+  unit_ruling(@policies, @original, @ours, @theirs)
+}
 
 // Whether the conflict is the one that this ruling calls for, with these three versions.
 spec fn Versions.call_for(self, conflict: Conflict, ruled: Ruling) -> Bool {
@@ -111,7 +113,7 @@ pub spec fn is_unit_merged(
   is_only(unit.original, fields_of(record.original), names)
     and is_only(unit.ours, fields_of(record.ours), names)
     and is_only(unit.theirs, fields_of(record.theirs), names)
-    and match unit.whole_ruling() {
+    and match unit.unit_ruling() {
       :take_ours => has_fields_of(tree, record.ours, names)
       :take_theirs => has_fields_of(tree, record.theirs, names)
       other => conflict_at(found, place + [step]) is some(conflict)
@@ -141,7 +143,7 @@ pub spec fn is_called_for(conflict: Conflict, versions: Versions, depth: Int) ->
     :fields(names) => ruled is :by_field
       and (every name in names { versions.policies.tied_with(name) == some(names) })
       and depth + 1 == conflict.steps.size
-      and versions.at(step).call_for(conflict, versions.at(step).whole_ruling())
+      and versions.at(step).call_for(conflict, versions.at(step).unit_ruling())
     :item(identity) => ruled is :by_item(keys)
       and is_made_of(identity, keys)
       and is_called_for(conflict, versions.at(step), depth + 1)

@@ -138,6 +138,23 @@ pub spec fn alike(a: Value?, b: Value?) -> Bool {
   }
 }
 
+pub proof fn likeness_is_mutual(a: Value?, b: Value?) {
+  require alike(a, b)
+  claim alike(b, a)
+  decreases height(a)
+
+  if identical(a, b) { return }
+  if a is some(:record(these)) and b is some(:record(those)) {
+    prove every name: Text { alike(those.get(name), these.get(name)) } by {
+      likeness_is_mutual(these.get(name), those.get(name))
+    }
+  } else if a is some(:list(these)) and b is some(:list(those)) {
+    prove every at, item in those { alike(item, these[at]) } by {
+      likeness_is_mutual(these[at], item)
+    }
+  }
+}
+
 // This is `==`, written out because the prover can't see inside that on a tree that holds Maps.
 pub fn same(a: read Value?, b: read Value?) -> Bool {
   claim result == alike(a, b)
