@@ -1,18 +1,24 @@
 // What must never happen to someone's work, said without the rulings or the policies, so that a
-// mistake in those can't hide it. It covers every path that's made of fields' names.
+// mistake in those can't hide it. Only the rules of stamps ask what's declared at a path. It covers
+// every path that's made of fields' names.
 
 import ./conflicts { Choices, Conflicts }
 import ./locations { Step }
 import ./policies { Policies }
-import ./stamps { is_restamp_of, only_one_is_later }
+import ./stamps { can_compare, is_after, is_restamp_of, only_one_is_later }
 import ./trees { Versions, is_merged, is_unit_merged }
 import ./values { Value, alike, field_at, is_gone, likeness_is_mutual }
 
 pub spec fn does_no_harm(tree: Value?, versions: Versions, found: Conflicts) -> Bool {
   every names: List<Text> {
-    is_reported(found, names)
-      or is_safe_along(names, tree, versions.original, versions.ours, versions.theirs)
+    is_reported(found, names) or is_unharmed(names, tree, versions)
   }
+}
+
+spec fn is_unharmed(names: [Text], tree: Value?, versions: Versions) -> Bool {
+  Versions { policies, original, ours, theirs } = versions
+  is_safe_along(names, tree, original, ours, theirs)
+    and only_stamps_give_way(names, tree, policies, original, ours, theirs)
 }
 
 // There's a conflict at this path, or at a place that it's inside.
@@ -53,6 +59,41 @@ spec fn is_safe_along(
   }
 }
 
+// Where both sides changed a value, a stamp has the later of the two. Anything else that has no
+// way to be merged is what both of them made it.
+spec fn only_stamps_give_way(
+  names: [Text],
+  tree: Value?,
+  policies: Policies,
+  original: Value?,
+  ours: Value?,
+  theirs: Value?,
+) -> Bool {
+  if names.first() is some(name) {
+    return name.size <= Size.max_items()
+      and only_stamps_give_way(
+        names[1..],
+        field_at(tree, name),
+        policies.for_field(name),
+        field_at(original, name),
+        field_at(ours, name),
+        field_at(theirs, name),
+      )
+  }
+
+  if alike(ours, original) or alike(theirs, original) { return true }
+
+  // Longer paths cover the fields of two records.
+  if ours is some(:record(_)) and theirs is some(:record(_)) { return tree is some(:record(_)) }
+  match policies.treatment() {
+    :latest if can_compare(ours, theirs) => (identical(tree, ours) or identical(tree, theirs))
+      and not is_after(ours, tree)
+      and not is_after(theirs, tree)
+    :usual | :unit | :latest => alike(tree, ours) and alike(tree, theirs)
+    :tally | :set | :keyed(_) => true
+  }
+}
+
 pub proof fn merging_does_no_harm(
   tree: Value?,
   versions: Versions,
@@ -63,8 +104,7 @@ pub proof fn merging_does_no_harm(
   claim does_no_harm(tree, versions, found)
 
   prove every names: List<Text> {
-    is_reported(found, names)
-      or is_safe_along(names, tree, versions.original, versions.ours, versions.theirs)
+    is_reported(found, names) or is_unharmed(names, tree, versions)
   } by {
     is_safe_below([], names, tree, versions, found, choices)
   }
@@ -82,8 +122,7 @@ proof fn is_safe_below(
   require every name in names { name.size <= Size.max_items() }
 
   spec rest = names[place.size..]
-  claim is_reported(found, names)
-    or is_safe_along(rest, tree, versions.original, versions.ours, versions.theirs)
+  claim is_reported(found, names) or is_unharmed(rest, tree, versions)
 
   decreases names.size - place.size
 
@@ -139,7 +178,7 @@ proof fn takes_its_fields(tree: Value?, versions: Versions, name: Text) {
 // One side can be taken whole, if the other has nothing that it lacks.
 proof fn taking_a_side_is_safe(names: [Text], tree: Value?, versions: Versions) {
   require takes_a_side(tree, versions), every name in names { name.size <= Size.max_items() }
-  claim is_safe_along(names, tree, versions.original, versions.ours, versions.theirs)
+  claim is_unharmed(names, tree, versions)
   decreases names.size
 
   if names.first() is some(name) {
