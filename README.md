@@ -100,7 +100,7 @@ A `Conflict` has a `path` such as `phones[id=2].number` or `billing.(plan,price)
 NOTES.md has the finer rules. Time grows with a tree's size times its depth. Reading, merging and settling 100,000 items with a conflict in each takes about a second.
 
 ## What's proved
-These are proved of the tree that `draft` and `finish` return, against the three values that you passed to `merge`, after any settlements. If `renumbered()` lists anything, their value is the renumbered one. A keyed list here includes a numbered one. They hold at every place that the merge goes into, at any depth (core/rulings.stet and core/trees.stet):
+These are proved of the tree that `draft` and `finish` return, against the three values that you passed to `merge`, after any settlements. If `renumbered()` lists anything, their value is the renumbered one, which is proved to differ from the one that you passed only in ids and declared references. A keyed list here includes a numbered one. They hold at every place that the merge goes into, at any depth (core/rulings.stet and core/trees.stet):
 - Where only one side changed a value, the tree has that side's. Moving an item doesn't count as changing it.
 - If one side deleted a value or made it null, and the other changed it to anything else that isn't null, that's a conflict.
 - A unit, or a group of fields that travel together, is all from one side, or else is one conflict.
@@ -120,12 +120,12 @@ Of conflicts and settling, it's proved that:
 - `finish` fails exactly when a conflict is open, and otherwise returns the draft.
 - No choice that was accepted makes `draft` panic, apart from running out of stack or a panic in std's code that writes a number.
 
-Of renumbering, it's proved that it never changes the original or ours, and that theirs is only changed if a numbered list is declared and an item is listed as renumbered. Given a list's ids, just those that are new on both sides get replacements, and no replacement is in use or given out twice.
+Of renumbering, it's proved that it never changes the original or ours, and that theirs is only changed if a numbered list is declared and an item is listed as renumbered. Even then, all that can change is one number for another, in a numbered item's id or a declared reference. Every record keeps its fields, and every list keeps its items in their order. Given a list's ids, just those that are new on both sides get replacements, and no replacement is in use or given out twice.
 
 Of policies, it's proved that each step down the tree keeps just those whose paths match it, that the one that's left for a place is the one that's used, and that key fields are exempt. `Policies.of` keeps each policy that it's given. It never accepts a name in a group or a key that the path parser doesn't read as one field, two ways to merge one place, a reference that clashes, a field in two different groups, or a tally inside a unit.
 
 **Where the proofs stop.** They're about calls that return, and `merge` isn't proved never to panic. A tree that's built in code with tens of thousands of levels can use up the stack. That no two conflicts share a path is checked on every call. These are only tested:
-- How their copy is renumbered: which lists, where the new ids start and their order, that references follow, that nothing else changes, that no change is hidden by a stale reference, and what `renumbered()` lists.
+- How their copy is renumbered: which lists, where the new ids start and their order, that references follow, that the other ids and references stay as they were, that no change is hidden by a stale reference, and what `renumbered()` lists.
 - The order of a keyed list or a set, including that one side's reordering is kept and where added items go. Also when there's an `:order` conflict, and the versions that it shows.
 - That a merged set has no repeats, and the order in which conflicts are listed.
 - How a policy's path or name is parsed, including which names need quotes, and how a conflict's path is spelled.

@@ -11,7 +11,7 @@ import ./core/locations
 import ./core/one_place { Settlement, differ_only_at, settling_changes_one_place }
 import ./core/outcomes { Outcome }
 import ./core/policies as policy_module
-import ./core/renumbering { renumber }
+import ./core/renumbering { differ_only_in_ids, renumber }
 import ./core/tree_proofs { builds_what_is_ruled, is_outcome_of, raises_what_is_called_for }
 import ./core/trees { Versions, is_called_for, is_merged }
 import ./core/values
@@ -77,6 +77,9 @@ pub fn merge(original: Value, ours: Value, theirs: Value, policies: Policies) ->
   })
 
   claim if result.renumbered_items.is_empty() { identical(result.versions.theirs, some(theirs)) }
+
+  // Even then, just its numbered items' ids and its declared references differ from what was given.
+  claim differ_only_in_ids(policies, theirs, result.versions.theirs)
 
   // It lists as many conflicts as the comparison found, and all of them start out open.
   claim result.found.size == result.outcome.dispute_count() and result.choices.is_empty()

@@ -13,6 +13,15 @@ pub fn Keying.keys(self) -> List<Text> {
   }
 }
 
+// A key can be a reference, unless it's a numbered item's own id.
+pub fn Keying.id_fields(self) -> List<Text> {
+  claim every name: Text {
+    result.has(name) == (self is :by_number(own) and own == name)
+  }
+
+  if self is :by_number(name) { [name] } else { [] }
+}
+
 pub data KeyField { name: Text, value: Scalar }
 
 pub type Identity = List<KeyField>

@@ -294,6 +294,8 @@ internal fn Policies.has_stamp(self) -> Bool { @rules.any(rule => rule.effect is
 
 // If this value is a reference, returns the steps from the root to its list.
 internal fn Policies.referred_list(self) -> List<Step>? {
+  claim if result is some(list) { @declares(:refer(list), []) }
+
   for rule in @rules {
     if rule.pattern.is_empty() and rule.effect is :refer(list) { return list }
   }

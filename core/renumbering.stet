@@ -1,12 +1,14 @@
 // Before the versions are compared, this rewrites their copy so that none of its new items has the
 // same id as one of ours, and its references still point at the same items.
 
+part renumbering_terms
+
 import ./identities { Items, Keying, identity_of }
 import ./ids { Id, NewIds, id_of, id_value, new_ids_for }
 import ./locations { Step, path_of }
 import ./policies { Policies }
 import ./stale_references { hides_a_change }
-import ./values { Value, fields_of }
+import ./values { Value, fields_of, height }
 
 // One of their items that was given a new id. `path` is its list's, as a conflict would spell it.
 pub data Renumbered { path: Text, old_id: Int, new_id: Int }
@@ -16,17 +18,22 @@ pub data Renumbering { theirs: Value, items: List<Renumbered> }
 // Returns none if their copy stays as it is.
 pub fn renumber(policies: Policies, original: Value, ours: Value, theirs: Value) -> Renumbering? {
   claim if result is some(done) { policies.has_numbered_list() and not done.items.is_empty() }
+  claim if result is some(done) { differ_only_in_ids(policies, theirs, done.theirs) }
 
   if not policies.has_numbered_list() { return none }
 
   var their_copy = theirs, walk = Walk {}
   walk.renumber(policies, original, ours, edit their_copy)
+  spec with_new_ids = their_copy
   follow_references(policies, edit their_copy, walk.lists)
+  spec followed = their_copy
+  proof passes_add_up(policies, theirs, with_new_ids, followed)
 
   // A reference can be a key, so only now is it known which items are matched. Nothing refers to a
   // list that's inside an item, so those could wait.
   walk.enters_items = true
   walk.renumber(policies, original, ours, edit their_copy)
+  proof passes_add_up(policies, theirs, followed, their_copy)
   items = walk.renumbered()
   if items.is_empty() { return none }
 
@@ -51,12 +58,13 @@ fn Walk.renumber(
   ours: Value,
   edit theirs: Value,
 ) {
+  claim differ_only_in_ids(policies, old theirs, theirs)
+
   if not policies.has_numbered_list() { return }
   match policies.treatment() {
     // allow(may-not-terminate): each call is a level deeper in the caller's trees.
     :usual => @renumber_fields(policies, original, ours, edit theirs)
-    :keyed(keying) =>
-      @renumber_items(policies.for_items(keying.keys()), keying, original, ours, edit theirs)
+    :keyed(keying) => @renumber_items(policies, keying, original, ours, edit theirs)
     :unit | :tally | :set | :latest => {}
   }
 }
@@ -68,6 +76,8 @@ fn Walk.renumber_fields(
   ours: Value,
   edit theirs: Value,
 ) {
+  claim differ_only_in_ids(policies, old theirs, theirs)
+
   if edit theirs is :record(fields) {
     for name, edit field in fields {
       our_field = fields_of(ours).get(name) else continue
@@ -79,7 +89,6 @@ fn Walk.renumber_fields(
   }
 }
 
-// `policies` are those for each item.
 fn Walk.renumber_items(
   edit self,
   policies: Policies,
@@ -88,9 +97,14 @@ fn Walk.renumber_items(
   ours: Value,
   edit theirs: Value,
 ) {
+  proved require policies.treatment() == :keyed(keying)
+  claim differ_only_in_ids(policies, old theirs, theirs)
+
+  for_each = policies.for_items(keying.id_fields())
   saved = copy theirs
   lists = keying.lists(original, ours, saved) else return
   if edit theirs is :list(items) {
+    spec given = items
     if keying is :by_number(name) {
       // If the ids run out, they're left to collide, and `compare` reports that as a misfit.
       new_ids = new_ids_for(
@@ -98,7 +112,9 @@ fn Walk.renumber_items(
         ids_in(lists.ours, name),
         ids_in(lists.theirs, name),
       ) else return
-      for edit item in items {
+      for at, edit item in items {
+        invariant every i in 0..at { differ_only_in_ids(for_each, given[i], items[i]) }
+
         if edit item is :record(fields) and edit fields.get(name) is some(id) {
           replace_id(edit id, new_ids)
         }
@@ -109,11 +125,15 @@ fn Walk.renumber_items(
 
     if not @enters_items { return }
     keys = keying.keys()
-    for edit item in items {
+    for at, edit item in items {
+      invariant every i in 0..items.size { differ_only_in_ids(for_each, given[i], items[i]) }
+
       identity = identity_of(item, keys) else continue
       our_item = lists.ours.by_key.get(identity) else continue
       @steps.push(:item(identity))
-      @renumber(policies, lists.original.by_key.get(identity), our_item, edit item)
+      spec with_new_id = item
+      @renumber(for_each, lists.original.by_key.get(identity), our_item, edit item)
+      proof passes_add_up(for_each, given[at], with_new_id, item)
       _ = @steps.pop()
     }
   }
@@ -125,6 +145,8 @@ fn ids_in(items: Items, name: Str) -> Set<Id> {
 
 // Goes wherever a reference is declared, whether or not the merge would.
 fn follow_references(policies: Policies, edit value: Value, lists: Map<List<Step>, NewIds>) {
+  claim differ_only_in_ids(policies, old value, value)
+
   if not policies.has_reference() { return }
   if policies.referred_list() is some(list) and lists.get(list) is some(new_ids) {
     if edit value is :list(members) {
@@ -140,9 +162,7 @@ fn follow_references(policies: Policies, edit value: Value, lists: Map<List<Step
       follow_references(policies.for_field(name), edit field, lists)
     }
   } else if policies.treatment() is :keyed(keying) and edit value is :list(items) {
-    // A key can be a reference, unless it's a numbered item's own id.
-    exempt: List<Text> = if keying is :by_number(name) { [name] } else { [] }
-    for_each = policies.for_items(exempt)
+    for_each = policies.for_items(keying.id_fields())
     for edit item in items { follow_references(for_each, edit item, lists) }
   }
 }

@@ -1,0 +1,68 @@
+// What renumbering may do to their copy, in the words that the claims in renumbering.stet use.
+
+part of renumbering
+
+// `after` is `before`, except that a numbered item's id or a declared reference may be another
+// number. Every record has the same fields, and every list the same items in the same order.
+pub spec fn differ_only_in_ids(policies: Policies, before: Value?, after: Value?) -> Bool {
+  decreases height(before)
+
+  is_reference = policies.referred_list() is not none
+  identical(before, after) or match (before, after) {
+    (some(:record(these)), some(:record(those))) => every name: Text {
+      (policies.is_key(name) and are_numbers(these.get(name), those.get(name)))
+        or differ_only_in_ids(policies.for_field(name), these.get(name), those.get(name))
+    }
+    (some(:list(these)), some(:list(those))) => these.size == those.size
+      and every at, item in these {
+        identical(item, those[at])
+          or (is_reference and are_numbers(item, those[at]))
+          // Only a numbered item's own id counts as a key below here.
+          or (policies.treatment() is :keyed(keying)
+            and differ_only_in_ids(policies.for_items(keying.id_fields()), item, those[at]))
+      }
+    else => is_reference and are_numbers(before, after)
+  }
+}
+
+spec fn are_numbers(before: Value?, after: Value?) -> Bool {
+  before is some(:number(_)) and after is some(:number(_))
+}
+
+// Their copy is rewritten in several passes.
+proof fn passes_add_up(policies: Policies, first: Value?, second: Value?, third: Value?) {
+  claim if differ_only_in_ids(policies, first, second)
+      and differ_only_in_ids(policies, second, third) {
+    differ_only_in_ids(policies, first, third)
+  }
+
+  decreases height(first)
+
+  if first is some(:record(a)) and second is some(:record(b)) and third is some(:record(c)) {
+    prove every name: Text {
+      inner = policies.for_field(name)
+      if differ_only_in_ids(inner, a.get(name), b.get(name))
+          and differ_only_in_ids(inner, b.get(name), c.get(name)) {
+        differ_only_in_ids(inner, a.get(name), c.get(name))
+      }
+    } by {
+      passes_add_up(policies.for_field(name), a.get(name), b.get(name), c.get(name))
+    }
+  }
+
+  if first is some(:list(a))
+      and second is some(:list(b))
+      and third is some(:list(c))
+      and a.size == b.size
+      and b.size == c.size
+      and policies.treatment() is :keyed(keying) {
+    spec inner = policies.for_items(keying.id_fields())
+    prove every at in 0..a.size {
+      if differ_only_in_ids(inner, a[at], b[at]) and differ_only_in_ids(inner, b[at], c[at]) {
+        differ_only_in_ids(inner, a[at], c[at])
+      }
+    } by {
+      passes_add_up(inner, a[at], b[at], c[at])
+    }
+  }
+}
