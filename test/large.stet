@@ -1,7 +1,7 @@
 // Merges trees that are far longer and deeper than a profile, and checks the results.
 
 import json
-import recordmerge { Policies, Value, merge }
+import recordmerge { Policies, Policy, Value, merge }
 
 const item_count = 100_000
 
@@ -38,6 +38,19 @@ fn merge_renamed_items() {
   if conflicts.size != renamed.size { panic("just each renamed item's count should conflict") }
   for conflict in conflicts { merged.settle(conflict.path, :ours) }
   if merged.finish() != stock(their_ids, 5, "a") { panic("the renamed items are wrong") }
+}
+
+// Each item's count is a stamp here. We stamp them all again, and they edit and reverse them later.
+fn merge_stamped_items() {
+  ids = List.filled_by(item_count, id => id)
+  shelf = [stock(ids, 5, "a"), stock(ids, 6, "a"), stock(ids.reversed(), 7, "b")].map(
+    items => Value.record(Map.of_pairs([("items", items)]))
+  )
+  stamped: List<Policy> = [:keyed("items", ["id"]), :latest("items[].count")]
+  for declared in [stamped, stamped + [:unit("")]] {
+    merged = merge(shelf[0], shelf[1], shelf[2], Policies.of(declared))
+    if merged.finish() != shelf[2] { panic("the stamped items are wrong") }
+  }
 }
 
 fn phone_book(ids: [Int]) -> Value {
@@ -77,6 +90,8 @@ fn main() {
   Log.line("merged {item_count} items")
   merge_renamed_items()
   Log.line("merged {item_count / 2} renamed items")
+  merge_stamped_items()
+  Log.line("merged {item_count} stamped items, alone and in a unit")
   merge_numbered_items()
   Log.line("renumbered {item_count / 2} phones and their orders")
   merge_deep_record()
