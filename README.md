@@ -1,5 +1,5 @@
 # recordmerge
-A Stet package that merges two edited copies of a nested value against their original. You say which lists have identities, which numbers add up and which fields form a unit. You get back a merged tree and its conflicts by path, and settle those one at a time.
+A Stet package that merges two edited copies of a nested value against their original. You say which lists have identities, which numbers add up, which values are stamps and which fields form a unit. You get back a merged tree and its conflicts by path, and settle those one at a time.
 
 Add it to your program with `stet add PATH/TO/THIS/FOLDER local/recordmerge`.
 
@@ -38,7 +38,8 @@ With no policy, a record is merged field by field, and anything else, a list inc
 | `:refers("main", "phones")` | The value is an id from that numbered list, or a list of them. It follows a renumbered item, even if only they changed it. |
 | `:set("tags")` | The list of plain values gets both sides' additions and removals. |
 | `:tally("points")` | The number gets what each side added or took away. |
-| `:unit("address")` | The value conflicts as a whole, unless the two changes are the same. |
+| `:latest("updated_at")` | The value is a stamp, and gets the later of the two. See Stamps. |
+| `:unit("address")` | The value conflicts as a whole, unless the two changes are the same or its stamps decide it. |
 | `:together("billing", ["plan", "price"])` | These fields of the record are a unit, and its others are merged as usual. |
 
 In a path, dots join fields, `*` is any field and `[]` is any item of a keyed or numbered list, as in `orders[].counts.*`. The root is `""`. A name that's empty, or has a control character or any of `.,*="[]()`, goes in JSON's quotes. `Policies.of` fails with `BadPolicy` if a path is malformed or the policies contradict each other, as `phones.number` does when `phones` is keyed. It can't know your data, so a misspelled name matches nothing. One `Policies` serves any number of merges.
@@ -46,6 +47,24 @@ In a path, dots join fields, `*` is any field and `[]` is any item of a keyed or
 Each name in `:keyed`, `:numbered` and `:together` is one field, written just as it is in a path, so a field with a dot in its name takes quotes inside the string, as in ``:together("", [`"a.b"`, "c"])``. Anything else, such as `customer.id` or `*`, is refused as `:malformed_path`, and the failure's `path` shows it after the policy's own, as in `orders(customer.id)`. A group ties only the fields of one record, so to tie `billing.country` to `tax_id`, tie `billing` to it.
 
 An item whose key was changed looks like one item deleted and another added. So where both sides deleted the same item from a keyed list, no tally is added up inside an item that both added to it, at any depth. If both have a number for one, that's a `:both_changed` conflict with no original, even when the numbers are equal. **A tally still counts twice** if both sides renamed its field, or moved its item to another list. It can also be miscounted if the item's new key was already in the original list, or a side gave its old key to another item.
+
+## Stamps
+Use `:latest` for a value that each save sets, such as `updated_at`. Where both sides changed it, the result has the later, whatever the original was, and a tie goes to ours. Two numbers compare by value and two texts by code point, and any other pair is a misfit. A stamp that only one side changed, or that either removed or made null, is merged like any other value.
+
+**Text isn't read as a date, so times need one format and one zone.** `"9"` is later than `"10"`, and `"10:00+02:00"` is later than `"09:00Z"`.
+
+A stamp may be inside a unit or a group, at any depth. If both sides made the same edit of it, or one only stamped it again, it's taken from the side that has both the edit and the later stamp. A pair there that can't be compared counts as an ordinary field. With `:unit("address")` and `:latest("address.at")`, say that the original is `{"city":"Leeds","at":1}` and theirs is `{"city":"York","at":3}`:
+
+| Ours | The result |
+|-|-|
+| `{"city":"York","at":2}` or `{"city":"Leeds","at":2}` | Theirs |
+| `{"city":"York","at":4}` | Ours |
+| `{"city":"Hull","at":2}` or `{"city":"York","at":"2"}` | A conflict |
+| `{"city":"Leeds","at":4}` | A conflict, since York at 4 would mix the two sides |
+
+**A unit is never mixed, even for a stamp.** So it also conflicts if one side only stamped it and the other edited it without stamping it, or if it has two stamps and each side has the later of one.
+
+Sharing a stamp's place with any other policy but a group is a `:clash`, and a policy for its fields is refused as `:not_a_record`.
 
 ## Numbered lists
 Use `:numbered` where each copy gives a new item the next id. **Pass the copy that's already stored as ours,** since only theirs is ever renumbered.
@@ -78,7 +97,7 @@ A reference's second path has to be a `:numbered` policy's, with no `*` or `[]`,
 - An item that both sides added appears twice, even if the two are equal.
 - A reused id looks like an edit. If a side deletes an item and gives its id to a new one, they're taken for one item.
 - A reference to a deleted item isn't reported. If a new or renumbered item gets that id, the reference points at it.
-- If the original has such a stale reference, renumbering can hide a change. Say that an order has a deleted phone 3, they point it at their new phone 2, and we delete the order: making their 2 a 3 would undo their edit. Wherever it would hide a conflict between a delete and an edit, or lose a member or an item that they added, nothing in the merge is renumbered, and each list whose new ids collide is a misfit.
+- If the original has such a stale reference, renumbering can hide a change. Say that an order has a deleted phone 3, they point it at their new phone 2, and we delete the order: making their 2 a 3 would undo their edit. Wherever it would hide a conflict between a delete and an edit, lose a member or an item that they added, or make their edit of a unit pass for only a new stamp, nothing in the merge is renumbered, and each list whose new ids collide is a misfit.
 
 ## Conflicts
 A `Conflict` has a `path` such as `phones[id=2].number` or `billing.(plan,price)`, the same as `steps`, the `original`, `ours` and `theirs` values (none where there's nothing), and a `kind`:
@@ -88,7 +107,7 @@ A `Conflict` has a `path` such as `phones[id=2].number` or `billing.(plan,price)
 | `:both_changed` | The sides changed a value or a unit in different ways, or both have a number for a tally in an item that may only have a new key. |
 | `:deleted_and_edited` | One side deleted what the other edited. |
 | `:order` | The sides disagree about a keyed list's order. Its items are still merged. |
-| `:misfit` | Both sides changed a value that doesn't suit its policy, such as a keyed list with a repeated id, a set of records or a tally that's text. |
+| `:misfit` | Both sides changed a value that doesn't suit its policy, such as a keyed list with a repeated id, a set of records, a tally that's text or two stamps that can't be compared. |
 
 | Call | What it does |
 |-|-|
@@ -103,7 +122,8 @@ NOTES.md has the finer rules. Time grows with a tree's size times its depth. Rea
 These are proved of the tree that `draft` and `finish` return, against the three values that you passed to `merge`, after any settlements. If `renumbered()` lists anything, their value is the renumbered one, which is proved to differ from the one that you passed only in ids and declared references. A keyed list here includes a numbered one. They hold at every place that the merge goes into, at any depth (core/rulings.stet and core/trees.stet):
 - Where only one side changed a value, the tree has that side's. Moving an item doesn't count as changing it.
 - If one side deleted a value or made it null, and the other changed it to anything else that isn't null, that's a conflict.
-- A unit, or a group of fields that travel together, is all from one side, or else is one conflict.
+- A unit, or a group of fields that travel together, is all from one side, stamps included, or else is one conflict. If the sides changed it differently, one is taken just when the other differs from it, or from the original, only in stamps that give way to that side's.
+- A stamp that both sides changed and kept has the later of the two, or is a misfit if they can't be compared.
 - Outside a conflict, a record or a keyed list has no field or item that neither side has. A list that's merged item by item never has two with one key.
 - A numbered list that's merged item by item has each new item of either side once, just as that side has it, whether or not it has an id.
 - A set that both sides changed and kept is a misfit, or else has each member that either added, and none that either removed. Its other members are as they were.
@@ -111,7 +131,7 @@ These are proved of the tree that `draft` and `finish` return, against the three
 - Where both sides deleted one item of a keyed list, no tally is added up at any depth in an item that both added to it, and two numbers there are a `:both_changed` conflict. Anywhere else, a tally that both sides changed and kept only conflicts as a misfit.
 - A conflict's place has the original while it's open, and then what was chosen.
 
-A value is a misfit only if a version doesn't suit its policy, or if it's a numbered list that still has one new id on both sides. The first two rules are proved again in words that don't use the policies, for any path that's made of fields' names and that no conflict covers (core/harm.stet).
+A value is a misfit only if a version doesn't suit its policy, or if it's a numbered list that still has one new id on both sides. The first two rules are proved again in words that don't use the policies, for any path that's made of fields' names and that no conflict covers (core/harm.stet). Two more are proved for those paths, even inside a unit, where both sides changed the value. A stamp that can be compared has the later. Any other value is what both sides made it, unless it's a record on both or is declared as a tally, a set or a keyed list.
 
 Of conflicts and settling, it's proved that:
 - `conflicts()` lists each open conflict once, with its own place's steps, path, kind and three versions. It lists none that the rules above and the table of kinds don't call for. Of an `:order` conflict, it's only proved that its steps and path are those of a keyed list that both sides changed.
@@ -131,6 +151,7 @@ Of policies, it's proved that each step down the tree keeps just those whose pat
 - How a policy's path or name is parsed, including which names need quotes, and how a conflict's path is spelled.
 - That `Policies.of` accepts good policies, and refuses one that has no place to apply, such as `[]` on a list that isn't keyed. Which reason a refused policy or choice is given.
 - Which values count as a numbered list's ids.
+- That std compares numbers by value and texts by code point.
 - Scaling decimals, and JSON.
 
-Besides examples, two separate models check whole merges after each settlement. tests/model.tests uses random profiles. tests/any_policies.tests uses random policies, values that don't suit them, and every kind of choice. That model has numbered lists but no references, so tests/following.tests checks that each reference still points at the item that was meant. tests/renamed_items.tests checks tallies against edits whose true counts are known, tests/reordering.tests whose order a list gets, tests/added_items.tests where added items go, and tests/declaring.tests and tests/names.tests that an accepted policy has its effect.
+Besides examples, two separate models check whole merges after each settlement. tests/model.tests uses random profiles. tests/any_policies.tests uses random policies, values that don't suit them, every kind of choice, and units that were stamped again. That model has numbered lists but no references, so tests/following.tests checks that each reference still points at the item that was meant. tests/renamed_items.tests checks tallies against edits whose true counts are known, tests/reordering.tests whose order a list gets, tests/added_items.tests where added items go, and tests/declaring.tests and tests/names.tests that an accepted policy has its effect.
