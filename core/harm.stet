@@ -182,10 +182,10 @@ proof fn taking_a_side_is_safe(names: [Text], tree: Value?, versions: Versions) 
   decreases names.size
 
   if names.first() is some(name) {
+    // What lets a value be dropped also holds of each of its fields.
     takes_its_fields(tree, versions, name)
     taking_a_side_is_safe(names[1..], field_at(tree, name), versions.at(:field(name)))
   } else {
     if alike(versions.ours, versions.theirs) { likeness_is_mutual(versions.ours, versions.theirs) }
-    if alike(versions.theirs, versions.ours) { likeness_is_mutual(versions.theirs, versions.ours) }
   }
 }

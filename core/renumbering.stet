@@ -33,6 +33,8 @@ pub fn renumber(policies: Policies, original: Value, ours: Value, theirs: Value)
   // list that's inside an item, so those could wait.
   walk.enters_items = true
   walk.renumber(policies, original, ours, edit their_copy)
+
+  // Each pass changed only ids and references, so all three together did.
   proof passes_add_up(policies, theirs, followed, their_copy)
   items = walk.renumbered()
   if items.is_empty() { return none }

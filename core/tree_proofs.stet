@@ -218,9 +218,7 @@ proof fn builds_a_unit_whole(
     fields_of(record.ours),
     fields_of(record.theirs),
   )
-  claim is_unit_merged(tree, record, part.step, place, found, choices) by {
-    cases record.at(part.step).unit_ruling()
-  }
+  claim is_unit_merged(tree, record, part.step, place, found, choices)
 }
 
 pub spec fn identity_in(part: Part) -> [KeyField] {
