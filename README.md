@@ -119,19 +119,28 @@ A `Conflict` has a `path` such as `phones[id=2].number` or `billing.(plan,price)
 NOTES.md has the finer rules. Time grows with a tree's size times its depth. Reading, merging and settling 100,000 items with a conflict in each takes about a second.
 
 ## What's proved
-These are proved of the tree that `draft` and `finish` return, against the three values that you passed to `merge`, after any settlements. If `renumbered()` lists anything, their value is the renumbered one, which is proved to differ from the one that you passed only in ids and declared references. A keyed list here includes a numbered one. They hold at every place that the merge goes into, at any depth (core/rulings.stet and core/trees.stet):
+The proofs compare the tree that `draft` and `finish` return with the three values that you passed to `merge`, after any settlements. A keyed list here includes a numbered one.
+
+**If `renumbered()` lists anything, "theirs" below means their renumbered copy.** That's proved to differ from the one that you passed only in ids and declared references, but not to have the right numbers there. If the original refers to a deleted item, renumbering can lose either side's change, or repeat a key, with no conflict. REVIEWS.md has the cases.
+
+These rules are proved at any depth, but not separately for the parts of a value that's taken or reported whole, such as a unit or a list with no policy (core/rulings.stet and core/trees.stet):
 - Where only one side changed a value, the tree has that side's. Moving an item doesn't count as changing it.
 - If one side deleted a value or made it null, and the other changed it to anything else that isn't null, that's a conflict.
-- A unit, or a group of fields that travel together, is all from one side, stamps included, or else is one conflict. If the sides changed it differently, one is taken just when the other differs from it, or from the original, only in stamps that give way to that side's.
+- A unit, or a group of fields that travel together, is all from one side, stamps included, or else is one conflict. If the sides changed it differently, one side's is taken only if the other made the same edit or only stamped it again, and the side that's taken has each stamp that would win.
 - A stamp that both sides changed and kept has the later of the two, or is a misfit if they can't be compared.
 - Outside a conflict, a record or a keyed list has no field or item that neither side has. A list that's merged item by item never has two with one key.
 - A numbered list that's merged item by item has each new item of either side once, just as that side has it, whether or not it has an id.
 - A set that both sides changed and kept is a misfit, or else has each member that either added, and none that either removed. Its other members are as they were.
 - A tally that both sides changed and kept is a conflict, or else is the original plus both changes. The proof counts in whole numbers, and scaling a decimal to one and back is only tested.
 - Where both sides deleted one item of a keyed list, no tally is added up at any depth in an item that both added to it, and two numbers there are a `:both_changed` conflict. Anywhere else, a tally that both sides changed and kept only conflicts as a misfit.
-- A conflict's place has the original while it's open, and then what was chosen.
+- A conflict's place has the original while it's open, and then what was chosen. For an `:order` conflict, that's only tested.
 
-A value is a misfit only if a version doesn't suit its policy, or if it's a numbered list that still has one new id on both sides. The first two rules are proved again in words that don't use the policies, for any path that's made of fields' names and that no conflict covers (core/harm.stet). Two more are proved for those paths, even inside a unit, where both sides changed the value. A stamp that can be compared has the later. Any other value is what both sides made it, unless it's a record on both or is declared as a tally, a set or a keyed list.
+A value is a misfit only if a version doesn't suit its policy, or if it's a numbered list that still has one new id on both sides.
+
+These are proved even inside a unit, for any field that isn't in a list or part of a conflict (core/harm.stet):
+- A change that only one side made is kept, and a delete never silently meets an edit.
+- If both sides changed a stamp and the two can be compared, it has the later.
+- If both changed any other value, it's what both made it. That leaves out what can be combined: two records, a tally, a set or a keyed list.
 
 Of conflicts and settling, it's proved that:
 - `conflicts()` lists each open conflict once, with its own place's steps, path, kind and three versions. It lists none that the rules above and the table of kinds don't call for. Of an `:order` conflict, it's only proved that its steps and path are those of a keyed list that both sides changed.
@@ -140,12 +149,13 @@ Of conflicts and settling, it's proved that:
 - `finish` fails exactly when a conflict is open, and otherwise returns the draft.
 - No choice that was accepted makes `draft` panic, apart from running out of stack or a panic in std's code that writes a number.
 
-Of renumbering, it's proved that it never changes the original or ours, and that theirs is only changed if a numbered list is declared and an item is listed as renumbered. Even then, all that can change is one number for another, in a numbered item's id or a declared reference. Every record keeps its fields, and every list keeps its items in their order. Given a list's ids, just those that are new on both sides get replacements, and no replacement is in use or given out twice.
+Of renumbering, it's proved that it never changes the original or ours, and that theirs is only changed if a numbered list is declared and an item is listed as renumbered. Even then, all that can change is one number for another, in a numbered item's id or a declared reference. Every record keeps its fields, and every list keeps its items in their order. When new ids are chosen for a list, just the ids that are new on both sides get one, and none is in use or given out twice. Reading the list's ids, and writing the new ones into their copy, is only tested.
 
 Of policies, it's proved that each step down the tree keeps just those whose paths match it, that the one that's left for a place is the one that's used, and that key fields are exempt. `Policies.of` keeps each policy that it's given. It never accepts a name in a group or a key that the path parser doesn't read as one field, two ways to merge one place, a reference that clashes, a field in two different groups, or a tally inside a unit.
 
 **Where the proofs stop.** They're about calls that return, and `merge` isn't proved never to panic. A tree that's built in code with tens of thousands of levels can use up the stack. That no two conflicts share a path is checked on every call. These are only tested:
-- How their copy is renumbered: which lists, where the new ids start and their order, that references follow, that the other ids and references stay as they were, that no change is hidden by a stale reference, and what `renumbered()` lists.
+- How their copy is renumbered: which lists, where the new ids start and their order, that references follow, that the other ids and references stay as they were, when a stale reference stops it, and what `renumbered()` lists.
+- Noticing that a unit or a group has a stamp, which is what spares it a needless conflict.
 - The order of a keyed list or a set, including that one side's reordering is kept and where added items go. Also when there's an `:order` conflict, and the versions that it shows.
 - That a merged set has no repeats, and the order in which conflicts are listed.
 - How a policy's path or name is parsed, including which names need quotes, and how a conflict's path is spelled.
