@@ -48,3 +48,36 @@ These are known gaps. I tried each, and each could hurt a user.
 - **A merge can make a stale reference without saying so,** as when we delete phone 2 and they make it `main`. That's the kind of original that the three bugs need.
 - **A changed key escapes a delete.** If we delete a keyed item, and they edit it and change its key, it stays with no conflict. If both change its key alike, a field that one side deleted comes back.
 - **A misspelled policy does nothing.** With `:unit("adress")`, the address is mixed.
+
+## 2027-01-07, at 13635e7
+I found two more bugs. Neither needs a stale reference. The code hasn't changed since the review above, so its three are still open.
+
+### What I tried
+I looked where that review didn't, from a separate project that got the package by `stet add`, and isn't committed.
+- A caller's own types, through `Value.of`, `merge` and `decode`: variants, `omits_defaults`, Maps, bytes, Decimals, wide integers, floats and the depth limit. Also the JSON reader's options.
+- About 35 merges by hand: a changed key around each kind of policy, keys that look like paths, wildcards, references that can't be reached, and tallies at the 5,000-digit limit.
+- 20,000 random merges of numbered lists inside numbered lists, in a list that's keyed by a reference, with tallies, stamps and items that have no id. About 13,000 were renumbered. Every item, reference, count and stamp was right, before and after settling.
+- 100,000 random lists of policies, on values that often don't suit them. About 30,000 were accepted. Nothing panicked, and declaring them in reverse never changed a result.
+- Twelve shapes for time, such as a record of 200,000 fields and 80,000 inner numbered lists. Time grows with the square of the number of policies, and of a group's size, but only matters far beyond real use: 16,000 policies took 2 s, and a group of 8,000 fields took 4 s.
+
+### Bugs
+**1. If both sides correct an item's key, its numbered list is doubled, with no conflict.**
+- Input: `:keyed("orders", ["ref"])`, `:numbered("orders[].lines", "id")` and `:tally("orders[].lines[].qty")`. The original is `{"orders":[{"ref":"A1","lines":[{"id":1,"qty":5}]}]}`. Ours and theirs are both that, with `"ref":"B1"`.
+- Right: one line of 5, or a conflict. Nobody added a line or any stock (rules 4 and 7). If the lines are `:keyed`, `qty` is a conflict. It's the harm that the owner had mended in "A count doubles" (c763a96).
+- It did: `"lines":[{"id":1,"qty":5},{"id":2,"qty":5}]`, with no conflict, so the order is for 10. If the sides also make `qty` 6 and 7, it has a line of each.
+- This does follow from two written rules: an item with a new key has no original, and new items are never matched. But README.md lists the ways that a count can double, and this isn't among them.
+
+**2. A caller's type with `omits_defaults = true` gets a wrong tally or reference, with no conflict.** Each version goes in by `Value.of`, and the result comes out by `decode`. README.md offers that for any "Json type of your own".
+- Input: `data Account { credits: Int = 10 }`, `Account is Json { omits_defaults = true }` and `:tally("credits")`. The original has 10, ours has 9 and theirs has 8.
+- Right: 7, or a conflict (rule 4). It's 7 without that option.
+- It did: 17. Both sides spent credits, and the account gained 7.
+- A default of 0 goes wrong too. If a count is 1 and each side takes the last one, the result is 0 and not -1, which hides that it was sold twice.
+- So does a reference, against rule 10. Take `main: Int = 1`, `:numbered("phones", "id")` and `:refers("main", "phones")`, with no phones in the original. Each side adds its own phone 1. Theirs becomes 2, but their `main` stays 1, and there's no conflict over which is meant.
+
+### For the owner to decide
+I tried each of these, and each could hurt a user.
+- **A caller's variant is merged as a record, unless it's declared a unit.** README.md doesn't say so. If `pay` was `:cash`, and we choose `:card(…)` while they choose `:bank(…)`, there's no conflict. `finish` returns `{"card":…,"bank":…}`, which `decode` refuses. If we edit the card and they choose a bank, settling by ours gives that too. With a tag field it's silent: a discount of 10 cents that we make 90 cents, and they make 10 percent, decodes as 90 percent.
+- **An `i128` is text to `Value.of`.** As a stamp, 9 beats 10 with no conflict. As a tally, it's a misfit.
+- **Two kinds of reference are accepted and never followed,** so they end up at our item with no conflict, despite rule 10. One is a numbered item's own id, as in `:refers("details[].id", "phones")`, which could be refused. The other is `*[].phone` in a list that isn't keyed, which is accepted so long as some other list is.
+- **If both sides give a numbered item the same new id, it appears twice.** `[{"id":1,"n":5}]` that each made `[{"id":7,"n":5}]` has a 7 and an 8, each with 5. The ticket asked that new items never match, but rule 7 reads as if I'd be asked.
+- **`json()` respells numbers that nobody changed.** `2.0` becomes `2`, and `100000000000000000000000` becomes `1e23`. The value is the same, but Python reads the long form exactly, and `1e23` as a rounded float.
