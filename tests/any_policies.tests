@@ -68,6 +68,10 @@ fn ids_in(version: Value?, key: Str) -> List<Int> {
   items(version).filter_map(item => id_in(item, key))
 }
 
+fn lacks_an_id(version: Value?, key: Str) -> Bool {
+  items(version).any(item => id_in(item, key) is none)
+}
+
 fn suits(version: Value?, shape: Shape) -> Bool {
   is_gone(version) or match shape {
     :tally => version is some(:number(_))
@@ -327,8 +331,11 @@ fn Model.check_numbered(
     next += 1
   }
 
+  may_be_doubled =
+    not renumbered.is_empty() or (lacks_an_id(ours, key) and lacks_an_id(theirs, key))
   if renumbered.any(each => each.new_id > last_id)
-      or items(original).any(item => id_in(item, key) is none) {
+      or lacks_an_id(original, key)
+      or (place.may_be_renamed and may_be_doubled) {
     expect result == @conflict(place, :misfit, versions)
     return
   }
