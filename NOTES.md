@@ -10,7 +10,7 @@
 4. A tally ends up with exactly what both of us added or took away, or else is a conflict that I'm told about.
 5. Settling one conflict changes nothing else, and a settlement that's refused changes nothing at all.
 6. I can't get a finished result while a conflict is still open.
-7. If we both gave an item the same new key, its tallies are never added up without my being asked, so long as the new key wasn't in the original list and neither of us still has the old one. A key that's used again doesn't stop a tally from adding up.
+7. If we both gave an item the same new key, its tallies are never added up and its numbered items are never doubled without my being asked, so long as the new key wasn't in the original list and neither of us still has the old one. A key that's used again doesn't stop a tally from adding up.
 8. A group is never accepted with a name that looks like a path, unless I put that name in quotes.
 9. Every item that either of us added to a numbered list is in the result once, unmixed, unless it's part of a reported conflict. Only its id and references may differ.
 10. A declared reference never ends up pointing at a different item than it did in the copy that it came from, unless the list is part of a reported conflict. New ids don't skip those that stale references hold, so a reference to an item that was deleted points at whichever item gets its id.
@@ -41,7 +41,7 @@
 - A policy is refused if the others leave it no place to apply: `[]` on a list that isn't keyed or numbered, even in a reference's path, or fields of what's always a keyed list, a set, a tally or a stamp. So with `homes` keyed, `homes.address` is refused, and `*.address` is accepted but doesn't reach the homes.
 - A value of the caller's own has to keep an item's key, or have only a unit's fields. It isn't checked otherwise. The root can't be removed.
 - Conflicts are listed in the order of our fields and items, and then of those that only theirs has. That may not be the merged list's order.
-- A numbered list isn't renumbered if it's in a unit, a group, a misfit or an item that only one side has. References follow before the items of a `:keyed` list are matched, so two items whose keys then differ don't have their inner lists merged.
+- A numbered list isn't renumbered if it's in a unit, a group, a misfit, an item that only one side has or an item that may only have a new key. References follow before the items of a `:keyed` list are matched, so two items whose keys then differ don't have their inner lists merged.
 - An id counts by its value, so `2.0` is the id 2. In a list of references, each id follows, and anything else, an inner list included, is left alone.
 - Stamping a record again is an edit of it, so it conflicts with the other side's delete.
 - In a unit or a group, a stamp that's missing or null on either side can't be compared, so it's an ordinary field. If the two can be compared and only one side changed it, that side's counts as the later.

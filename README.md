@@ -46,7 +46,7 @@ In a path, dots join fields, `*` is any field and `[]` is any item of a keyed or
 
 Each name in `:keyed`, `:numbered` and `:together` is one field, written just as it is in a path, so a field with a dot in its name takes quotes inside the string, as in ``:together("", [`"a.b"`, "c"])``. Anything else, such as `customer.id` or `*`, is refused as `:malformed_path`, and the failure's `path` shows it after the policy's own, as in `orders(customer.id)`. A group ties only the fields of one record, so to tie `billing.country` to `tax_id`, tie `billing` to it.
 
-An item whose key was changed looks like one item deleted and another added. So where both sides deleted the same item from a keyed list, no tally is added up inside an item that both added to it, at any depth. If both have a number for one, that's a `:both_changed` conflict with no original, even when the numbers are equal. **A tally still counts twice** if both sides renamed its field, or moved its item to another list. It can also be miscounted if the item's new key was already in the original list, or a side gave its old key to another item.
+An item whose key was changed looks like one item deleted and another added. So where both sides deleted the same item from a keyed list, no tally is added up inside an item that both added to it, at any depth. If both have a number for one, that's a `:both_changed` conflict with no original, even when the numbers are equal. Nor is anything renumbered there. A numbered list that has one id on both sides, or an item with no id on each, is a `:misfit` with no original, even when the two lists are equal. **A tally or a numbered item still counts twice** if both sides renamed its field, or moved its item to another list. It can also be miscounted if the item's new key was already in the original list, or a side gave its old key to another item.
 
 ## Stamps
 Use `:latest` for a value that each save sets, such as `updated_at`. Where both sides changed it, the result has the later, whatever the original was, and a tie goes to ours. Two numbers compare by value and two texts by code point, and any other pair is a misfit. A stamp that only one side changed, or that either removed or made null, is merged like any other value.
@@ -86,7 +86,7 @@ for item in merged.renumbered() {
 A numbered list follows a keyed list's rules, except that:
 - An id is a whole number from 0 to 999,999,999,999,999,999.
 - An item is new if its id is missing, null or not in the original list. New items are never matched. Each is kept whole, and one without an id stays without.
-- Where both sides have a new item with one id, theirs is renumbered. New ids count up in their list's order, from one above the largest in its three versions. That happens at any depth, but only in a list that's merged item by item, and so not in a unit or a group.
+- Where both sides have a new item with one id, theirs is renumbered. New ids count up in their list's order, from one above the largest in its three versions. That happens at any depth, but only in a list that's merged item by item, and so not in a unit or a group. Nor does it happen in an item that may only have a new key.
 - If both changed the list, it's a misfit when an id is of another sort or repeated, an item isn't a record, an original item has no id, or the ids would run out.
 
 Every declared reference in their copy follows its item, even in a unit, a group, a set or a `:keyed` list's key. Anything else there, such as the text `"2"`, is left alone, and a numbered item's own id is never a reference. The merge goes on as if they had saved their copy that way, so conflicts show the new ids. Settling never changes `renumbered()`, and a value that you settle with isn't renumbered.
@@ -135,7 +135,7 @@ These rules are proved at any depth, but not separately for the parts of a value
 - Where both sides deleted one item of a keyed list, no tally is added up at any depth in an item that both added to it, and two numbers there are a `:both_changed` conflict. Anywhere else, a tally that both sides changed and kept only conflicts as a misfit.
 - A conflict's place has the original while it's open, and then what was chosen. For an `:order` conflict, that's only tested.
 
-A value is a misfit only if a version doesn't suit its policy, or if it's a numbered list that still has one new id on both sides.
+A value is a misfit only if a version doesn't suit its policy, or if it's a numbered list that still has one new id on both sides, or has an item with no id on each side of an item that may only have a new key.
 
 These are proved even inside a unit, for any field that isn't in a list or part of a conflict (core/harm.stet):
 - A change that only one side made is kept, and a delete never silently meets an edit.
@@ -164,4 +164,4 @@ Of policies, it's proved that each step down the tree keeps just those whose pat
 - That std compares numbers by value and texts by code point.
 - Scaling decimals, and JSON.
 
-Besides examples, two separate models check whole merges after each settlement. tests/model.tests uses random profiles. tests/any_policies.tests uses random policies, values that don't suit them, every kind of choice, and units that were stamped again. That model has numbered lists but no references, so tests/following.tests checks that each reference still points at the item that was meant. tests/renamed_items.tests checks tallies against edits whose true counts are known, tests/reordering.tests whose order a list gets, tests/added_items.tests where added items go, and tests/declaring.tests and tests/names.tests that an accepted policy has its effect.
+Besides examples, two separate models check whole merges after each settlement. tests/model.tests uses random profiles. tests/any_policies.tests uses random policies, values that don't suit them, every kind of choice, and units that were stamped again. That model has numbered lists but no references, so tests/following.tests checks that each reference still points at the item that was meant. tests/renamed_items.tests checks tallies and numbered lists against edits whose true results are known, tests/reordering.tests whose order a list gets, tests/added_items.tests where added items go, and tests/declaring.tests and tests/names.tests that an accepted policy has its effect.

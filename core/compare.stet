@@ -163,7 +163,7 @@ fn step_to(policies: Policies, name: Str) -> Step {
 }
 
 // `policies` are those for each item. One that only the original has was deleted by both sides.
-// Returns none if a version's items can't be told apart, or two new ones have one id.
+// Returns none if a version's items can't be told apart, or two new ones have one id or may be one.
 fn compare_items(
   policies: Policies,
   keying: Keying,
@@ -173,7 +173,7 @@ fn compare_items(
 ) -> Outcome? {
   proved require every name in keying.keys() { policies.is_key(name) }
   claim if result is some(outcome) { outcome.is_sound() }
-  claim (result is not none) == can_match_items(keying, original, ours, theirs)
+  claim (result is not none) == can_match_items(policies, keying, original, ours, theirs)
   claim if result is some(outcome) {
     outcome is :list(parts, order)
       and identical(
@@ -193,13 +193,18 @@ fn compare_items(
     return none
   }
 
+  // Under a new key, an old item with no id looks like one that each side added.
+  if policies.may_be_renamed
+      and not lists.ours.keyless.is_empty()
+      and not lists.theirs.keyless.is_empty() {
+    return none
+  }
+
   items = Set.of(our_items.keys() + their_items.keys())
   identities_in_order = items.keys()
   prove every item in identities_in_order { is_made_of(item, keys) }
 
-  // If both sides deleted an item, any new one may be that item under a new key.
-  has_lost_an_item =
-    original_items.any((item, _) => not our_items.has(item) and not their_items.has(item))
+  has_lost_an_item = lists.have_lost_an_item()
   prove has_lost_an_item == both_deleted_an_item(keys, original, ours, theirs)
   if_renamed = policies.for_renamed()
   var parts = List<Part>()

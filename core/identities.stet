@@ -206,6 +206,11 @@ fn items_by_key(version: read Value?, keys: [Text]) -> Items? {
 // A list's three versions.
 pub data Lists { original: Items, ours: Items, theirs: Items }
 
+// If both sides deleted an item, any new one may be that item under a new key.
+pub fn Lists.have_lost_an_item(self) -> Bool {
+  @original.by_key.any((item, _) => not @ours.by_key.has(item) and not @theirs.by_key.has(item))
+}
+
 // Only a numbered list's new items may have no key.
 pub spec fn Keying.suits(self, original: Value?, ours: Value?, theirs: Value?) -> Bool {
   @suits_version(original)

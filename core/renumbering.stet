@@ -127,14 +127,19 @@ fn Walk.renumber_items(
 
     if not @enters_items { return }
     keys = keying.keys()
+    has_lost_an_item = lists.have_lost_an_item()
     for at, edit item in items {
       invariant every i in 0..items.size { differ_only_in_ids(for_each, given[i], items[i]) }
 
       identity = identity_of(item, keys) else continue
       our_item = lists.ours.by_key.get(identity) else continue
+      was = lists.original.by_key.get(identity)
+
+      // It may only have a new key, and then what looks new on both sides was there before.
+      if has_lost_an_item and was is none { continue }
       @steps.push(:item(identity))
       spec with_new_id = item
-      @renumber(for_each, lists.original.by_key.get(identity), our_item, edit item)
+      @renumber(for_each, was, our_item, edit item)
       proof passes_add_up(for_each, given[at], with_new_id, item)
       _ = @steps.pop()
     }

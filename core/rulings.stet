@@ -1,7 +1,7 @@
 // What has to happen at one place, given its policy and its three versions. Only claims use this.
 
 import ./conflicts { ConflictKind }
-import ./identities { Identity, Keying, is_made_of, item_at }
+import ./identities { Identity, Keying, is_made_of, item_at, keyless_in }
 import ./policies { Policies }
 import ./sets { has_both_memberships, is_set }
 import ./stamps { can_compare, is_after, stands_for_both }
@@ -32,15 +32,18 @@ pub spec fn ruling(policies: Policies, original: Value?, ours: Value?, theirs: V
       :conflict(:both_changed)
     :tally if can_add_up(original, ours, theirs) => :add_changes
     :set if is_set(original) and is_set(ours) and is_set(theirs) => :merge_members
-    :keyed(keying) if can_match_items(keying, original, ours, theirs) => :by_item(keying.keys())
+    :keyed(keying) if can_match_items(policies, keying, original, ours, theirs) =>
+      :by_item(keying.keys())
     :latest if is_after(theirs, ours) => :take_theirs
     :latest if can_compare(theirs, ours) => :take_ours
     else => :conflict(:misfit)
   }
 }
 
-// A numbered list's new items are never matched, so no two of them may have one id.
+// A numbered list's new items are never matched, so no two of them may have one id. In an item
+// that may only have a new key, two that have no id may also be one old item.
 pub spec fn can_match_items(
+  policies: Policies,
   keying: Keying,
   original: Value?,
   ours: Value?,
@@ -48,6 +51,11 @@ pub spec fn can_match_items(
 ) -> Bool {
   keying.suits(original, ours, theirs)
     and not (keying is :by_number(_) and both_added_an_item(keying.keys(), original, ours, theirs))
+    and not (policies.may_be_renamed and both_lack_an_id(keying.keys(), ours, theirs))
+}
+
+spec fn both_lack_an_id(keys: [Text], ours: Value?, theirs: Value?) -> Bool {
+  not keyless_in(ours, keys).is_empty() and not keyless_in(theirs, keys).is_empty()
 }
 
 pub spec fn both_added_an_item(
