@@ -1,5 +1,6 @@
 // Merges values of a caller's own types, which go in by `Value.of`.
 
+import format
 import json { Json }
 import recordmerge { Policies, Policy, Value, merge }
 import ./helpers { merge_json, value }
@@ -43,4 +44,70 @@ test "a tally's default counts, unless it's really missing from the JSON" {
     == 7
   expect merge_json(`{}`, `{"credits":9}`, `{"credits":8}`, [tally]).finish()
     == value(`{"credits":17}`)
+}
+
+// Each way that one type can be written inside another.
+data InField<T> { inner: T }
+InField<T: Json> is Json
+
+data InItems<T> { inner: List<Map<Text, (Bool, T?)>> }
+InItems<T: Json> is Json
+
+data Flattened<T> { inner: format.Flat<T> }
+Flattened<T: Json> is Json
+
+type InCase<T> = closed | open(T)
+InCase<T: Json> is Json
+
+type InChain<T> = last(T) | link(Box<InChain<T>>)
+InChain<T: Json> is Json
+
+type Wallet { credits: Int }
+Wallet is Json
+
+Wallet is StandIn {
+  fn stand_in(self) -> TerseAccount { TerseAccount { credits: @credits } }
+  fn from_stand_in(take account: TerseAccount) -> Wallet? { Wallet { credits: account.credits } }
+}
+
+// Whether the value has the credits somewhere in it. Returns none if its type is refused.
+fn has_credits<T: Json>(typed: T, credits: Int) -> Bool? {
+  converted = Value.of(typed) catch json.Error(_) { return none }
+  converted.json().contains("\"credits\":{credits}}")
+}
+
+fn has_credits_in_each_place<T: Json + Owned + Copy>(account: T, credits: Int) -> List<Bool?> {
+  [
+    has_credits(account, credits),
+    has_credits(InField { inner: account }, credits),
+    has_credits(InItems<T> { inner: [Map.of_pairs([("a", (true, some(account)))])] }, credits),
+    has_credits(Flattened { inner: format.Flat(account) }, credits),
+    has_credits(InCase.open(account), credits),
+    has_credits(InChain.link(Box.of(InChain.last(account))), credits),
+  ]
+}
+
+test "wherever a type is, its fields are all kept or it's refused, and a plain one is never refused" {
+  credits = each(0..=20)
+  expect has_credits_in_each_place(Account { credits }, credits).all(kept => kept == true)
+  expect not has_credits_in_each_place(TerseAccount { credits }, credits).has(false)
+  expect has_credits(Wallet { credits }, credits) != false
+}
+
+// Its option has nothing to leave out, since a none is left out anyway.
+data Remark { text: Text, author: Text? = none }
+Remark is Json { omits_defaults = true }
+
+// The version before is only ever read.
+data NewAccount { credits: Int = 10 }
+
+NewAccount is Json {
+  is_saved = true
+  version = 2
+  fn upgrade(take old: TerseAccount) -> NewAccount { NewAccount { credits: old.credits } }
+}
+
+test "the option alone doesn't get a type refused, if nothing that's written is affected" {
+  expect Value.of(Remark { text: "" }) == value(`{"text":""}`)
+  expect Value.of(NewAccount {}).decode<NewAccount>() == NewAccount {}
 }
