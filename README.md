@@ -28,6 +28,8 @@ demo/main.stet is a fuller example, which `stet run demo/main.stet` builds and r
 ## Values
 A `Value` is `:null`, `:bool`, `:number`, `:text`, `:list` or `:record`. Build one directly, by `Value.from_json(text)`, or from a Json type of your own by `Value.of(customer)`. Go back by `json()` or `decode<Customer>()`. Numbers are exact decimals, and the order of a record's fields means nothing. JSON may be 100 levels deep, unless you pass `json.Options` that allow more.
 
+`Value.of` refuses a type whose JSON can leave out a field because of `omits_defaults = true`, since the merge would take the default for no value at all. The `json.Error` names the field. That goes for such a type inside another too, but **it can't see into JSON that you write yourself,** as with a `put_to` of your own, a `json.RawJson` or the text that you give `from_json`. Write every field there, since a tally that's missing from the original starts from zero, and a missing reference doesn't follow its item.
+
 ## Policies
 With no policy, a record is merged field by field, and anything else, a list included, is one value that conflicts if the sides changed it differently.
 

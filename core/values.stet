@@ -2,6 +2,7 @@
 
 import decimal { Unbounded }
 import json { Json }
+import ./omitted_defaults { field_with_omitted_default }
 
 // An exact decimal of any size, so 1.50 equals 1.5 and a long id is never rounded.
 pub type Number = Unbounded
@@ -311,9 +312,17 @@ pub Value is Shown {
   fn text(self) -> Text { @json() }
 }
 
-// Converts a value of the caller's own type, by way of its JSON.
+// Converts a value of the caller's own type, by way of its JSON. A type is refused, whatever its
+// value, if that JSON would leave out a default.
 pub fn Value.of<T: Json>(typed: T, options: json.Options = json.Options {}) -> Value
     fails json.Error {
+  if field_with_omitted_default<T> is some(field) {
+    fail json.Error {
+      path: "",
+      reason: "can't be merged, since omits_defaults would hide the value of {field} when it's at its default",
+    }
+  }
+
   source = json.encode_deep(typed) catch TooDeep(_) {
     fail json.Error { path: "", reason: "is nested too deeply", cause: :too_deep }
   }
