@@ -13,8 +13,8 @@
 7. If we both gave an item the same new key, its tallies are never added up and its numbered items are never doubled without my being asked, so long as the new key wasn't in the original list and neither of us still has the old one. A key that's used again doesn't stop a tally from adding up.
 8. A group is never accepted with a name that looks like a path, unless I put that name in quotes.
 9. Every item that either of us added to a numbered list is in the result once, unmixed, unless it's part of a reported conflict. Only its id and references may differ.
-10. A declared reference never ends up pointing at a different item than it did in the copy that it came from, unless the list is part of a reported conflict. New ids don't skip those that stale references hold, so a reference to an item that was deleted points at whichever item gets its id.
-11. Renumbering never changes an id in the original or in ours, and never gives two items of a list one id.
+10. A declared reference never ends up pointing at a different item than it did in the copy that it came from, unless the list is part of a reported conflict. A reference to an item that was deleted does point at a new item that a side gave its id.
+11. Renumbering never changes an id in the original or in ours, and never gives two items of a list one id. A renumbered item never gets an id that a declared reference to its list already holds.
 12. If we both changed a stamp and the two can be compared, the result has the later, unless it's part of a reported conflict.
 13. Declaring a stamp never loses a change to anything that isn't a stamp.
 

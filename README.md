@@ -88,7 +88,7 @@ for item in merged.renumbered() {
 A numbered list follows a keyed list's rules, except that:
 - An id is a whole number from 0 to 999,999,999,999,999,999.
 - An item is new if its id is missing, null or not in the original list. New items are never matched. Each is kept whole, and one without an id stays without.
-- Where both sides have a new item with one id, theirs is renumbered. New ids count up in their list's order, from one above the largest in its three versions. That happens at any depth, but only in a list that's merged item by item, and so not in a unit or a group. Nor does it happen in an item that may only have a new key.
+- Where both sides have a new item with one id, theirs is renumbered. New ids count up in their list's order, from one above the largest in its three versions, and skip each number that a declared reference to the list holds in any of them. That happens at any depth, but only in a list that's merged item by item, and so not in a unit or a group. Nor does it happen in an item that may only have a new key.
 - If both changed the list, it's a misfit when an id is of another sort or repeated, an item isn't a record, an original item has no id, or the ids would run out.
 
 Every declared reference in their copy follows its item, even in a unit, a group, a set or a `:keyed` list's key. Anything else there, such as the text `"2"`, is left alone, and a numbered item's own id is never a reference. The merge goes on as if they had saved their copy that way, so conflicts show the new ids. Settling never changes `renumbered()`, and a value that you settle with isn't renumbered.
@@ -98,7 +98,7 @@ A reference's second path has to be a `:numbered` policy's, with no `*` or `[]`,
 **The limits:**
 - An item that both sides added appears twice, even if the two are equal.
 - A reused id looks like an edit. If a side deletes an item and gives its id to a new one, they're taken for one item.
-- A reference to a deleted item isn't reported. If a new or renumbered item gets that id, the reference points at it.
+- A reference to a deleted item isn't reported. A renumbered item never gets its id, but if a side gives that id to a new item, the reference points at it.
 - If the original has such a stale reference, renumbering can hide a change. Say that an order has a deleted phone 3, they point it at their new phone 2, and we delete the order: making their 2 a 3 would undo their edit. Wherever it would hide a conflict between a delete and an edit, lose a member or an item that they added, or make their edit of a unit pass for only a new stamp, nothing in the merge is renumbered, and each list whose new ids collide is a misfit.
 
 ## Conflicts

@@ -17,18 +17,19 @@ pub fn id_value(id: Id) -> Value { :number(Number.of_int(id)) }
 pub type NewIds = Map<Id, Id>
 
 // Takes each version's ids in its own order, and replaces those of theirs that are new on both
-// sides. Returns none if the ids would run out.
-pub fn new_ids_for(original: Set<Id>, ours: Set<Id>, theirs: Set<Id>) -> NewIds? {
+// sides. `held` has the ids that references to the list hold. Returns none if the ids would run
+// out.
+pub fn new_ids_for(original: Set<Id>, ours: Set<Id>, theirs: Set<Id>, held: Set<Id>) -> NewIds? {
   claim if result is some(replaced) {
     every id: Id {
       replaced.has(id) == (theirs.has(id) and ours.has(id) and not original.has(id))
     }
   }
 
-  // No new id is in use, or is given out twice.
+  // No new id is in use, is held by a reference, or is given out twice.
   claim if result is some(replaced) {
     every id, new_id in replaced {
-      not (original.has(new_id) or ours.has(new_id) or theirs.has(new_id))
+      not (original.has(new_id) or ours.has(new_id) or theirs.has(new_id) or held.has(new_id))
         and every other, its_id in replaced { other == id or its_id != new_id }
     }
   }
@@ -42,13 +43,14 @@ pub fn new_ids_for(original: Set<Id>, ours: Set<Id>, theirs: Set<Id>) -> NewIds?
   for id in theirs {
     // Each new id is above all those before it, so no two are the same.
     invariant largest_used <= largest
-      and every _, given in new_ids { largest_used < given <= largest }
+      and every _, given in new_ids { largest_used < given <= largest and not held.has(given) }
     invariant every one, given in new_ids {
       every other, its_id in new_ids { other == one or its_id != given }
     }
 
     if original.has(id) or not ours.has(id) { continue }
     largest = try Id.of(largest + 1)
+    while held.has(largest) { largest = try Id.of(largest + 1) }
     new_ids[id] = largest
   }
 

@@ -7,6 +7,7 @@ import ./identities { Items, Keying, identity_of }
 import ./ids { Id, NewIds, id_of, id_value, new_ids_for }
 import ./locations { Step, path_of }
 import ./policies { Policies }
+import ./references { references_in }
 import ./stale_references { hides_a_change }
 import ./values { Value, fields_of, height }
 
@@ -23,6 +24,12 @@ pub fn renumber(policies: Policies, original: Value, ours: Value, theirs: Value)
   if not policies.has_numbered_list() { return none }
 
   var their_copy = theirs, walk = Walk {}
+  for reference in references_in(policies, original)
+      + references_in(policies, ours)
+      + references_in(policies, theirs) {
+    walk.held.get_or_insert(reference.list, Set()).add(reference.id)
+  }
+
   walk.renumber(policies, original, ours, edit their_copy)
   spec with_new_ids = their_copy
   follow_references(policies, edit their_copy, walk.lists)
@@ -44,9 +51,11 @@ pub fn renumber(policies: Policies, original: Value, ours: Value, theirs: Value)
   Renumbering { theirs: their_copy, items }
 }
 
-// `steps` leads to the current place, and `lists` has those that have been renumbered.
+// `steps` leads to the current place, and `lists` has those that have been renumbered. `held` has
+// the ids that any version's references hold, by list. A new item mustn't pass for one of those.
 type Walk {
   steps: List<Step> = [],
+  held: Map<List<Step>, Set<Id>> = Map(),
   lists: Map<List<Step>, NewIds> = Map(),
   enters_items: Bool = false,
 }
@@ -113,6 +122,7 @@ fn Walk.renumber_items(
         ids_in(lists.original, name),
         ids_in(lists.ours, name),
         ids_in(lists.theirs, name),
+        @held.get(@steps) else Set(),
       ) else return
       for at, edit item in items {
         invariant every i in 0..at { differ_only_in_ids(for_each, given[i], items[i]) }

@@ -4,7 +4,6 @@ import ./helpers { expect_refusal, merge_json, open_paths, renumbered_in, value 
 const old_phones = `{"phones":[{"id":1,"tel":"a"}],`
 const our_phones = `{"phones":[{"id":1,"tel":"a"},{"id":2,"tel":"b"}],`
 const their_phones = `{"phones":[{"id":1,"tel":"a"},{"id":2,"ext":"9"}],`
-const merged_phones = `{"phones":[{"id":1,"tel":"a"},{"id":2,"tel":"b"},{"id":3,"ext":"9"}],`
 const phones: Policy = :numbered("phones", "id")
 const main_phone: Policy = :refers("main", "phones")
 
@@ -18,9 +17,11 @@ fn merge_rest(original: Str, ours: Str, theirs: Str, more: List<Policy>) -> Merg
   )
 }
 
-fn expect_rest(merged: Merge, rest: Str) {
+fn expect_rest(merged: Merge, rest: Str, new_id: Int = 3) {
+  merged_phones =
+    `{"phones":[{"id":1,"tel":"a"},{"id":2,"tel":"b"},{"id":` + "{new_id}" + `,"ext":"9"}],`
   expect merged.finish() == value(merged_phones + rest + "}")
-  expect renumbered_in(merged) == ["phones: 2 to 3"]
+  expect renumbered_in(merged) == ["phones: 2 to {new_id}"]
 }
 
 test "a conflict shows the new id, and a value that settles it isn't renumbered" {
@@ -138,35 +139,46 @@ test "a reference clashes with a tally, a keyed list, or a reference to another 
   expect_refusal([phones, :numbered("orders", "no"), main_phone, other], :clash)
 }
 
-// In each case, the original has a stale reference to a phone 2 or 3 that was deleted before it.
-test "renumbering never hides an edit of a deleted record, or loses an addition" {
-  (original, ours, theirs, also_open) = each(
-    (`"home":{"phone":3}`, `"a":0`, `"home":{"phone":2}`, some("home")),
+// In each case, the original has a stale reference to a phone 3 that was deleted before it.
+test "renumbering never hides an edit of a deleted record" {
+  (original, ours, theirs, path) = each(
+    (`"home":{"phone":3}`, `"a":0`, `"home":{"phone":2}`, "home"),
     (
       `"orders":[{"no":1,"phone":3}]`,
       `"orders":[]`,
       `"orders":[{"no":1,"phone":2}]`,
-      some("orders[no=1]"),
+      "orders[no=1]",
     ),
     (
       `"calls":[{"phone":3}]`,
       `"calls":[{"phone":3,"n":1}]`,
       `"calls":[{"phone":2}]`,
-      some("calls[phone=3]"),
+      "calls[phone=3]",
     ),
-    (`"calls":[{"phone":2}]`, `"calls":[]`, `"calls":[{"phone":2,"n":1}]`, some("calls[phone=2]")),
-    (`"calls":[{"phone":3}]`, `"calls":[]`, `"calls":[{"phone":2}]`, none),
-    (`"alerts":[3]`, `"alerts":[]`, `"alerts":[3,2]`, none),
   )
 
   merged = merge_rest(original, ours, theirs, everywhere)
-  var expected: List<Text> = ["phones"]
-  if also_open is some(path) { expected.push(path) }
-  expect open_paths(merged) == expected and merged.renumbered().is_empty()
+  expect merged.conflicts().map(each => (each.path, each.kind)) == [(path, :deleted_and_edited)]
+  expect renumbered_in(merged) == ["phones: 2 to 4"]
+}
+
+test "nor does it lose an addition" {
+  (original, ours, theirs, expected) = each(
+    (`"calls":[{"phone":3}]`, `"calls":[]`, `"calls":[{"phone":2}]`, `"calls":[{"phone":4}]`),
+    (`"alerts":[3]`, `"alerts":[]`, `"alerts":[3,2]`, `"alerts":[4]`),
+  )
+
+  expect_rest(merge_rest(original, ours, theirs, everywhere), expected, new_id: 4)
+}
+
+test "their edit of an item that we deleted is reported, though its key is a colliding id" {
+  merged =
+    merge_rest(`"calls":[{"phone":2}]`, `"calls":[]`, `"calls":[{"phone":2,"n":1}]`, everywhere)
+  expect open_paths(merged) == ["phones", "calls[phone=2]"] and merged.renumbered().is_empty()
   expect merged.conflicts()[0].kind == :misfit
 }
 
-test "a stale reference that hides no change doesn't stop renumbering" {
+test "a stale reference to an id that doesn't collide doesn't stop renumbering" {
   merged = merge_rest(
     `"home":{"phone":3},"alerts":[3],"orders":[{"no":1,"phone":3}]`,
     `"home":{"phone":3,"floor":1},"alerts":[3,2],"orders":[]`,
@@ -174,7 +186,7 @@ test "a stale reference that hides no change doesn't stop renumbering" {
     everywhere,
   )
 
-  expect_rest(merged, `"home":{"phone":3,"floor":1},"alerts":[3,2],"orders":[]`)
+  expect_rest(merged, `"home":{"phone":4,"floor":1},"alerts":[3,2,4],"orders":[]`, new_id: 4)
 }
 
 const everywhere: List<Policy> = [
@@ -195,8 +207,8 @@ test "renumbering never makes their edit of a unit pass for only a new stamp" {
     [unit, :refers("home.phone", "phones"), :latest("home.at")],
   )
 
-  expect merged.conflicts().map(each => each.kind) == [:misfit, :both_changed]
-  expect merged.renumbered().is_empty()
+  expect merged.conflicts().map(each => each.kind) == [:both_changed]
+  expect renumbered_in(merged) == ["phones: 2 to 4"]
 }
 
 test "a stamped unit is compared once its references have followed" {
