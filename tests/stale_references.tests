@@ -85,3 +85,62 @@ test "nor does it give two items one key" {
   merged = merge_rest(stale, stale, `"calls":[{"phone":3,"n":10},{"phone":2,"n":1}]`)
   expect_renumbered(merged, 4, `"calls":[{"phone":3,"n":10},{"phone":4,"n":1}]`)
 }
+
+// Settles the phones by ours.
+fn expect_not_renumbered(take merged: Merge, rest: Str) {
+  expect merged.conflicts().map(each => (each.path, each.kind)) == [("phones", :misfit)]
+  expect merged.renumbered().is_empty()
+  merged.settle("phones", :ours)
+  expect merged.finish() == value(profile(our_phones, rest))
+}
+
+test "an item or a member that only we deleted doesn't come back under their new id" {
+  (stale, ours) = each(
+    (`"calls":[{"phone":2,"n":10}]`, `"calls":[]`),
+    (`"alerts":[1,2]`, `"alerts":[1]`),
+    (`"log":[{"day":7,"phone":2}]`, `"log":[]`),
+  )
+
+  log: List<Policy> = [:keyed("log", ["day", "phone"]), :refers("log[].phone", "phones")]
+  expect_not_renumbered(merge_rest(stale, ours, stale, log), ours)
+}
+
+test "such a key or member stops renumbering whoever changed it, and even in a unit" {
+  stale = each(`"calls":[{"phone":2}]`, `"alerts":[2]`, `"h":{"alerts":[2]}`)
+  in_unit: List<Policy> = [:set("h.alerts"), :refers("h.alerts", "phones")]
+  expect_not_renumbered(merge_rest(stale, stale, stale, in_unit), stale)
+  expect_not_renumbered(merge_rest(stale, "", "", in_unit), "")
+}
+
+test "then no other list is renumbered, and references to one id are merged as one item's" {
+  merged = merge_rest(
+    `"alerts":[2],"calls":[],"notes":[]`,
+    `"alerts":[2],"calls":[{"phone":2,"n":1}],"notes":[{"no":1}]`,
+    `"alerts":[2],"calls":[{"phone":2,"n":4}],"notes":[{"no":1}]`,
+    [:numbered("notes", "no"), :tally("calls[].n")],
+  )
+
+  expect merged.conflicts().map(each => (each.path, each.kind))
+    == [("phones", :misfit), ("notes", :misfit)]
+  expect merged.draft()
+    == value(profile(`{"id":1}`, `"alerts":[2],"calls":[{"phone":2,"n":5}],"notes":[]`))
+}
+
+test "a plain reference to a colliding id doesn't stop renumbering" {
+  (stale, ours, path, theirs) = each(
+    (`"main":2`, `"main":1`, "main", "3"),
+    (`"main":[1,2]`, `"main":[1]`, "main", "[1,3]"),
+    (`"log":[{"day":7,"phone":2}]`, `"log":[]`, "log[day=7]", `{"day":7,"phone":3}`),
+  )
+
+  merged =
+    merge_rest(stale, ours, stale, [:keyed("log", ["day"]), :refers("log[].phone", "phones")])
+  expect merged.conflicts().map(each => (each.path, each.theirs)) == [(path, value(theirs))]
+  expect renumbered_in(merged) == ["phones: 2 to 3"]
+}
+
+test "nor does a member that refers to another list" {
+  rest = `"late":[2]`
+  late: List<Policy> = [:numbered("orders", "no"), :set("late"), :refers("late", "orders")]
+  expect_renumbered(merge_rest(rest, rest, rest, late), 3, rest)
+}
