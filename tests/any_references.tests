@@ -115,6 +115,9 @@ fn expect_no_loss(
     expect Set.of(after).size == after.size
     expect numbers_in(ours).all(phone => before.has(phone) or after.has(phone))
     expect numbers_in(theirs).all(phone => before.has(phone) or numbers_in(restored).has(phone))
+    deleted =
+      before.filter(phone => not (numbers_in(ours).has(phone) and numbers_in(theirs).has(phone)))
+    expect not deleted.any(phone => numbers_in(restored).has(phone))
   } else if name is ("work" | "orders") {
     // A stamp may give way, and the orders may be combined.
     expect numbers_in(ours)
@@ -156,4 +159,25 @@ test "renumbering does no harm, whatever stale references there are" (seed: u64)
 
 test "nor does it in fixed cases, which renumber many phones" {
   expect List.filled_by(2000, seed => expect_no_harm(Case.new(u64(seed)))).sum() > 500
+}
+
+// The new id for each of theirs, by README.md's rules.
+fn Case.new_ids(self) -> Map<Int, Int> {
+  (our_ids, their_ids) = (numbers_in(field(@ours, "phones")), numbers_in(field(@theirs, "phones")))
+  colliding = their_ids.filter(id => id != 1 and our_ids.has(id))
+  keys_and_members = numbers_in(field(@original, "calls")) + numbers_in(field(@original, "alerts"))
+  if colliding.any(id => keys_and_members.has(id)) { return Map() }
+  free = List
+    .filled_by(10, id => id)
+    .filter(id => (our_ids + their_ids).all(used => used < id) and not @numbers().has(id))
+  Map.of_pairs(List.filled_by(colliding.size, at => (colliding[at], free[at])))
+}
+
+test "a merge is as if they had saved their copy with the new ids, or else has none" (seed: u64) {
+  case = Case.new(seed)
+  policies = Policies.of(declared)
+  merged = merge(case.original, case.ours, case.theirs, policies)
+  expect Map.of(merged.renumbered(), item => (item.old_id, item.new_id)) == case.new_ids()
+  expected = merge(case.original, case.ours, with_numbers(case.theirs, case.new_ids()), policies)
+  expect merged.draft() == expected.draft() and merged.conflicts() == expected.conflicts()
 }
