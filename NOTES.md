@@ -17,6 +17,7 @@
 11. Renumbering never changes an id in the original or in ours, and never gives two items of a list one id. A renumbered item never gets an id that a declared reference to its list already holds.
 12. If we both changed a stamp and the two can be compared, the result has the later, unless it's part of a reported conflict.
 13. Declaring a stamp never loses a change to anything that isn't a stamp.
+14. Renumbering never silently loses a change, brings back what one of us deleted, or gives two items of a list one key, whatever stale references there are.
 
 ## Other rules
 - A unit doesn't span records: it's one whole value, or several fields of one record.
@@ -42,6 +43,7 @@
 - A value of the caller's own has to keep an item's key, or have only a unit's fields. It isn't checked otherwise. The root can't be removed.
 - Conflicts are listed in the order of our fields and items, and then of those that only theirs has. That may not be the merged list's order.
 - A numbered list isn't renumbered if it's in a unit, a group, a misfit, an item that only one side has or an item that may only have a new key. References follow before the items of a `:keyed` list are matched, so two items whose keys then differ don't have their inner lists merged.
+- A stale reference in the original stops renumbering if it's any one of an item's key fields, or a set's member, even in a unit or a group and even if both sides removed it.
 - An id counts by its value, so `2.0` is the id 2. In a list of references, each id follows, and anything else, an inner list included, is left alone.
 - Stamping a record again is an edit of it, so it conflicts with the other side's delete.
 - In a unit or a group, a stamp that's missing or null on either side can't be compared, so it's an ordinary field. If the two can be compared and only one side changed it, that side's counts as the later.

@@ -99,7 +99,7 @@ A reference's second path has to be a `:numbered` policy's, with no `*` or `[]`,
 - An item that both sides added appears twice, even if the two are equal.
 - A reused id looks like an edit. If a side deletes an item and gives its id to a new one, they're taken for one item.
 - A reference to a deleted item isn't reported. A renumbered item never gets its id, but if a side gives that id to a new item, the reference points at it.
-- If the original has such a stale reference, renumbering can hide a change. Say that an order has a deleted phone 3, they point it at their new phone 2, and we delete the order: making their 2 a 3 would undo their edit. Wherever it would hide a conflict between a delete and an edit, lose a member or an item that they added, or make their edit of a unit pass for only a new stamp, nothing in the merge is renumbered, and each list whose new ids collide is a misfit.
+- If the original has such a stale reference as an item's key or a set's member, and its id would be renumbered, nobody can tell which item it means. Say that `calls` is keyed by phone and still has a deleted phone 2, and each side adds a new phone 2. Then nothing in the merge is renumbered, and each list whose new ids collide is a misfit. **References to a colliding id are then merged as one item's,** so the calls to our phone 2 and to theirs become one item, and its tallies add up, however you settle the list. No other stale reference stops renumbering.
 
 ## Conflicts
 A `Conflict` has a `path` such as `phones[id=2].number` or `billing.(plan,price)`, the same as `steps`, the `original`, `ours` and `theirs` values (none where there's nothing), and a `kind`:
@@ -123,7 +123,7 @@ NOTES.md has the finer rules. Time grows with a tree's size times its depth. Rea
 ## What's proved
 The proofs compare the tree that `draft` and `finish` return with the three values that you passed to `merge`, after any settlements. A keyed list here includes a numbered one.
 
-**If `renumbered()` lists anything, "theirs" below means their renumbered copy.** That's proved to differ from the one that you passed only in ids and declared references, but not to have the right numbers there. If the original refers to a deleted item, renumbering can lose either side's change, or repeat a key, with no conflict. REVIEWS.md has the cases.
+**If `renumbered()` lists anything, "theirs" below means their renumbered copy.** That's proved to differ from the one that you passed only in ids and declared references, but not to have the right numbers there. So it's only tested that renumbering never loses a change, brings back what was deleted or repeats a key.
 
 These rules are proved at any depth, but not separately for the parts of a value that's taken or reported whole, such as a unit or a list with no policy (core/rulings.stet and core/trees.stet):
 - Where only one side changed a value, the tree has that side's. Moving an item doesn't count as changing it.
@@ -151,7 +151,7 @@ Of conflicts and settling, it's proved that:
 - `finish` fails exactly when a conflict is open, and otherwise returns the draft.
 - No choice that was accepted makes `draft` panic, apart from running out of stack or a panic in std's code that writes a number.
 
-Of renumbering, it's proved that it never changes the original or ours, and that theirs is only changed if a numbered list is declared and an item is listed as renumbered. Even then, all that can change is one number for another, in a numbered item's id or a declared reference. Every record keeps its fields, and every list keeps its items in their order. When new ids are chosen for a list, just the ids that are new on both sides get one, and none is in use or given out twice. Reading the list's ids, and writing the new ones into their copy, is only tested.
+Of renumbering, it's proved that it never changes the original or ours, and that theirs is only changed if a numbered list is declared and an item is listed as renumbered. Even then, all that can change is one number for another, in a numbered item's id or a declared reference. Every record keeps its fields, and every list keeps its items in their order. When new ids are chosen for a list, just the ids that are new on both sides get one, and none is in use, is held by one of the references that were found, or is given out twice. Reading the list's ids, finding its references, and writing the new ids into their copy, is only tested.
 
 Of policies, it's proved that each step down the tree keeps just those whose paths match it, that the one that's left for a place is the one that's used, and that key fields are exempt. `Policies.of` keeps each policy that it's given. It never accepts a name in a group or a key that the path parser doesn't read as one field, two ways to merge one place, a reference that clashes, a field in two different groups, or a tally inside a unit.
 
@@ -166,4 +166,4 @@ Of policies, it's proved that each step down the tree keeps just those whose pat
 - That std compares numbers by value and texts by code point.
 - Scaling decimals, and JSON.
 
-Besides examples, two separate models check whole merges after each settlement. tests/model.tests uses random profiles. tests/any_policies.tests uses random policies, values that don't suit them, every kind of choice, and units that were stamped again. That model has numbered lists but no references, so tests/following.tests checks that each reference still points at the item that was meant. tests/renamed_items.tests checks tallies and numbered lists against edits whose true results are known, tests/reordering.tests whose order a list gets, tests/added_items.tests where added items go, and tests/declaring.tests and tests/names.tests that an accepted policy has its effect.
+Besides examples, two separate models check whole merges after each settlement. tests/model.tests uses random profiles. tests/any_policies.tests uses random policies, values that don't suit them, every kind of choice, and units that were stamped again. That model has numbered lists but no references, so tests/following.tests checks that each reference still points at the item that was meant, and tests/any_references.tests that stale ones do no harm. tests/renamed_items.tests checks tallies and numbered lists against edits whose true results are known, tests/reordering.tests whose order a list gets, tests/added_items.tests where added items go, and tests/declaring.tests and tests/names.tests that an accepted policy has its effect.

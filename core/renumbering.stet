@@ -7,8 +7,7 @@ import ./identities { Items, Keying, identity_of }
 import ./ids { Id, NewIds, id_of, id_value, new_ids_for }
 import ./locations { Step, path_of }
 import ./policies { Policies }
-import ./references { references_in }
-import ./stale_references { hides_a_change }
+import ./references { Reference, references_in }
 import ./values { Value, fields_of, height }
 
 // One of their items that was given a new id. `path` is its list's, as a conflict would spell it.
@@ -23,14 +22,18 @@ pub fn renumber(policies: Policies, original: Value, ours: Value, theirs: Value)
 
   if not policies.has_numbered_list() { return none }
 
+  old_references = references_in(policies, original)
   var their_copy = theirs, walk = Walk {}
-  for reference in references_in(policies, original)
-      + references_in(policies, ours)
-      + references_in(policies, theirs) {
-    walk.held.get_or_insert(reference.list, Set()).add(reference.id)
-  }
-
+  walk.reserve(old_references)
+  walk.reserve(references_in(policies, ours))
+  walk.reserve(references_in(policies, theirs))
   walk.renumber(policies, original, ours, edit their_copy)
+
+  // Nobody can tell whether their copy of such a key or member is the old one or means their new
+  // item, and following it could bring back what we deleted. So the ids are left to collide, which
+  // makes their lists misfits.
+  if old_references.any(each => each.is_key_or_member and walk.has_renumbered(each)) { return none }
+
   spec with_new_ids = their_copy
   follow_references(policies, edit their_copy, walk.lists)
   spec followed = their_copy
@@ -45,9 +48,6 @@ pub fn renumber(policies: Policies, original: Value, ours: Value, theirs: Value)
   proof passes_add_up(policies, theirs, followed, their_copy)
   items = walk.renumbered()
   if items.is_empty() { return none }
-
-  // Leaving the ids to collide makes their lists misfits, which is better than a silent loss.
-  if hides_a_change(policies, original, ours, theirs, their_copy) { return none }
   Renumbering { theirs: their_copy, items }
 }
 
@@ -58,6 +58,14 @@ type Walk {
   held: Map<List<Step>, Set<Id>> = Map(),
   lists: Map<List<Step>, NewIds> = Map(),
   enters_items: Bool = false,
+}
+
+fn Walk.reserve(edit self, found: [Reference]) {
+  for reference in found { @held.get_or_insert(reference.list, Set()).add(reference.id) }
+}
+
+fn Walk.has_renumbered(self, reference: Reference) -> Bool {
+  @lists.get(reference.list) is some(new_ids) and new_ids.has(reference.id)
 }
 
 // Goes only where `compare` would. It needn't ask whether both sides changed a place, since they

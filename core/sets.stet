@@ -46,7 +46,7 @@ pub fn merge_set(original: read Value?, ours: Value, theirs: Value) -> Value? {
   Value.list(orders.arranged(orders.lead() else :ours).map(member => member.value()))
 }
 
-pub fn members_of(items: [Value]) -> Set<Scalar>? {
+fn members_of(items: [Value]) -> Set<Scalar>? {
   claim (result is not none) == every item in items { is_plain(item) }
   claim if result is some(members) {
     every member: Scalar {
