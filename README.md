@@ -50,6 +50,19 @@ Each name in `:keyed`, `:numbered` and `:together` is one field, written just as
 
 An item whose key was changed looks like one item deleted and another added. So where both sides deleted the same item from a keyed list, no tally is added up inside an item that both added to it, at any depth. If both have a number for one, that's a `:both_changed` conflict with no original, even when the numbers are equal. Nor is anything renumbered there. A numbered list that has one id on both sides, or an item with no id on each, is a `:misfit` with no original, even when the two lists are equal. **A tally or a numbered item still counts twice** if both sides renamed its field, or moved its item to another list. It can also be miscounted if the item's new key was already in the original list, or a side gave its old key to another item.
 
+## Variants
+**Declare each variant a unit,** and likewise any record in which one field says what the others mean. The values don't show that it's a variant, so otherwise it's merged field by field. Say that a discount of 10 cents, at `off`, is made 90 cents by us and 10 percent by them:
+
+| | `off` |
+|-|-|
+| The original | `{"kind":"cents","n":10}` |
+| Ours | `{"kind":"cents","n":90}` |
+| Theirs | `{"kind":"percent","n":10}` |
+| The result with no policy | `{"kind":"percent","n":90}`, which neither chose, and no conflict |
+| The result with `:unit("off")` | One conflict, `off`, `:both_changed` |
+
+A variant with no tag field can come out with two cases at once, as in `{"card":…,"bank":…}`, which `decode` refuses. A unit can't hold a tally, so keep tallies outside your variants.
+
 ## Stamps
 Use `:latest` for a value that each save sets, such as `updated_at`. Where both sides changed it, the result has the later, whatever the original was, and a tie goes to ours. Two numbers compare by value and two texts by code point, and any other pair is a misfit. A stamp that only one side changed, or that either removed or made null, is merged like any other value.
 
