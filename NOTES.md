@@ -1,16 +1,17 @@
 # Notes
 
 ## Open questions about the spec
-- **May a unit have one side's edit with the other side's stamp?** It can't, since rule 3 and SPEC.md say that a unit is never mixed, and the ticket on stamps doesn't lift that. Say the address was `{"city":"Leeds","at":1}`, they save `{"city":"York","at":3}`, and we only stamp it again, at 4. Taking theirs breaks rule 12, taking ours breaks rule 13, and York at 4 breaks rule 3. So it's a conflict, though the ticket asks for none where one of us only stamped it again. The same goes if the side that edited it left the stamp alone, or if each side has the later of two stamps. Exempting stamps from rule 3 would merge all of these.
+- **Should a new key also put items with no id in doubt?** The ticket makes a numbered list in an item that may only have a new key a misfit if it has one id on both sides, and leaves other merges alone. But it also says that such an item's numbered items are never doubled, and a line with no id would be. So it's a misfit too if each side has an item with no id, even when those really are new.
+- **Does rule 7 cover a numbered item's own id?** It's taken not to, since a numbered list's new items are never matched. If we both change an item's id from 1 to 7, that looks like deleting it and each adding a 7, so the result has it twice, with all that's inside it.
 
 ## Rules that must always hold
 1. A change that only I made is in the result, unless it's part of a conflict that I'm told about.
 2. If one of us deleted a record that the other edited, that's always a conflict.
-3. A unit, such as an address, never has some of my changes and some of theirs.
+3. A unit, such as an address, never has some of my changes and some of theirs. Stamps aren't exempt.
 4. A tally ends up with exactly what both of us added or took away, or else is a conflict that I'm told about.
 5. Settling one conflict changes nothing else, and a settlement that's refused changes nothing at all.
 6. I can't get a finished result while a conflict is still open.
-7. If we both gave an item the same new key, its tallies are never added up and its numbered items are never doubled without my being asked, so long as the new key wasn't in the original list and neither of us still has the old one. A key that's used again doesn't stop a tally from adding up.
+7. If we both gave an item of a `:keyed` list the same new key, its tallies are never added up and its numbered items are never doubled without my being asked, so long as the new key wasn't in the original list and neither of us still has the old one. A key that's used again doesn't stop a tally from adding up.
 8. A group is never accepted with a name that looks like a path, unless I put that name in quotes.
 9. Every item that either of us added to a numbered list is in the result once, unmixed, unless it's part of a reported conflict. Only its id and references may differ.
 10. A declared reference never ends up pointing at a different item than it did in the copy that it came from, unless the list is part of a reported conflict. A reference to an item that was deleted does point at a new item that a side gave its id.
@@ -24,7 +25,7 @@
 - A record that both sides added, or an item that both added to a `:keyed` list with one key, is merged field by field.
 - Equal changes to a tally both count: 5 that became 6 on each side is 7. So merging a save with a retry of itself counts it twice. An item that each side added with a count of 1 has 2, unless it, or an item that it's in, may only have a new key.
 - Moving an item isn't an edit of it, so one that a side only moved and the other deleted is deleted, with no conflict.
-- Changing an item's key deletes that item and adds another, so it doesn't conflict with the other side's delete. If both sides give it the same new key in a `:keyed` list, it's merged with no original, so whatever only one side deleted inside it comes back.
+- Changing an item's key deletes that item and adds another, so it doesn't conflict with the other side's delete. If both sides give it the same new key in a `:keyed` list, it's merged with no original, so whatever only one side deleted inside it comes back. That includes an inner item whose key or id only one side changed, which is then there under both.
 - A tally, set or keyed list that's missing or null in the original starts from zero or empty.
 - Making a value null conflicts with the other side's edit of it, and its kind is `:both_changed`.
 - A null key is no key, so a `:keyed` list that has one is a misfit.

@@ -77,7 +77,7 @@ A stamp may be inside a unit or a group, at any depth. If both sides made the sa
 | `{"city":"Hull","at":2}` or `{"city":"York","at":"2"}` | A conflict |
 | `{"city":"Leeds","at":4}` | A conflict, since York at 4 would mix the two sides |
 
-**A unit is never mixed, even for a stamp.** So it also conflicts if one side only stamped it and the other edited it without stamping it, or if it has two stamps and each side has the later of one.
+**A unit is never mixed, even for a stamp.** So it also conflicts if one side only stamped it and the other edited it without stamping it, or if it has two stamps and each side has the later of one. So **stamp a unit only when it's edited,** and not on every save.
 
 Sharing a stamp's place with any other policy but a group is a `:clash`, and a policy for its fields is refused as `:not_a_record`.
 
@@ -109,7 +109,7 @@ Every declared reference in their copy follows its item, even in a unit, a group
 A reference's second path has to be a `:numbered` policy's, with no `*` or `[]`, or it's refused as `:not_numbered`. Sharing a place with a tally, a keyed or numbered list, or a reference to another list is a `:clash`. As with any policy, `orders[].phone` needs `orders` to be keyed or numbered.
 
 **The limits:**
-- An item that both sides added appears twice, even if the two are equal.
+- An item that both sides added appears twice, even if the two are equal. So does an old item that both gave the same new id.
 - A reused id looks like an edit. If a side deletes an item and gives its id to a new one, they're taken for one item.
 - A reference to a deleted item isn't reported. A renumbered item never gets its id, but if a side gives that id to a new item, the reference points at it.
 - If the original has such a stale reference as an item's key or a set's member, and its id would be renumbered, nobody can tell which item it means. Say that `calls` is keyed by phone and still has a deleted phone 2, and each side adds a new phone 2. Then nothing in the merge is renumbered, and each list whose new ids collide is a misfit. **References to a colliding id are then merged as one item's,** so the calls to our phone 2 and to theirs become one item, and its tallies add up, however you settle the list. No other stale reference stops renumbering.
