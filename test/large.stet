@@ -74,6 +74,30 @@ fn merge_numbered_items() {
   }
 }
 
+fn call_log(phone_ids: [Int], called: [Int]) -> Value {
+  phones = json.raw_list(phone_ids.map(id => json.object().int("id", id).finish()))
+  calls = json.raw_list(called.map(id => json.object().int("phone", id).finish()))
+  Value.from_json(json.object().raw("phones", phones).raw("calls", calls).finish())
+}
+
+// Both sides add phones with the same ids, and a call to each. Old calls hold as many ids again.
+fn merge_past_stale_references() {
+  count = item_count / 2
+  ids = List.filled_by(count, id => id)
+  stale = ids.map(id => id + count)
+  new_ids = stale.map(id => id + count)
+  added = call_log(ids, stale + ids)
+  policies = Policies.of([
+    :numbered("phones", "id"),
+    :keyed("calls", ["phone"]),
+    :refers("calls[].phone", "phones"),
+  ])
+  merged = merge(call_log([], stale), added, added, policies)
+  if merged.finish() != call_log(ids + new_ids, stale + ids + new_ids) {
+    panic("the new ids should skip the stale ones")
+  }
+}
+
 fn nested(core: Int) -> Value {
   source = `{"a":`.repeat(depth) + "{core}" + `}`.repeat(depth)
   Value.from_json(source, json.Options { max_depth: depth })
@@ -94,6 +118,8 @@ fn main() {
   Log.line("merged {item_count} stamped items, alone and in a unit")
   merge_numbered_items()
   Log.line("renumbered {item_count / 2} phones and their orders")
+  merge_past_stale_references()
+  Log.line("renumbered {item_count / 2} phones past as many stale references")
   merge_deep_record()
   Log.line("merged {depth} levels")
 }
