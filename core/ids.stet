@@ -41,9 +41,11 @@ pub fn new_ids_for(original: Set<Id>, ours: Set<Id>, theirs: Set<Id>, held: Set<
 
   var new_ids = NewIds(), largest = largest_used
   for id in theirs {
-    // Each new id is above all those before it, so no two are the same.
+    // Each new id is above all those before it, and is one that no reference holds.
     invariant largest_used <= largest
       and every _, given in new_ids { largest_used < given <= largest and not held.has(given) }
+
+    // So no two are the same.
     invariant every one, given in new_ids {
       every other, its_id in new_ids { other == one or its_id != given }
     }

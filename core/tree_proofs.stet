@@ -391,12 +391,10 @@ proof fn picks_each_once(keyless: [Value], order: [Int], start: Int) {
     positions.count_of(at) == 1 and range_list(start, end).count_of(at) == 1
   } by {
     prove start <= at < end and range_list(start, end)[at - start] == at
-    is_there_once(positions, at)
     is_there_once(range_list(start, end), at)
   }
 
   prove is_permutation(positions, range_list(start, end))
-  permutation_map(positions, range_list(start, end), at => keyless.get(at - start) else Value.null)
   prove identical(
     range_list(start, end).map(at => keyless.get(at - start) else Value.null),
     keyless,
