@@ -11,7 +11,7 @@
 4. A tally ends up with exactly what both of us added or took away, or else is a conflict that I'm told about.
 5. Settling one conflict changes nothing else, and a settlement that's refused changes nothing at all.
 6. I can't get a finished result while a conflict is still open.
-7. If we both gave an item of a `:keyed` list the same new key, its tallies are never added up and its numbered items are never doubled without my being asked, so long as the new key wasn't in the original list and neither of us still has the old one. A key that's used again doesn't stop a tally from adding up.
+7. If we both gave an item the same new key, its tallies are never added up and its numbered items are never doubled without my being asked, so long as the new key wasn't in the original list and neither of us still has the old one. A key that's used again doesn't stop a tally from adding up.
 8. A group is never accepted with a name that looks like a path, unless I put that name in quotes.
 9. Every item that either of us added to a numbered list is in the result once, unmixed, unless it's part of a reported conflict. Only its id and references may differ.
 10. A declared reference never ends up pointing at a different item than it did in the copy that it came from, unless the list is part of a reported conflict. A reference to an item that was deleted does point at a new item that a side gave its id.

@@ -169,7 +169,7 @@ Of renumbering, it's proved that it never changes the original or ours, and that
 Of policies, it's proved that each step down the tree keeps just those whose paths match it, that the one that's left for a place is the one that's used, and that key fields are exempt. `Policies.of` keeps each policy that it's given. It never accepts a name in a group or a key that the path parser doesn't read as one field, two ways to merge one place, a reference that clashes, a field in two different groups, or a tally inside a unit.
 
 **Where the proofs stop.** They're about calls that return, and `merge` isn't proved never to panic. A tree that's built in code with tens of thousands of levels can use up the stack. That no two conflicts share a path is checked on every call. These are only tested:
-- How their copy is renumbered: which lists, where the new ids start and their order, that references follow, that the other ids and references stay as they were, when a stale reference stops it, and what `renumbered()` lists.
+- How their copy is renumbered: which lists, including that none is in an item that may only have a new key, where the new ids start and their order, that references follow, that the other ids and references stay as they were, when a stale reference stops it, and what `renumbered()` lists.
 - Noticing that a unit or a group has a stamp, which is what spares it a needless conflict.
 - The order of a keyed list or a set, including that one side's reordering is kept and where added items go. Also when there's an `:order` conflict, and the versions that it shows.
 - That a merged set has no repeats, and the order in which conflicts are listed.
@@ -177,6 +177,6 @@ Of policies, it's proved that each step down the tree keeps just those whose pat
 - That `Policies.of` accepts good policies, and refuses one that has no place to apply, such as `[]` on a list that isn't keyed. Which reason a refused policy or choice is given.
 - Which values count as a numbered list's ids.
 - That std compares numbers by value and texts by code point.
-- Scaling decimals, and JSON.
+- Scaling decimals, JSON, and which types `Value.of` refuses.
 
 Besides examples, two separate models check whole merges after each settlement. tests/model.tests uses random profiles. tests/any_policies.tests uses random policies, values that don't suit them, every kind of choice, and units that were stamped again. That model has numbered lists but no references, so tests/following.tests checks that each reference still points at the item that was meant, and tests/any_references.tests that stale ones do no harm. tests/renamed_items.tests checks tallies and numbered lists against edits whose true results are known, tests/reordering.tests whose order a list gets, tests/added_items.tests where added items go, and tests/declaring.tests and tests/names.tests that an accepted policy has its effect.
