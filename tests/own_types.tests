@@ -111,3 +111,32 @@ test "the option alone doesn't get a type refused, if nothing that's written is 
   expect Value.of(Remark { text: "" }) == value(`{"text":""}`)
   expect Value.of(NewAccount {}).decode<NewAccount>() == NewAccount {}
 }
+
+data Amount { n: Int }
+type Discount = cents(Amount) | percent(Amount)
+Discount is Json { tag = :member("kind") }
+
+data Offer is Json { off: Discount }
+
+test "a variant's cases are mixed, unless it's declared a unit" {
+  original = Offer { off: :cents(Amount { n: 10 }) }
+  ours = Offer { off: :cents(Amount { n: 90 }) }
+  theirs = Offer { off: :percent(Amount { n: 10 }) }
+  expect Value.of(merge_typed(original, ours, theirs, []))
+    == value(`{"off":{"kind":"percent","n":90}}`)
+
+  merged = merge(Value.of(original), Value.of(ours), Value.of(theirs), Policies.of([:unit("off")]))
+  expect merged.conflicts().map(each => (each.path, each.kind)) == [("off", :both_changed)]
+}
+
+type Payment = cash | card(Text) | bank(Text)
+data Order is Json { pay: Payment }
+
+test "one with no tag can get two cases at once, and then doesn't decode" {
+  original = Value.of(Order { pay: :cash })
+  (ours, theirs) = (Value.of(Order { pay: :card("a") }), Value.of(Order { pay: :bank("b") }))
+  mixed = merge(original, ours, theirs, Policies.of([])).finish()
+  expect mixed == value(`{"pay":{"card":"a","bank":"b"}}`)
+  expect mixed.decode<Order>() fails json.Error { .. }
+  expect open_paths(merge(original, ours, theirs, Policies.of([:unit("pay")]))) == ["pay"]
+}
