@@ -1,24 +1,18 @@
 # Notes
 
-## Open questions about the spec
-- **Should a new key also put items with no id in doubt?** The ticket makes a numbered list in an item that may only have a new key a misfit if it has one id on both sides, and leaves other merges alone. But it also says that such an item's numbered items are never doubled, and a line with no id would be. So it's a misfit too if each side has an item with no id, even when those really are new.
-- **Does rule 7 cover a numbered item's own id?** It's taken not to, since a numbered list's new items are never matched. If we both change an item's id from 1 to 7, that looks like deleting it and each adding a 7, so the result has it twice, with all that's inside it.
-
 ## Rules that must always hold
 1. A change that only I made is in the result, unless it's part of a conflict that I'm told about.
 2. If one of us deleted a record that the other edited, that's always a conflict.
-3. A unit, such as an address, never has some of my changes and some of theirs. Stamps aren't exempt.
+3. A unit, such as an address, never has some of my changes and some of theirs, stamps included.
 4. A tally ends up with exactly what both of us added or took away, or else is a conflict that I'm told about.
 5. Settling one conflict changes nothing else, and a settlement that's refused changes nothing at all.
 6. I can't get a finished result while a conflict is still open.
-7. If we both gave an item the same new key, its tallies are never added up and its numbered items are never doubled without my being asked, so long as the new key wasn't in the original list and neither of us still has the old one. A key that's used again doesn't stop a tally from adding up.
+7. If we both gave an item the same new key, its tallies are never added up and its numbered items are never doubled without my being asked, so long as the new key wasn't in the original list and neither of us still has the old one. This doesn't cover a numbered item's own id: an item that we both gave the same new id is there twice.
 8. A group is never accepted with a name that looks like a path, unless I put that name in quotes.
 9. Every item that either of us added to a numbered list is in the result once, unmixed, unless it's part of a reported conflict. Only its id and references may differ.
-10. A declared reference never ends up pointing at a different item than it did in the copy that it came from, unless the list is part of a reported conflict. A reference to an item that was deleted does point at a new item that a side gave its id.
-11. Renumbering never changes an id in the original or in ours, and never gives two items of a list one id. A renumbered item never gets an id that a declared reference to its list already holds.
-12. If we both changed a stamp and the two can be compared, the result has the later, unless it's part of a reported conflict.
-13. Declaring a stamp never loses a change to anything that isn't a stamp.
-14. Renumbering never silently loses a change, brings back what one of us deleted, or gives two items of a list one key, whatever stale references there are.
+10. A declared reference never ends up pointing at a different item than it did in the copy that it came from, unless the list is part of a reported conflict, or its item was deleted and a side gave that id to a new one.
+11. Whatever stale references there are, renumbering never changes an id in the original or in ours, silently loses a change, brings back what one of us deleted, or gives two items of a list one id or key. Nor does it give an item an id that a declared reference to its list already holds.
+12. If we both changed a stamp and the two can be compared, the result has the later, unless it's part of a reported conflict. Declaring a stamp never loses a change to anything that isn't a stamp.
 
 ## Other rules
 - A unit doesn't span records: it's one whole value, or several fields of one record.
