@@ -179,4 +179,4 @@ Of policies, it's proved that each step down the tree keeps just those whose pat
 - That std compares numbers by value and texts by code point.
 - Scaling decimals, JSON, and which types `Value.of` refuses.
 
-Besides examples, two separate models check whole merges after each settlement. tests/model.tests uses random profiles. tests/any_policies.tests uses random policies, values that don't suit them, every kind of choice, and units that were stamped again. That model has numbered lists but no references, so tests/following.tests checks that each reference still points at the item that was meant, and tests/any_references.tests that stale ones do no harm. tests/renamed_items.tests checks tallies and numbered lists against edits whose true results are known, tests/reordering.tests whose order a list gets, tests/added_items.tests where added items go, and tests/declaring.tests and tests/names.tests that an accepted policy has its effect.
+Besides examples, two separate models check whole merges after each settlement. tests/any_profiles.tests uses random profiles. tests/any_policies.tests uses random policies, values that don't suit them, every kind of choice, and units that were stamped again. That model has numbered lists but no references, so tests/following.tests checks that each reference still points at the item that was meant, and tests/any_references.tests that stale ones do no harm. tests/any_new_keys.tests checks tallies and numbered lists against edits whose true results are known, tests/reordering.tests whose order a list gets, tests/added_items.tests where added items go, and tests/declaring.tests and tests/names.tests that an accepted policy has its effect.

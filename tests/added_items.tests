@@ -3,7 +3,7 @@
 
 import random
 import recordmerge { Choice, Value }
-import ./helpers { merge_json, value }
+import ./helpers/merging { merge_json, value }
 
 const original: List<Text> = ["a", "b", "c", "d"]
 

@@ -3,8 +3,8 @@
 
 import recordmerge { CannotSettle, Choice, Conflict, ConflictKind, KeyField, Merge, Number }
 import recordmerge { Refusal, Renumbered, Step, Unsettled, Value, merge }
-import ./orders { agreed_order }
-import ./shapes { Author, Shape, joined, last_id, spellings }
+import ./helpers/order_model { agreed_order }
+import ./helpers/shapes { Author, Shape, joined, last_id, spellings }
 
 data Versions { original: Value?, ours: Value?, theirs: Value? }
 

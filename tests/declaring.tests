@@ -2,8 +2,8 @@
 // then merges a value that has the shape which the policy's path describes.
 
 import recordmerge { BadPolicy, Policies, Policy, Value, merge }
-import ./helpers { value }
-import ./shapes { joined }
+import ./helpers/merging { value }
+import ./helpers/shapes { joined }
 
 type Outer = keyed | set | tally
 type Inner = unit | together | tally

@@ -1,5 +1,5 @@
 import recordmerge { BadPolicy, CannotSettle, Choice, Merge, Policies, Policy }
-import ./helpers { merge_json, open_paths, value }
+import ./helpers/merging { merge_json, open_paths, value }
 
 fn by_id(original: Str, ours: Str, theirs: Str, more: List<Policy> = []) -> Merge {
   merge_json(original, ours, theirs, more + [:keyed("", ["id"])])

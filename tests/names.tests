@@ -3,7 +3,7 @@
 
 import json
 import recordmerge { BadPolicy, KeyField, Policies, Policy, Step }
-import ./helpers { merge_json }
+import ./helpers/merging { merge_json }
 
 // The field that a name stands for, going by README.md.
 fn field_named(written: Str) -> Text? {

@@ -1,5 +1,5 @@
 import recordmerge { Merge, Policy, PolicyProblem }
-import ./helpers { expect_refusal, merge_json, open_paths, renumbered_in, value }
+import ./helpers/merging { expect_refusal, merge_json, open_paths, renumbered_in, value }
 
 fn with_phones(phones: Str) -> Text { `{"phones": ` + phones + "}" }
 

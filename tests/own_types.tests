@@ -3,7 +3,7 @@
 import format
 import json { Json }
 import recordmerge { Policies, Policy, Value, merge }
-import ./helpers { merge_json, open_paths, value }
+import ./helpers/merging { merge_json, open_paths, value }
 
 fn merge_typed<T: Json + Owned>(original: T, ours: T, theirs: T, declared: [Policy]) -> T {
   merged = merge(Value.of(original), Value.of(ours), Value.of(theirs), Policies.of(declared))

@@ -1,4 +1,4 @@
-import ./helpers { merge_json, open_paths, value }
+import ./helpers/merging { merge_json, open_paths, value }
 
 test "changes to different fields all survive, at any depth" {
   merged = merge_json(

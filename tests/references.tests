@@ -1,5 +1,5 @@
 import recordmerge { BadPolicy, Merge, Policies, Policy }
-import ./helpers { expect_refusal, merge_json, open_paths, renumbered_in, value }
+import ./helpers/merging { expect_refusal, merge_json, open_paths, renumbered_in, value }
 
 const old_phones = `{"phones":[{"id":1,"tel":"a"}],`
 const our_phones = `{"phones":[{"id":1,"tel":"a"},{"id":2,"tel":"b"}],`

@@ -2,8 +2,8 @@
 
 import random
 import recordmerge { Merge }
-import ./helpers { merge_json }
-import ./orders { agreed_order }
+import ./helpers/merging { merge_json }
+import ./helpers/order_model { agreed_order }
 
 fn as_list(letters: Str, item: fn(Char) -> Text) -> Text {
   "[{letters.char_list().map(letter => item(letter)).join(",")}]"

@@ -1,4 +1,4 @@
-import ./helpers { merge_json, open_paths, value }
+import ./helpers/merging { merge_json, open_paths, value }
 
 test "a set gets both sides' additions and removals" {
   (original, ours, theirs, expected) = each(

@@ -1,5 +1,5 @@
 import recordmerge { BadPolicy, CannotSettle, Choice, Merge, Unsettled }
-import ./helpers { merge_json, open_paths, value }
+import ./helpers/merging { merge_json, open_paths, value }
 
 fn two_conflicts() -> Merge {
   merge_json(`{"a": 0, "b": {"c": 0}}`, `{"a": 1, "d": 1}`, `{"a": 2, "b": {"c": 2}}`)

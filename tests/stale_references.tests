@@ -1,7 +1,7 @@
 // A stale reference holds the id of a phone that was deleted earlier.
 
 import recordmerge { ConflictKind, Merge, Policy }
-import ./helpers { merge_json, renumbered_in, value }
+import ./helpers/merging { merge_json, renumbered_in, value }
 
 const declared: List<Policy> = [
   :numbered("phones", "id"),

@@ -1,5 +1,5 @@
 import recordmerge { ConflictKind, Merge, Policy }
-import ./helpers { merge_json, open_paths, value }
+import ./helpers/merging { merge_json, open_paths, value }
 
 const leeds = `{"city":"Leeds","at":1}`
 

@@ -1,5 +1,5 @@
 import recordmerge { ConflictKind, Merge, Policies, Policy }
-import ./helpers { expect_refusal, merge_json, open_paths, value }
+import ./helpers/merging { expect_refusal, merge_json, open_paths, value }
 
 const stamp: Policy = :latest("at")
 

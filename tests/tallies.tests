@@ -1,5 +1,5 @@
 import recordmerge { BadPolicy, ConflictKind, Merge, Policies, Policy, Unsettled }
-import ./helpers { merge_json, open_paths, value }
+import ./helpers/merging { merge_json, open_paths, value }
 
 test "a tally gets both changes, exactly" {
   (original, ours, theirs, expected) = each(

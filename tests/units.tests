@@ -1,5 +1,5 @@
 import recordmerge { BadPolicy, CannotSettle, Merge, Policies, Policy }
-import ./helpers { merge_json, open_paths, value }
+import ./helpers/merging { merge_json, open_paths, value }
 
 const oslo = `{"home": {"street": "A", "city": "Oslo"}, "name": "Ada"}`
 const new_street = `{"home": {"street": "B", "city": "Oslo"}, "name": "Ada"}`

@@ -3,7 +3,7 @@
 
 import random
 import recordmerge { Number, Policies, Policy, Value, merge }
-import ./helpers { open_paths, unordered }
+import ./helpers/merging { open_paths, unordered }
 
 // An item's `lots` are a list of items too.
 const levels = 3

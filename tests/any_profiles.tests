@@ -2,8 +2,8 @@
 // facts, one for each path, and applies the spec's rules to those.
 
 import recordmerge { Choice, Merge, Number, Value, merge }
-import ./helpers { unordered }
-import ./profiles { profile_policies, versions }
+import ./helpers/merging { unordered }
+import ./helpers/profiles { profile_policies, versions }
 
 type Fact = record | list | member | plain(Value) | order(List<Text>)
 type Facts = Map<Text, Fact>
