@@ -3,14 +3,15 @@
 
 import random
 import recordmerge { Choice, Value }
-import ./helpers/merging { merge_json, value }
+import ./helpers/letters { as_keyed, as_set, by_letter, letters_in }
+import ./helpers/merging { merge_json }
 
-const original: List<Text> = ["a", "b", "c", "d"]
+const original: List<Char> = "abcd".char_list()
 
-fn draw_list(edit rng: random.Rng) -> List<Text> {
+fn draw_list(edit rng: random.Rng) -> List<Char> {
   var items = original.filter(_ => rng.below(3) > 0)
   if rng.below(2) == 0 { rng.shuffle(edit items) }
-  for added in ["m", "n", "w", "x", "y", "z"] {
+  for added in "mnwxyz".chars {
     if rng.below(3) == 0 { items.insert(rng.below(items.size + 1), added) }
   }
 
@@ -18,23 +19,23 @@ fn draw_list(edit rng: random.Rng) -> List<Text> {
 }
 
 // `own` has the items that only this side added.
-data Side { items: List<Text>, own: List<Text> }
+data Side { items: List<Char>, own: List<Char> }
 
-fn Side.of(items: List<Text>, other: [Text]) -> Side {
+fn Side.of(items: List<Char>, other: [Char]) -> Side {
   Side { items, own: items.filter(item => not original.has(item) and not other.has(item)) }
 }
 
 // The side's own items after which, or before which, it has nothing else.
-fn Side.at_end(self) -> List<Text> { @own_run(@items.reversed()) }
-fn Side.at_start(self) -> List<Text> { @own_run(@items) }
+fn Side.at_end(self) -> List<Char> { @own_run(@items.reversed()) }
+fn Side.at_start(self) -> List<Char> { @own_run(@items) }
 
-fn Side.own_run(self, items: [Text]) -> List<Text> {
+fn Side.own_run(self, items: [Char]) -> List<Char> {
   copy items[..items.find_where(item => not @own.has(item)) else items.size]
 }
 
-fn item_before(items: [Text], item: Text) -> Text? { items[..try items.find(item)].last() }
+fn item_before(items: [Char], item: Char) -> Char? { items[..try items.find(item)].last() }
 
-fn expect_in_place(merged: [Text], side: Side, other: Side) {
+fn expect_in_place(merged: [Char], side: Side, other: Side) {
   saved = side.items.filter(item => merged.has(item))
   arranged = merged.filter(item => side.items.has(item))
   expect arranged.last_items(side.at_end().size) == side.at_end().reversed()
@@ -51,29 +52,19 @@ fn expect_in_place(merged: [Text], side: Side, other: Side) {
   }
 }
 
-fn letters_of(list: Value) -> List<Text> {
-  list.json().char_list().map(c => "{c}").filter(c => "abcdmnwxyz".contains(c))
-}
-
-fn as_set(items: [Text]) -> Text { "[{items.map(item => "\"{item}\"").join(",")}]" }
-
-// An item that's edited stays in the draft even if the other side deleted it.
-fn as_keyed(items: [Text], is_edited: fn() -> Bool) -> Text {
-  records = items.map(item => "\{\"k\": \"{item}\", \"v\": {if is_edited() { 1 } else { 0 }}}")
-  "[{records.join(",")}]"
-}
-
 fn run_case(seed: u64) {
   var rng = random.new(seed)
   our_items = draw_list(edit rng)
   their_items = draw_list(edit rng)
   (ours, theirs) = (Side.of(our_items, their_items), Side.of(their_items, our_items))
   set = merge_json(as_set(original), as_set(ours.items), as_set(theirs.items), [:set("")])
+
+  // An item that's edited stays in the draft even if the other side deleted it.
   var keyed = merge_json(
     as_keyed(original, () => false),
     as_keyed(ours.items, () => rng.below(4) == 0),
     as_keyed(theirs.items, () => rng.below(4) == 0),
-    [:keyed("", ["k"])],
+    [by_letter],
   )
 
   var drafts: List<Value> = [set.draft(), keyed.draft()]
@@ -85,8 +76,8 @@ fn run_case(seed: u64) {
   }
 
   for draft in drafts {
-    expect_in_place(letters_of(draft), ours, theirs)
-    expect_in_place(letters_of(draft), theirs, ours)
+    expect_in_place(letters_in(draft), ours, theirs)
+    expect_in_place(letters_in(draft), theirs, ours)
   }
 }
 

@@ -3,6 +3,7 @@
 
 import recordmerge { CannotSettle, Choice, Conflict, ConflictKind, KeyField, Merge, Number }
 import recordmerge { Refusal, Renumbered, Step, Unsettled, Value, merge }
+import ./helpers/merging { field }
 import ./helpers/order_model { agreed_order }
 import ./helpers/shapes { Author, Shape, joined, last_id, spellings }
 
@@ -29,10 +30,6 @@ fn Place.then(self, step: Step) -> Place {
 }
 
 fn is_gone(version: Value?) -> Bool { version is (none | some(:null)) }
-
-fn field(version: Value?, name: Str) -> Value? {
-  if version is some(:record(fields)) { fields.get(name) } else { none }
-}
 
 fn some_fields(version: Value?, names: [Text]) -> Value? {
   found = names.filter_map(name => (name, try field(version, name)))

@@ -3,6 +3,7 @@
 
 import random
 import recordmerge { Number, Policy, Policies, Step, Value, merge }
+import ./helpers/merging { field }
 
 const declared: List<Policy> = [
   :numbered("phones", "id"),
@@ -61,10 +62,6 @@ fn Author.edited(edit self, original: Value, author: Str) -> Value {
   }
 
   :record(fields)
-}
-
-fn field(record: Value?, name: Str) -> Value? {
-  if record is some(:record(fields)) { fields.get(name) } else { none }
 }
 
 fn numbers_in(version: Value?) -> List<Int> {

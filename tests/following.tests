@@ -3,12 +3,9 @@
 
 import random
 import recordmerge { Number, Policies, Value, merge }
+import ./helpers/merging { field }
 
 const lists: List<Text> = ["phones", "orders"]
-
-fn field(record: Value, name: Str) -> Value? {
-  if record is :record(fields) { fields.get(name) } else { none }
-}
 
 fn items(tree: Value, list: Str) -> List<Value> {
   some(:list(all)) = field(tree, list) else panic("each tree has both lists")

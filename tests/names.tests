@@ -3,7 +3,7 @@
 
 import json
 import recordmerge { BadPolicy, KeyField, Policies, Policy, Step }
-import ./helpers/merging { merge_json }
+import ./helpers/merging { expect_refusal, merge_json }
 
 // The field that a name stands for, going by README.md.
 fn field_named(written: Str) -> Text? {
@@ -17,8 +17,9 @@ fn conflict_steps(policy: Policy, record: fn(Int, Int) -> Text) -> List<List<Ste
   merged.conflicts().map(conflict => conflict.steps)
 }
 
-fn expect_refusal(policy: Policy, written: Str) {
-  expect Policies.of([policy]) fails BadPolicy { problem: :malformed_path, .. }
+// The message has to show the name.
+fn expect_malformed(policy: Policy, written: Str) {
+  expect_refusal([policy], :malformed_path)
   _ = Policies.of([policy]) catch BadPolicy(refused) { expect "{refused}".contains(written) }
 }
 
@@ -26,8 +27,8 @@ fn try_name(written: Str) {
   group = Policy.together("", ["other", written])
   keyed = Policy.keyed("", ["other", written])
   name = field_named(written) else {
-    expect_refusal(group, written)
-    expect_refusal(keyed, written)
+    expect_malformed(group, written)
+    expect_malformed(keyed, written)
     return
   }
 

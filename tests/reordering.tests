@@ -2,30 +2,23 @@
 
 import random
 import recordmerge { Merge }
+import ./helpers/letters { as_keyed, as_set, by_letter, letters_in }
 import ./helpers/merging { merge_json }
 import ./helpers/order_model { agreed_order }
 
-fn as_list(letters: Str, item: fn(Char) -> Text) -> Text {
-  "[{letters.char_list().map(letter => item(letter)).join(",")}]"
-}
-
 fn merge_sets(original: Str, ours: Str, theirs: Str) -> Merge {
-  lists = [original, ours, theirs].map(letters => as_list(letters, c => "\"{c}\""))
+  lists = [original, ours, theirs].map(letters => as_set(letters.char_list()))
   merge_json(lists[0], lists[1], lists[2], [:set("")])
 }
 
 fn merge_keyed(original: Str, ours: Str, theirs: Str) -> Merge {
-  lists = [original, ours, theirs].map(letters => as_list(letters, c => "\{\"#\": \"{c}\"}"))
-  merge_json(lists[0], lists[1], lists[2], [:keyed("", ["#"])])
-}
-
-fn letters_in(merged: Merge) -> Text {
-  merged.draft().json().char_list().filter(c => c is 'a'..='z').map(c => "{c}").join("")
+  lists = [original, ours, theirs].map(letters => as_keyed(letters.char_list(), () => false))
+  merge_json(lists[0], lists[1], lists[2], [by_letter])
 }
 
 fn expect_order(original: Str, ours: Str, theirs: Str, expected: Str) {
   for merged in [merge_sets(original, ours, theirs), merge_keyed(original, ours, theirs)] {
-    expect letters_in(merged) == expected
+    expect letters_in(merged.draft()) == expected.char_list()
     expect merged.conflicts().is_empty()
   }
 }
@@ -35,8 +28,8 @@ fn expect_disagreement(original: Str, ours: Str, theirs: Str) {
   var keyed = merge_keyed(original, ours, theirs)
   expect keyed.conflicts().map(conflict => conflict.kind) == [:order]
   keyed.settle("", :ours)
-  expect letters_in(keyed) == ours
-  expect letters_in(merge_sets(original, ours, theirs)) == ours
+  expect letters_in(keyed.draft()) == ours.char_list()
+  expect letters_in(merge_sets(original, ours, theirs).draft()) == ours.char_list()
 }
 
 test "one side's reordering is kept when both added an item in the same place" {
@@ -62,9 +55,9 @@ fn expect_as_modeled(original: Str, ours: Str, theirs: Str) {
   agreed = agreed_order(original.char_list(), ours.char_list(), theirs.char_list())
   shared = ours.char_list().filter(c => theirs.contains("{c}"))
   (set, keyed) = (merge_sets(original, ours, theirs), merge_keyed(original, ours, theirs))
-  expect letters_in(set).char_list().filter(c => shared.has(c)) == (agreed else shared)
+  expect letters_in(set.draft()).filter(c => shared.has(c)) == (agreed else shared)
   expect keyed.is_open("") == (agreed is none)
-  if agreed is not none { expect letters_in(keyed) == letters_in(set) }
+  if agreed is not none { expect letters_in(keyed.draft()) == letters_in(set.draft()) }
 }
 
 fn orders_of(letters: Str) -> List<Text> {

@@ -1,6 +1,12 @@
+// Merges JSON texts, and reads what came of that.
+
 import recordmerge { BadPolicy, Merge, Policies, Policy, PolicyProblem, Value, merge }
 
 pub fn value(source: Str) -> Value { Value.from_json(source) }
+
+pub fn field(record: Value?, name: Str) -> Value? {
+  if record is some(:record(fields)) { fields.get(name) } else { none }
+}
 
 pub fn merge_json(original: Str, ours: Str, theirs: Str, declared: [Policy] = []) -> Merge {
   merge(value(original), value(ours), value(theirs), Policies.of(declared))
