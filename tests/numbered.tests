@@ -1,10 +1,9 @@
 import recordmerge { Merge, Policy, PolicyProblem }
 import ./helpers/merging { expect_refusal, merge_json, open_paths, renumbered_in, value }
-
-fn with_phones(phones: Str) -> Text { `{"phones": ` + phones + "}" }
+import ./helpers/phones { numbered_phones, with_phones }
 
 fn merge_phones(original: Str, ours: Str, theirs: Str, more: List<Policy> = []) -> Merge {
-  declared = more + [:numbered("phones", "id")]
+  declared = more + [numbered_phones]
   merge_json(with_phones(original), with_phones(ours), with_phones(theirs), declared)
 }
 

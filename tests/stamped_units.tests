@@ -1,5 +1,6 @@
 import recordmerge { ConflictKind, Merge, Policy }
 import ./helpers/merging { merge_json, open_paths, value }
+import ./helpers/phones { with_phones }
 
 const leeds = `{"city":"Leeds","at":1}`
 
@@ -110,10 +111,8 @@ const two_phones = `[{"id":1,"tel":"a","at":1},{"id":2,"at":1}]`
 const keyed: Policy = :keyed("phones", ["id"])
 const numbered: Policy = :numbered("phones", "id")
 
-fn book(phones: Str) -> Text { `{"phones":` + phones + "}" }
-
 fn merge_phones(ours: Str, theirs: Str, list: Policy) -> Merge {
-  merge_json(book(two_phones), book(ours), book(theirs), [
+  merge_json(with_phones(two_phones), with_phones(ours), with_phones(theirs), [
     list,
     :together("", ["phones", "main"]),
     :latest("phones[].at"),
@@ -128,8 +127,8 @@ test "the stamps of a group's items are paired by key" {
     `[{"id":2,"at":1},{"id":1,"tel":"b","at":2}]`,
   )
   list = each(keyed, numbered)
-  expect merge_phones(kept, dropped, list).finish() == value(book(kept))
-  expect merge_phones(dropped, kept, list).finish() == value(book(kept))
+  expect merge_phones(kept, dropped, list).finish() == value(with_phones(kept))
+  expect merge_phones(dropped, kept, list).finish() == value(with_phones(kept))
 }
 
 test "moving, deleting or rekeying an item isn't only stamping, and a later stamp isn't lost" {
@@ -148,6 +147,6 @@ test "moving, deleting or rekeying an item isn't only stamping, and a later stam
 
 test "two new items' stamps are a pair in a keyed list, but not in a numbered one" {
   (ours, theirs) = (`[{"id":3,"at":2}]`, `[{"id":3,"at":3}]`)
-  expect merge_phones(ours, theirs, keyed).finish() == value(book(theirs))
+  expect merge_phones(ours, theirs, keyed).finish() == value(with_phones(theirs))
   expect open_paths(merge_phones(ours, theirs, numbered)) == ["(phones,main)"]
 }
