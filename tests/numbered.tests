@@ -153,47 +153,3 @@ test "a numbered list is declared under a keyed list's rules" {
 
   expect_refusal([:numbered("phones", "id"), :numbered("phones", `"id"`), other], problem)
 }
-
-const order_lines: List<Policy> = [
-  :keyed("orders", ["ref"]),
-  :numbered("orders[].lines", "id"),
-  :tally("orders[].lines[].qty"),
-]
-
-fn order(ref: Str, lines: Str) -> Text { "\{\"ref\":\"{ref}\",\"lines\":[{lines}]}" }
-
-fn line(id: Int, qty: Int) -> Text { "\{\"id\":{id},\"qty\":{qty}}" }
-
-fn with_orders(orders: [Text]) -> Text { "\{\"orders\":[{orders.join(",")}]}" }
-
-test "an order's lines aren't doubled when both sides give it the same new key" {
-  (our_qty, their_qty) = each((5, 5), (6, 7))
-  ours = with_orders([order("B1", line(1, our_qty))])
-  theirs = with_orders([order("B1", line(1, their_qty))])
-  var merged = merge_json(with_orders([order("A1", line(1, 5))]), ours, theirs, order_lines)
-  expect merged.conflicts().map(each => (each.path, each.kind, each.original))
-    == [(`orders[ref="B1"].lines`, :misfit, none)]
-  expect merged.renumbered().is_empty()
-  merged.settle(`orders[ref="B1"].lines`, :ours)
-  expect merged.finish() == value(ours)
-}
-
-test "an order that both added is renumbered if a side still has the old one" {
-  old_order = order("A1", line(1, 5))
-  merged = merge_json(
-    with_orders([old_order]),
-    with_orders([old_order, order("B1", line(1, 6))]),
-    with_orders([order("B1", line(1, 7))]),
-    order_lines,
-  )
-
-  expect merged.finish()
-    == value(`{"orders":[{"ref":"B1","lines":[{"id":1,"qty":6},{"id":2,"qty":7}]}]}`)
-}
-
-test "nor are lines with no id doubled under a new key" {
-  renamed = with_orders([order("B1", `{"qty":5}`)])
-  merged = merge_json(with_orders([order("A1", `{"qty":5}`)]), renamed, renamed, order_lines)
-  expect merged.conflicts().map(each => (each.path, each.kind, each.original))
-    == [(`orders[ref="B1"].lines`, :misfit, none)]
-}

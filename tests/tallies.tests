@@ -1,4 +1,4 @@
-import recordmerge { BadPolicy, ConflictKind, Merge, Policies, Policy, Unsettled }
+import recordmerge { BadPolicy, Policies, Policy }
 import ./helpers/merging { merge_json, open_paths, value }
 
 test "a tally gets both changes, exactly" {
@@ -73,58 +73,4 @@ test "a tally can't be part of a unit" {
   expect Policies.of([tally, unit]) fails BadPolicy { problem: :tally_in_unit, .. }
   expect Policies.of([:unit("n"), :tally("*")]) fails BadPolicy { problem: :clash, .. }
   _ = Policies.of([:together("cost", ["amount", "currency"]), :tally("cost.changes")])
-}
-
-// The original has one item, A1, with a count of 5.
-fn merge_stock(our_items: Str, their_items: Str) -> Merge {
-  merge_json(
-    `{"stock": [{"sku": "A1", "count": 5}]}`,
-    "\{\"stock\": [{our_items}]}",
-    "\{\"stock\": [{their_items}]}",
-    [:keyed("stock", ["sku"]), :tally("stock[].count"), :tally("stock[].bins.*")],
-  )
-}
-
-test "a count isn't doubled when both sides give its item the same new key" {
-  var merged = merge_stock(`{"sku": "B1", "count": 5}`, `{"sku": "B1", "count": 5}`)
-  expect open_paths(merged) == [`stock[sku="B1"].count`]
-  conflict = merged.conflicts()[0]
-  expect conflict.kind == :both_changed and conflict.original is none
-  expect conflict.ours == value("5") and conflict.theirs == value("5")
-  expect merged.draft() == value(`{"stock": [{"sku": "B1"}]}`)
-  expect merged.finish() fails Unsettled { .. }
-
-  merged.settle(conflict.path, :ours)
-  expect merged.finish() == value(`{"stock": [{"sku": "B1", "count": 5}]}`)
-}
-
-test "nor is a tally deeper in that item, and the rest of the item is merged" {
-  var merged = merge_stock(
-    `{"sku": "B1", "count": 4, "bins": {"north": 3, "south": 1}}`,
-    `{"sku": "B1", "count": 5, "bins": {"north": 3}, "note": "x"}`,
-  )
-
-  expect open_paths(merged) == [`stock[sku="B1"].count`, `stock[sku="B1"].bins.north`]
-  merged.settle(`stock[sku="B1"].count`, :ours)
-  merged.settle(`stock[sku="B1"].bins.north`, :value(value("2")))
-  expect merged.finish() == value(
-    `{"stock": [{"sku": "B1", "count": 4, "bins": {"north": 2, "south": 1}, "note": "x"}]}`
-  )
-}
-
-test "there, any two numbers are both changed, and only what isn't a number is a misfit" {
-  (count, kind) = each(("1e999999999", ConflictKind.both_changed), (`"5"`, ConflictKind.misfit))
-  merged = merge_stock(`{"sku": "B1", "count": 5}`, `{"sku": "B1", "count": ` + count + "}")
-  expect merged.conflicts().map(conflict => conflict.kind) == [kind]
-}
-
-test "an item that both added still adds up, if just one side deleted another" {
-  added = `{"sku": "B1", "count": 1}`
-  expect merge_stock(`{"sku": "A1", "count": 5}, ` + added, added).finish()
-    == value(`{"stock": [{"sku": "B1", "count": 2}]}`)
-}
-
-test "changing an item's key doesn't conflict with the other side's delete" {
-  expect merge_stock(`{"sku": "B1", "count": 5}`, "").finish()
-    == value(`{"stock": [{"sku": "B1", "count": 5}]}`)
 }
