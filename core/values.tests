@@ -10,6 +10,10 @@ test "JSON reads back as it was written" {
   expect Value.from_json(source).json() == source
 }
 
+test "a number keeps its value, but not its spelling" {
+  expect Value.from_json(`[2.0,100000000000000000000000,1.50]`).json() == `[2,1e23,1.5]`
+}
+
 test "neither the spelling of a number nor the order of fields makes a difference" {
   expect Value.from_json(`{"a": 1.50, "b": -0}`) == Value.from_json(`{"b": 0, "a": 15e-1}`)
   expect Value.from_json(`[1, 2]`) != Value.from_json(`[2, 1]`)

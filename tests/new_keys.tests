@@ -57,6 +57,13 @@ test "changing an item's key doesn't conflict with the other side's delete" {
     == value(`{"stock": [{"sku": "B1", "count": 5}]}`)
 }
 
+test "a count is miscounted if its item's new key was already in the original" {
+  renamed = `[{"id":2,"n":10}]`
+  declared: List<Policy> = [:keyed("", ["id"]), :tally("[].n")]
+  expect merge_json(`[{"id":1,"n":10},{"id":2,"n":1}]`, renamed, renamed, declared).finish()
+    == value(`[{"id":2,"n":19}]`)
+}
+
 const order_lines: List<Policy> = [
   :keyed("orders", ["ref"]),
   :numbered("orders[].lines", "id"),
@@ -99,4 +106,15 @@ test "nor are lines with no id doubled under a new key" {
   merged = merge_json(with_orders([order("A1", `{"qty":5}`)]), renamed, renamed, order_lines)
   expect merged.conflicts().map(each => (each.path, each.kind, each.original))
     == [(`orders[ref="B1"].lines`, :misfit, none)]
+}
+
+test "there, lines are a misfit only if each side has one with no id" {
+  original = with_orders([order("A1", "")])
+  theirs = with_orders([order("B1", `{"qty":2}`)])
+  with_id = merge_json(original, with_orders([order("B1", `{"id":1}`)]), theirs, order_lines)
+  expect with_id.finish() == value(with_orders([order("B1", `{"id":1},{"qty":2}`)]))
+
+  without = merge_json(original, with_orders([order("B1", `{"qty":1}`)]), theirs, order_lines)
+  expect without.conflicts().map(each => (each.path, each.kind))
+    == [(`orders[ref="B1"].lines`, :misfit)]
 }

@@ -93,6 +93,13 @@ test "two new items with one id are never fused, even if they're equal" {
   expect renumbered_in(merged) == ["phones: 2 to 3"]
 }
 
+test "an old item that both sides gave the same new id is there twice" {
+  changed = `[{"id":7,"tel":"a"}]`
+  merged = merge_phones(`[{"id":1,"tel":"a"}]`, changed, changed)
+  expect_phones(merged, `[{"id":7,"tel":"a"},{"id":8,"tel":"a"}]`)
+  expect renumbered_in(merged) == ["phones: 7 to 8"]
+}
+
 test "new ids count up in their order, from above the largest in any version" {
   merged = merge_phones(
     `[{"id":1},{"id":9}]`,
@@ -130,6 +137,21 @@ test "a list inside an old item is renumbered, and one inside a new item isn't" 
       + `{"no":2,"lines":[{"n":1,"qty":3}]},{"no":3,"lines":[{"n":1,"qty":4}]}]}`
   )
   expect renumbered_in(merged) == ["orders: 2 to 3", "orders[no=1].lines: 2 to 3"]
+}
+
+test "lists that are in no item are listed first, and the rest in the order of their copy" {
+  lists = `{"a":[{"k":1,"b":[{"n":1,"c":[]}],"d":[]}],"e":[]}`
+  added = `{"a":[{"k":1,"b":[{"n":1,"c":[{"n":1}]},{"n":2}],"d":[{"n":1}]}],"e":[{"n":1}]}`
+  numbered = ["e", "a[].d", "a[].b[].c", "a[].b"].map(path => Policy.numbered(path, "n"))
+  expect renumbered_in(merge_json(lists, added, added, numbered + [:keyed("a", ["k"])]))
+    == ["e: 1 to 2", "a[k=1].b: 2 to 3", "a[k=1].b[n=1].c: 1 to 2", "a[k=1].d: 1 to 2"]
+}
+
+test "nothing is renumbered inside a list whose ids run out" {
+  added = `[{"id":999999999999999999,"notes":[{"n":1}]},{"id":1}]`
+  notes = Policy.numbered("phones[].notes", "n")
+  merged = merge_phones(`[{"id":999999999999999999,"notes":[]}]`, added, added, [notes])
+  expect open_paths(merged) == ["phones"] and merged.renumbered().is_empty()
 }
 
 test "a list in a unit or a group isn't renumbered" {

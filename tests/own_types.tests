@@ -3,6 +3,7 @@
 import format
 import json { Json }
 import recordmerge { Policies, Policy, Value, merge }
+import time
 import ./helpers/merging { merge_json, open_paths, value }
 
 fn merge_typed<T: Json + Owned>(original: T, ours: T, theirs: T, declared: [Policy]) -> T {
@@ -110,6 +111,30 @@ NewAccount is Json {
 test "the option alone doesn't get a type refused, if nothing that's written is affected" {
   expect Value.of(Remark { text: "" }) == value(`{"text":""}`)
   expect Value.of(NewAccount {}).decode<NewAccount>() == NewAccount {}
+}
+
+data Stamped<T> { at: T }
+Stamped<T: Json> is Json
+
+fn merge_stamps<T: Json + Owned + Copy>(original: T, ours: T, theirs: T) -> T {
+  saves = [original, ours, theirs].map(at => Stamped<T> { at })
+  merge_typed(saves[0], saves[1], saves[2], [:latest("at")]).at
+}
+
+test "a Timestamp is written with varying decimals, so the earlier can win" {
+  times = ["00", "05", "05.5"].map(
+    seconds => json.decode<time.Timestamp>("\"2027-01-01T08:00:{seconds}Z\"")
+  )
+
+  expect merge_stamps(times[0], times[1], times[2]) == times[1]
+}
+
+test "an i128 is written as text, so 9 is a later stamp than 10, and a tally is a misfit" {
+  expect merge_stamps(i128(1), i128(9), i128(10)) == 9
+
+  counts = [1, 9, 10].map(count => Value.of(i128(count)))
+  merged = merge(counts[0], counts[1], counts[2], Policies.of([:tally("")]))
+  expect merged.conflicts().map(each => each.kind) == [:misfit]
 }
 
 data Amount { n: Int }

@@ -1,5 +1,5 @@
 import recordmerge { BadPolicy, Policies, Policy }
-import ./helpers/merging { expect_refusal, merge_json, open_paths, value }
+import ./helpers/merging { expect_refusal, merge_json, open_paths, renumbered_in, value }
 import ./helpers/phones {
   expect_renumbered, merge_rest, numbered_phones, their_phones, with_phones,
 }
@@ -86,6 +86,23 @@ test "references follow in a misfit, but not its own ids or the items of a list 
 
   merged.settle("orders", :theirs)
   expect_renumbered(merged, 3, `"orders":[{"no":2,"phone":3}],"log":[{"phone":2}]`)
+}
+
+test "a keyed item's key follows, but a numbered item's own id doesn't" {
+  (details, expected) = each(
+    (Policy.keyed("details", ["id"]), `"details":[{"id":3}]`),
+    (Policy.numbered("details", "id"), `"details":[{"id":2}]`),
+  )
+
+  merged = merge_json(
+    `{"phones":[{"id":1}],"details":[]}`,
+    `{"phones":[{"id":1},{"id":2}],"details":[]}`,
+    `{"phones":[{"id":1},{"id":2}],"details":[{"id":2}]}`,
+    [numbered_phones, details, :refers("details[].id", "phones")],
+  )
+
+  expect merged.finish() == value(with_phones(`[{"id":1},{"id":2},{"id":3}]`, expected))
+  expect renumbered_in(merged) == ["phones: 2 to 3"]
 }
 
 test "a list can refer to itself, even at the root" {

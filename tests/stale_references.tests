@@ -16,6 +16,17 @@ const declared: List<Policy> = [
   :refers("alerts", "phones"),
 ]
 
+test "a merge can leave a reference stale, with no conflict" {
+  merged = merge_json(
+    `{"phones":[{"id":1},{"id":2}],"main":1}`,
+    `{"phones":[{"id":1}],"main":1}`,
+    `{"phones":[{"id":1},{"id":2}],"main":2}`,
+    [numbered_phones, :refers("main", "phones")],
+  )
+
+  expect merged.finish() == value(`{"phones":[{"id":1}],"main":2}`)
+}
+
 test "their choice of main phone isn't lost to the deleted phone that it used to be" {
   (ours, kind) = each(
     (`"main":1`, ConflictKind.both_changed),

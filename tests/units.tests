@@ -1,5 +1,5 @@
 import recordmerge { BadPolicy, CannotSettle, Merge, Policies, Policy }
-import ./helpers/merging { merge_json, open_paths, value }
+import ./helpers/merging { expect_refusal, merge_json, open_paths, value }
 
 const oslo = `{"home": {"street": "A", "city": "Oslo"}, "name": "Ada"}`
 const new_street = `{"home": {"street": "B", "city": "Oslo"}, "name": "Ada"}`
@@ -81,6 +81,12 @@ test "a malformed path, or a field in two units, is refused" {
     :together("y", ["b", "c"]),
     :together("x", ["c", "d"]),
   ])
+}
+
+test "a group can be given twice, but only with its names in the same order" {
+  group = Policy.together("", ["a", "b"])
+  expect_refusal([group, :together("", ["b", "a"])], :clash)
+  _ = Policies.of([group, group])
 }
 
 test "a name that looks like a path is refused, and the message shows it" {
