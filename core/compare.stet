@@ -60,6 +60,7 @@ fn combine(policies: Policies, original: read Value?, ours: Value, theirs: Value
 
   match policies.treatment() {
     :usual if ours is :record(our_fields) and theirs is :record(their_fields) => {
+      // If both sides put a record where there was none, each of them added all of its fields.
       Outcome.record(compare_fields(policies, fields_of(original), our_fields, their_fields))
     }
     :usual => compare_whole(original, ours, theirs)
@@ -71,7 +72,7 @@ fn combine(policies: Policies, original: read Value?, ours: Value, theirs: Value
     :set => Outcome.decided(try sets.merge_set(original, ours, theirs))
     :latest => Outcome.decided(if try is_later(theirs, ours) { theirs } else { ours })
     :keyed(keying) =>
-      compare_items(policies.for_items(keying.keys()), keying, original, ours, theirs)
+      compare_items(policies.for_merging_items(keying.keys()), keying, original, ours, theirs)
   }
 }
 

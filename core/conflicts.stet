@@ -7,7 +7,10 @@ import ./values { Value }
 pub type ConflictKind =
   | both_changed
   | deleted_and_edited
-  // Both sides changed the value, and a version of it doesn't suit its policy.
+  // Both sides changed the value, and its policy can't merge it. Either a version doesn't suit the
+  // policy, or two stamps can't be compared, or a numbered list's new items can't be kept apart.
+  // That happens if ids collide and aren't renumbered, or under a new key if each side has an item
+  // with no id.
   | misfit
   // The sides put a keyed list's items in different orders. Each version is a list of their keys.
   | order

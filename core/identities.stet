@@ -13,15 +13,6 @@ pub fn Keying.keys(self) -> List<Text> {
   }
 }
 
-// A key can be a reference, unless it's a numbered item's own id.
-pub fn Keying.id_fields(self) -> List<Text> {
-  claim every name: Text {
-    result.has(name) == (self is :by_number(own) and own == name)
-  }
-
-  if self is :by_number(name) { [name] } else { [] }
-}
-
 pub data KeyField { name: Text, value: Scalar }
 
 pub type Identity = List<KeyField>
@@ -123,7 +114,7 @@ pub spec fn Items.are_slotted(self) -> Bool {
     and every at in 0..@keyless.size { @slots.has(:keyless(at)) }
 }
 
-spec fn Items.are_those_of(self, version: Value?, keys: [Text]) -> Bool {
+pub spec fn Items.are_those_of(self, version: Value?, keys: [Text]) -> Bool {
   is_index_of(@by_key, version, keys)
     and identical(@keyless, keyless_in(version, keys))
     and @are_slotted()
@@ -219,7 +210,7 @@ pub spec fn Keying.suits(self, original: Value?, ours: Value?, theirs: Value?) -
     and keyless_in(original, @keys()).is_empty()
 }
 
-spec fn Keying.suits_version(self, version: Value?) -> Bool {
+pub spec fn Keying.suits_version(self, version: Value?) -> Bool {
   match self {
     :by_fields(keys) => suits_keys(version, keys)
     :by_number(name) => has_distinct_keys(version, @keys())
@@ -242,12 +233,22 @@ pub fn Keying.lists(self, original: read Value?, ours: read Value?, theirs: read
       and lists.theirs.are_those_of(theirs, @keys())
   }
 
-  before = try @items(original)
-  if not before.keyless.is_empty() { return none }
-  Lists { original: before, ours: try @items(ours), theirs: try @items(theirs) }
+  Lists { original: try @old_items(original), ours: try @items(ours), theirs: try @items(theirs) }
 }
 
-fn Keying.items(self, version: read Value?) -> Items? {
+// The same as `items`, for the original. All of its items need keys.
+pub fn Keying.old_items(self, original: read Value?) -> Items? {
+  from original
+  claim (result is not none)
+    == (@suits_version(original) and keyless_in(original, @keys()).is_empty())
+  claim if result is some(found) { found.are_those_of(original, @keys()) }
+
+  items = try @items(original)
+  if items.keyless.is_empty() { items } else { none }
+}
+
+// Returns none if the version doesn't suit the keying.
+pub fn Keying.items(self, version: read Value?) -> Items? {
   from version
   claim (result is not none) == @suits_version(version)
   claim if result is some(found) { found.are_those_of(version, @keys()) }

@@ -350,8 +350,21 @@ internal fn Policies.for_field(self, name: Str) -> Policies {
   Policies { rules: applicable, may_be_renamed: @may_be_renamed }
 }
 
-internal fn Policies.for_items(self, keys: [Text]) -> Policies {
-  claim result.key_fields == keys and result.may_be_renamed == @may_be_renamed
+// The policies for merging each item of a keyed list. No policy reaches its key fields.
+internal fn Policies.for_merging_items(self, keys: [Text]) -> Policies { @for_items(keys) }
+
+// The policies for finding the ids and references in each item. A key can be a reference, so only
+// a numbered item's own id is exempt from these.
+internal fn Policies.for_renumbering_items(self, keying: Keying) -> Policies {
+  claim every name: Text {
+    result.is_key(name) == (keying is :by_number(own) and own == name)
+  }
+
+  if keying is :by_number(name) { @for_items([name]) } else { @for_items([]) }
+}
+
+fn Policies.for_items(self, exempt: [Text]) -> Policies {
+  claim result.key_fields == exempt and result.may_be_renamed == @may_be_renamed
   claim every step: Step {
     if step is :item(_) { result.is_below(self, step) }
   }
@@ -359,7 +372,7 @@ internal fn Policies.for_items(self, keys: [Text]) -> Policies {
   applicable = @rules.filter(rule => rule.pattern.first() is some(:any_item))
   Policies {
     rules: applicable.map(rule => rule.one_level_down()),
-    key_fields: copy keys,
+    key_fields: copy exempt,
     may_be_renamed: @may_be_renamed,
   }
 }

@@ -25,7 +25,7 @@ pub spec fn keeps_promises(
       }
     :by_item(keys) => outcome is :list(parts, order)
       and identical(order.keyless, keyless_in(ours, keys) + keyless_in(theirs, keys))
-      and items_keep_promises(parts, policies.for_items(keys), keys, original, ours, theirs)
+      and items_keep_promises(parts, policies.for_merging_items(keys), keys, original, ours, theirs)
     other => follows(outcome, other, original, ours, theirs)
   }
 }

@@ -41,7 +41,7 @@ fn gather(
       gather(policies.for_field(name), field, edit found, is_key: keys.has(name))
     }
   } else if policies.treatment() is :keyed(keying) and value is :list(items) {
-    for_each = policies.for_items(keying.id_fields())
+    for_each = policies.for_renumbering_items(keying)
     own_keys = keying.keys()
     for item in items { gather(for_each, item, edit found, own_keys) }
   }

@@ -119,7 +119,7 @@ fn Walk.renumber_items(
   proved require policies.treatment() == :keyed(keying)
   claim differ_only_in_ids(policies, old theirs, theirs)
 
-  for_each = policies.for_items(keying.id_fields())
+  for_each = policies.for_renumbering_items(keying)
   saved = copy theirs
   lists = keying.lists(original, ours, saved) else return
   if edit theirs is :list(items) {
@@ -187,7 +187,7 @@ fn follow_references(policies: Policies, edit value: Value, lists: Map<List<Step
       follow_references(policies.for_field(name), edit field, lists)
     }
   } else if policies.treatment() is :keyed(keying) and edit value is :list(items) {
-    for_each = policies.for_items(keying.id_fields())
+    for_each = policies.for_renumbering_items(keying)
     for edit item in items { follow_references(for_each, edit item, lists) }
   }
 }

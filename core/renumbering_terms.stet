@@ -19,7 +19,7 @@ pub spec fn differ_only_in_ids(policies: Policies, before: Value?, after: Value?
           or (is_reference and are_numbers(item, those[at]))
           // Only a numbered item's own id counts as a key below here.
           or (policies.treatment() is :keyed(keying)
-            and differ_only_in_ids(policies.for_items(keying.id_fields()), item, those[at]))
+            and differ_only_in_ids(policies.for_renumbering_items(keying), item, those[at]))
       }
     else => is_reference and are_numbers(before, after)
   }
@@ -56,7 +56,7 @@ proof fn passes_add_up(policies: Policies, first: Value?, second: Value?, third:
       and a.size == b.size
       and b.size == c.size
       and policies.treatment() is :keyed(keying) {
-    spec inner = policies.for_items(keying.id_fields())
+    spec inner = policies.for_renumbering_items(keying)
     prove every at in 0..a.size {
       if differ_only_in_ids(inner, a[at], b[at]) and differ_only_in_ids(inner, b[at], c[at]) {
         differ_only_in_ids(inner, a[at], c[at])

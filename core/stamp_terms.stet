@@ -39,8 +39,14 @@ pub spec fn is_restamp_of(
     :latest =>
       can_compare(dropped, kept) and (alike(dropped, original) or not is_after(dropped, kept))
     :usual | :unit => is_restamped_record(base, policies, original, kept, dropped)
-    :keyed(keying) =>
-      is_restamped_list(base, policies.for_items(keying.keys()), keying, original, kept, dropped)
+    :keyed(keying) => is_restamped_list(
+      base,
+      policies.for_merging_items(keying.keys()),
+      keying,
+      original,
+      kept,
+      dropped,
+    )
     :tally | :set => false
   }
 }

@@ -51,8 +51,14 @@ fn only_restamps(
       is_later(dropped, kept) is some(is_newer) and (not is_newer or same(dropped, original))
     // allow(may-not-terminate): each call is a level deeper in the caller's trees.
     :usual | :unit => only_restamps_fields(base, policies, original, kept, dropped)
-    :keyed(keying) =>
-      only_restamps_items(base, policies.for_items(keying.keys()), keying, original, kept, dropped)
+    :keyed(keying) => only_restamps_items(
+      base,
+      policies.for_merging_items(keying.keys()),
+      keying,
+      original,
+      kept,
+      dropped,
+    )
     :tally | :set => false
   }
 }
@@ -101,16 +107,18 @@ fn only_restamps_items(
   some(:list(base_items)) = base else return false
   some(:list(items)) = dropped else return false
   if kept is not some(:list(_)) or items.size != base_items.size { return false }
-  lists = keying.lists(original, kept, dropped) else return false
+  old_items = keying.old_items(original) else return false
+  kept_items = keying.items(kept) else return false
+  if keying.items(dropped) is none { return false }
   keys = keying.keys()
   for at, item in items {
     if same(item, base_items[at]) { continue }
     key = identity_of(item, keys) else return false
-    was = lists.original.by_key.get(key)
+    was = old_items.by_key.get(key)
 
     // A numbered list's new items are never matched, so their stamps aren't a pair.
     if keying is :by_number(_) and was is none { return false }
-    if not only_restamps(base_items[at], policies, was, lists.ours.by_key.get(key), item) {
+    if not only_restamps(base_items[at], policies, was, kept_items.by_key.get(key), item) {
       return false
     }
   }

@@ -18,7 +18,7 @@ pub spec fn Versions.at(self, step: Step) -> Versions {
   policies = match step {
     :field(name) => @policies.for_field(name)
     :item(item) if @ruling() is :by_item(keys) =>
-      policies_for_item(@policies.for_items(keys), item, keys, @original, @ours, @theirs)
+      policies_for_item(@policies.for_merging_items(keys), item, keys, @original, @ours, @theirs)
     else => @policies
   }
 

@@ -205,9 +205,9 @@ proof fn sizes_follow_names(a: Fields, b: Fields) {
   if every name, _ in b { a.has(name) } { pigeonhole(b.keys(), name => name, a.keys()) }
 }
 
-// If both sides put a record where there was none, each of them added all of its fields.
-pub fn fields_of(original: read Value?) -> read Fields {
-  if original is some(:record(fields)) { fields } else { no_fields }
+// A version that's missing or isn't a record has no fields.
+pub fn fields_of(version: read Value?) -> read Fields {
+  if version is some(:record(fields)) { fields } else { no_fields }
 }
 
 // Gathers fields that travel together into one value, which is none if they're all missing.
