@@ -1,24 +1,23 @@
 // Compares three versions of a value, and decides all that can be decided without asking.
 
-part promises
+part keyed_lists, promises
 
 import ./conflicts { ConflictKind, Dispute }
 import ./identities {
   Identity, Items, KeyField, Keying, has_identity, is_made_of, item_at, keyless_in,
 }
 import ./locations { Step }
+import ./matching { Lists }
 import ./ordering { Orders }
 import ./outcomes {
   ItemOrder, Lead, Outcome, Part, are_apart, are_sound, has_places_for, keeps_key,
 }
 import ./policies { Policies }
-import ./rulings {
-  Ruling, both_deleted_an_item, can_match_items, policies_for_item, ruling, unit_ruling,
-  whole_ruling,
-}
+import ./rulings { Ruling, can_match_items, policies_for_item, ruling, unit_ruling, whole_ruling }
 import ./sets
 import ./stamps { is_later, supersedes }
 import ./tallies
+import ./trees { Versions }
 import ./values { Fields, Value, alike, field_at, fields_of, is_only, is_scalar, only, same }
 
 // A version is none if it has nothing at this place.
@@ -161,151 +160,4 @@ fn steps_into(policies: Policies, ours: Fields, theirs: Fields) -> List<Step> {
 
 fn step_to(policies: Policies, name: Str) -> Step {
   if policies.tied_with(name) is some(names) { :fields(names) } else { :field(name) }
-}
-
-// `policies` are those for each item. One that only the original has was deleted by both sides.
-// Returns none if a version's items can't be told apart, or two new ones have one id or may be one.
-fn compare_items(
-  policies: Policies,
-  keying: Keying,
-  original: read Value?,
-  ours: Value,
-  theirs: Value,
-) -> Outcome? {
-  proved require every name in keying.keys() { policies.is_key(name) }
-  claim if result is some(outcome) { outcome.is_sound() }
-  claim (result is not none) == can_match_items(policies, keying, original, ours, theirs)
-  claim if result is some(outcome) {
-    outcome is :list(parts, order)
-      and identical(
-        order.keyless,
-        keyless_in(ours, keying.keys()) + keyless_in(theirs, keying.keys()),
-      )
-      and items_keep_promises(parts, policies, keying.keys(), original, ours, theirs)
-  }
-
-  keys = keying.keys()
-  lists = try keying.lists(original, ours, theirs)
-  original_items = lists.original.by_key
-  our_items = lists.ours.by_key
-  their_items = lists.theirs.by_key
-  if keying is :by_number(_)
-      and our_items.any((item, _) => their_items.has(item) and not original_items.has(item)) {
-    return none
-  }
-
-  // Under a new key, an old item with no id looks like one that each side added.
-  if policies.may_be_renamed
-      and not lists.ours.keyless.is_empty()
-      and not lists.theirs.keyless.is_empty() {
-    return none
-  }
-
-  items = Set.of(our_items.keys() + their_items.keys())
-  identities_in_order = items.keys()
-  prove every item in identities_in_order { is_made_of(item, keys) }
-
-  has_lost_an_item = lists.have_lost_an_item()
-  prove has_lost_an_item == both_deleted_an_item(keys, original, ours, theirs)
-  if_renamed = policies.for_renamed()
-  var parts = List<Part>()
-  for at, item in identities_in_order {
-    invariant parts.size == at
-      and every i in 0..at { parts[i].step == :item(identities_in_order[i]) }
-    invariant every part in parts { part.outcome.is_sound() and part.outcome.fits(part.step) }
-    invariant every part in parts {
-      item_keeps_promises(part, policies, keys, original, ours, theirs)
-    }
-
-    was = original_items.get(item)
-    own_policies = if has_lost_an_item and was is none { if_renamed } else { policies }
-    prove identical(own_policies, policies_for_item(policies, item, keys, original, ours, theirs))
-    outcome = compare(own_policies, was, our_items.get(item), their_items.get(item))
-    proof items_keep_their_keys(
-      outcome,
-      own_policies,
-      item,
-      item_at(original, item),
-      item_at(ours, item),
-      item_at(theirs, item),
-    )
-    parts.push(Part { step: :item(item), outcome })
-  }
-
-  prove every item, _ in our_items { identities_in_order.has(item) }
-  prove every item, _ in their_items { identities_in_order.has(item) }
-  prove covers_items(parts, keys, ours)
-  prove covers_items(parts, keys, theirs)
-  prove items_keep_promises(parts, policies, keys, original, ours, theirs)
-
-  prove every at, part in parts {
-    every earlier in 0..at { are_apart(parts[earlier].step, part.step) }
-  } by {
-    identities_are_apart(identities_in_order[earlier], identities_in_order[at], keys)
-  }
-
-  prove are_sound(parts)
-
-  keyless = copy lists.ours.keyless + lists.theirs.keyless
-  our_order = positions(lists.ours, items)
-  their_order = positions(lists.theirs, items, keyless_before: lists.ours.keyless.size)
-  prove every at in 0..parts.size {
-    our_items.has(items.key_at(at)) or their_items.has(items.key_at(at))
-  }
-
-  prove every at in 0..parts.size { our_order.has(at) or their_order.has(at) }
-  orders = Orders.of(
-    positions(lists.original, items),
-    our_order,
-    their_order,
-    at => at < parts.size and parts[at].outcome is :decided(none),
-  )
-
-  prove has_places_for(orders, parts, keyless)
-  lead: Lead = if orders.lead() is some(version) {
-    :decided(version)
-  } else {
-    :disputed(order_dispute(orders, items))
-  }
-
-  Outcome.list(parts, Box.of(ItemOrder { orders, lead, keyless }))
-}
-
-// Returns where each of a version's items is in `items`, in that version's order. Those that have
-// no key count on from the end of `items`, after any that another version has put there.
-fn positions(version: Items, items: Set<Identity>, keyless_before: Size = 0) -> Set<Int> {
-  proved require version.are_slotted()
-  spec start = items.size + keyless_before
-  claim every at in result {
-    0 <= at < items.size or start <= at < start + version.keyless.size
-  }
-
-  claim every at in start..start + version.keyless.size { result.has(at) }
-  claim every at in 0..items.size {
-    if version.by_key.has(items.key_at(at)) { result.has(at) }
-  }
-
-  prove every at in 0..items.size {
-    if version.by_key.position(items.key_at(at)) is some(own) {
-      version.slots.has(:by_key(own)) and items.position(version.by_key.key_at(own)) == some(at)
-    }
-  }
-
-  Set.of(version.slots.filter_map(slot => match slot {
-    :by_key(at) => items.position(version.by_key.key_at(at))
-    :keyless(at) => some(items.size + keyless_before + at)
-  }))
-}
-
-fn order_dispute(orders: Orders<Int>, items: Set<Identity>) -> Dispute {
-  Dispute {
-    kind: :order,
-    original: keys_in_order(orders.shared(:original), items),
-    ours: keys_in_order(orders.shared(:ours), items),
-    theirs: keys_in_order(orders.shared(:theirs), items),
-  }
-}
-
-fn keys_in_order(order: [Int], items: Set<Identity>) -> Value {
-  :list(order.map(at => identities.as_record(items.key_at(at))))
 }

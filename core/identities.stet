@@ -194,14 +194,6 @@ fn items_by_key(version: read Value?, keys: [Text]) -> Items? {
   Items { by_key: by_identity, keyless, slots }
 }
 
-// A list's three versions.
-pub data Lists { original: Items, ours: Items, theirs: Items }
-
-// If both sides deleted an item, any new one may be that item under a new key.
-pub fn Lists.have_lost_an_item(self) -> Bool {
-  @original.by_key.any((item, _) => not @ours.by_key.has(item) and not @theirs.by_key.has(item))
-}
-
 // Only a numbered list's new items may have no key.
 pub spec fn Keying.suits(self, original: Value?, ours: Value?, theirs: Value?) -> Bool {
   @suits_version(original)
@@ -223,30 +215,6 @@ fn suits_numbering(item: Value, name: Str) -> Bool {
   fields.get(name) is (none | some(:null)) or id_of(fields.get(name)) is not none
 }
 
-// Returns none if a version doesn't suit the keying.
-pub fn Keying.lists(self, original: read Value?, ours: read Value?, theirs: read Value?) -> Lists? {
-  from original, ours, theirs
-  claim (result is not none) == @suits(original, ours, theirs)
-  claim if result is some(lists) {
-    lists.original.are_those_of(original, @keys())
-      and lists.ours.are_those_of(ours, @keys())
-      and lists.theirs.are_those_of(theirs, @keys())
-  }
-
-  Lists { original: try @old_items(original), ours: try @items(ours), theirs: try @items(theirs) }
-}
-
-// The same as `items`, for the original. All of its items need keys.
-pub fn Keying.old_items(self, original: read Value?) -> Items? {
-  from original
-  claim (result is not none)
-    == (@suits_version(original) and keyless_in(original, @keys()).is_empty())
-  claim if result is some(found) { found.are_those_of(original, @keys()) }
-
-  items = try @items(original)
-  if items.keyless.is_empty() { items } else { none }
-}
-
 // Returns none if the version doesn't suit the keying.
 pub fn Keying.items(self, version: read Value?) -> Items? {
   from version
@@ -260,6 +228,17 @@ pub fn Keying.items(self, version: read Value?) -> Items? {
   }
 
   if is_suited { items } else { none }
+}
+
+// The same as `items`, for the original. All of its items need keys.
+pub fn Keying.old_items(self, original: read Value?) -> Items? {
+  from original
+  claim (result is not none)
+    == (@suits_version(original) and keyless_in(original, @keys()).is_empty())
+  claim if result is some(found) { found.are_those_of(original, @keys()) }
+
+  items = try @items(original)
+  if items.keyless.is_empty() { items } else { none }
 }
 
 pub fn as_record(identity: Identity) -> Value {

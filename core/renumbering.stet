@@ -6,6 +6,7 @@ part renumbering_terms
 import ./identities { Items, Keying, identity_of }
 import ./ids { Id, NewIds, id_of, id_value, new_ids_for }
 import ./locations { Step, path_of }
+import ./matching { Lists }
 import ./policies { Policies }
 import ./references { Reference, references_in }
 import ./values { Value, fields_of, height }
@@ -121,7 +122,7 @@ fn Walk.renumber_items(
 
   for_each = policies.for_renumbering_items(keying)
   saved = copy theirs
-  lists = keying.lists(original, ours, saved) else return
+  lists = Lists.of(keying, original, ours, saved) else return
   if edit theirs is :list(items) {
     spec given = items
     if keying is :by_number(name) {
@@ -145,16 +146,13 @@ fn Walk.renumber_items(
 
     if not @enters_items { return }
     keys = keying.keys()
-    has_lost_an_item = lists.have_lost_an_item()
     for at, edit item in items {
       invariant every i in 0..items.size { differ_only_in_ids(for_each, given[i], items[i]) }
 
       identity = identity_of(item, keys) else continue
       our_item = lists.ours.by_key.get(identity) else continue
+      if lists.may_be_renamed(identity) { continue }
       was = lists.original.by_key.get(identity)
-
-      // It may only have a new key, and then what looks new on both sides was there before.
-      if has_lost_an_item and was is none { continue }
       @steps.push(:item(identity))
       spec with_new_id = item
       @renumber(for_each, was, our_item, edit item)

@@ -1,0 +1,164 @@
+// Compares three versions of a keyed list, item by item, and works out the merged list's order.
+
+part of compare
+
+// `policies` are those for each item. Returns none if the list is a misfit.
+fn compare_items(
+  policies: Policies,
+  keying: Keying,
+  original: read Value?,
+  ours: Value,
+  theirs: Value,
+) -> Outcome? {
+  proved require every name in keying.keys() { policies.is_key(name) }
+  claim if result is some(outcome) { outcome.is_sound() }
+  claim (result is not none) == can_match_items(policies, keying, original, ours, theirs)
+  claim if result is some(outcome) {
+    outcome is :list(parts, order)
+      and identical(
+        order.keyless,
+        keyless_in(ours, keying.keys()) + keyless_in(theirs, keying.keys()),
+      )
+      and items_keep_promises(parts, policies, keying.keys(), original, ours, theirs)
+  }
+
+  lists = try Lists.matched(policies, keying, original, ours, theirs)
+  items = lists.kept_items()
+  spec versions = Versions { policies, original, ours, theirs }
+  parts = compare_each(policies, lists, items, proof_only(keying.keys()), proof_only(versions))
+  order = order_of(lists, items, parts)
+  Outcome.list(parts, Box.of(order))
+}
+
+// Returns a part for each of `items`, in their order. The last two are only there for the claims.
+fn compare_each(
+  policies: Policies,
+  lists: Lists,
+  items: Set<Identity>,
+  keys: ProofOnly<List<Text>>,
+  list: ProofOnly<Versions>,
+) -> List<Part> {
+  proved require lists.are_those_of(keys, list.original, list.ours, list.theirs)
+  proved require every name in keys { policies.is_key(name) }
+  proved require every item in items { is_made_of(item, keys) }
+  claim result.size == items.size
+    and every at, part in result { part.step == :item(items.key_at(at)) }
+  claim every part in result {
+    item_keeps_promises(part, policies, keys, list.original, list.ours, list.theirs)
+  }
+
+  claim are_sound(result)
+
+  if_renamed = policies.for_renamed()
+  var parts = List<Part>()
+  for at in 0..items.size {
+    invariant parts.size == at and every i in 0..at { parts[i].step == :item(items.key_at(i)) }
+    invariant every part in parts { part.outcome.is_sound() and part.outcome.fits(part.step) }
+    invariant every part in parts {
+      item_keeps_promises(part, policies, keys, list.original, list.ours, list.theirs)
+    }
+
+    item = items.key_at(at)
+    own_policies = if lists.may_be_renamed(item) { if_renamed } else { policies }
+    prove identical(
+      own_policies,
+      policies_for_item(policies, item, keys, list.original, list.ours, list.theirs),
+    )
+    outcome = compare(
+      own_policies,
+      lists.original.by_key.get(item),
+      lists.ours.by_key.get(item),
+      lists.theirs.by_key.get(item),
+    )
+    proof items_keep_their_keys(
+      outcome,
+      own_policies,
+      item,
+      item_at(list.original, item),
+      item_at(list.ours, item),
+      item_at(list.theirs, item),
+    )
+    parts.push(Part { step: :item(item), outcome })
+  }
+
+  prove every at, part in parts {
+    every earlier in 0..at { are_apart(parts[earlier].step, part.step) }
+  } by {
+    identities_are_apart(items.key_at(earlier), items.key_at(at), keys)
+  }
+
+  parts
+}
+
+// `parts` has what each of `items` came to.
+fn order_of(lists: Lists, items: Set<Identity>, parts: [Part]) -> ItemOrder {
+  proved require lists.original.are_slotted()
+    and lists.ours.are_slotted()
+    and lists.theirs.are_slotted()
+  proved require parts.size == items.size
+  proved require every item in items {
+    lists.ours.by_key.has(item) or lists.theirs.by_key.has(item)
+  }
+
+  claim identical(result.keyless, lists.ours.keyless + lists.theirs.keyless)
+  claim has_places_for(result.orders, parts, result.keyless)
+  claim if result.lead is :disputed(dispute) { dispute.kind is :order }
+
+  keyless = copy lists.ours.keyless + lists.theirs.keyless
+  our_order = positions(lists.ours, items)
+  their_order = positions(lists.theirs, items, keyless_before: lists.ours.keyless.size)
+  prove every at in 0..parts.size { our_order.has(at) or their_order.has(at) }
+  orders = Orders.of(
+    positions(lists.original, items),
+    our_order,
+    their_order,
+    at => at < parts.size and parts[at].outcome is :decided(none),
+  )
+
+  lead: Lead = if orders.lead() is some(version) {
+    :decided(version)
+  } else {
+    :disputed(order_dispute(orders, items))
+  }
+
+  ItemOrder { orders, lead, keyless }
+}
+
+// Returns where each of a version's items is in `items`, in that version's order. Those that have
+// no key count on from the end of `items`, after any that another version has put there.
+fn positions(version: Items, items: Set<Identity>, keyless_before: Size = 0) -> Set<Int> {
+  proved require version.are_slotted()
+  spec start = items.size + keyless_before
+  claim every at in result {
+    0 <= at < items.size or start <= at < start + version.keyless.size
+  }
+
+  claim every at in start..start + version.keyless.size { result.has(at) }
+  claim every at in 0..items.size {
+    if version.by_key.has(items.key_at(at)) { result.has(at) }
+  }
+
+  prove every at in 0..items.size {
+    if version.by_key.position(items.key_at(at)) is some(own) {
+      version.slots.has(:by_key(own)) and items.position(version.by_key.key_at(own)) == some(at)
+    }
+  }
+
+  Set.of(version.slots.filter_map(slot => match slot {
+    :by_key(at) => items.position(version.by_key.key_at(at))
+    :keyless(at) => some(items.size + keyless_before + at)
+  }))
+}
+
+fn order_dispute(orders: Orders<Int>, items: Set<Identity>) -> Dispute {
+  Dispute {
+    kind: :order,
+    original: keys_in_order(orders.shared(:original), items),
+    ours: keys_in_order(orders.shared(:ours), items),
+    theirs: keys_in_order(orders.shared(:theirs), items),
+  }
+}
+
+fn keys_in_order(order: [Int], items: Set<Identity>) -> Value {
+  :list(order.map(at => identities.as_record(items.key_at(at))))
+}
