@@ -8,7 +8,7 @@ import ./ids { Id, NewIds, id_of, id_value, new_ids_for }
 import ./locations { Step, path_of }
 import ./matching { Lists }
 import ./policies { Policies }
-import ./references { Reference, references_in }
+import ./references { References, Turn, is_declared, references_in }
 import ./values { Value, fields_of, height }
 
 // One of their items that was given a new id. `path` is its list's, as a conflict would spell it.
@@ -24,19 +24,20 @@ pub fn renumber(policies: Policies, original: Value, ours: Value, theirs: Value)
   if not policies.has_numbered_list() { return none }
 
   old_references = references_in(policies, original)
+  their_references = references_in(policies, theirs)
   var their_copy = theirs, walk = Walk {}
   walk.reserve(old_references)
   walk.reserve(references_in(policies, ours))
-  walk.reserve(references_in(policies, theirs))
+  walk.reserve(their_references)
   walk.renumber(policies, original, ours, edit their_copy)
 
   // Nobody can tell whether their copy of such a key or member is the old one or means their new
   // item, and following it could bring back what we deleted. So the ids are left to collide, which
   // makes their lists misfits.
-  if old_references.any(each => each.is_key_or_member and walk.has_renumbered(each)) { return none }
+  if walk.has_renumbered_a_key(old_references) { return none }
 
   spec with_new_ids = their_copy
-  follow_references(policies, edit their_copy, walk.lists)
+  follow(their_references, walk.lists, edit their_copy, proof_only(policies))
   spec followed = their_copy
   proof passes_add_up(policies, theirs, with_new_ids, followed)
 
@@ -61,12 +62,19 @@ type Walk {
   enters_items: Bool = false,
 }
 
-fn Walk.reserve(edit self, found: [Reference]) {
-  for reference in found { @held.get_or_insert(reference.list, Set()).add(reference.id) }
+fn Walk.reserve(edit self, found: References) {
+  for list, references in found {
+    edit held = @held.get_or_insert(list, Set())
+    for reference in references { held.add(reference.id) }
+  }
 }
 
-fn Walk.has_renumbered(self, reference: Reference) -> Bool {
-  @lists.get(reference.list) is some(new_ids) and new_ids.has(reference.id)
+// Whether one of these is a key or a set's member, and holds an id that was replaced.
+fn Walk.has_renumbered_a_key(self, found: References) -> Bool {
+  found.any((list, references) => {
+    new_ids = @lists.get(list) else return false
+    references.any(each => each.is_key_or_member and new_ids.has(each.id))
+  })
 }
 
 // Goes only where `compare` would. It needn't ask whether both sides changed a place, since they
@@ -166,27 +174,44 @@ fn ids_in(items: Items, name: Str) -> Set<Id> {
   Set.of(items.by_key.filter_map((_, item) => id_of(fields_of(item).get(name))))
 }
 
-// Goes wherever a reference is declared, whether or not the merge would.
-fn follow_references(policies: Policies, edit value: Value, lists: Map<List<Step>, NewIds>) {
-  claim differ_only_in_ids(policies, old value, value)
-
-  if not policies.has_reference() { return }
-  if policies.referred_list() is some(list) and lists.get(list) is some(new_ids) {
-    if edit value is :list(members) {
-      for edit member in members { replace_id(edit member, new_ids) }
-    } else {
-      replace_id(edit value, new_ids)
-    }
+// Gives each of their references its item's new id. `policies` is only there for the claims.
+fn follow(
+  found: References,
+  lists: Map<List<Step>, NewIds>,
+  edit theirs: Value,
+  policies: ProofOnly<Policies>,
+) {
+  proved require every _, references in found {
+    every reference in references { is_declared(policies, reference.route, 0) }
   }
 
-  if edit value is :record(fields) {
-    // allow(may-not-terminate): each call is a level deeper in their tree.
-    for name, edit field in fields {
-      follow_references(policies.for_field(name), edit field, lists)
+  claim differ_only_in_ids(policies, old theirs, theirs)
+
+  for list, references in found {
+    invariant differ_only_in_ids(policies, old theirs, theirs)
+
+    new_ids = lists.get(list) else continue
+    for reference in references {
+      invariant differ_only_in_ids(policies, old theirs, theirs)
+
+      new_id = new_ids.get(reference.id) else continue
+      spec before = theirs
+      put_id(new_id, reference.route, edit theirs)
+      proof follows_a_reference(policies, reference.route, 0, before, theirs)
+      proof passes_add_up(policies, old theirs, before, theirs)
     }
-  } else if policies.treatment() is :keyed(keying) and edit value is :list(items) {
-    for_each = policies.for_renumbering_items(keying)
-    for edit item in items { follow_references(for_each, edit item, lists) }
+  }
+}
+
+fn put_id(id: Id, route: [Turn], edit value: Value) {
+  claim differ_in_a_number(route, old value, value)
+
+  // allow(may-not-terminate): each call takes one more turn.
+  match route.first() {
+    some(:field(name)) if edit value is :record(fields) => put_id(id, route[1..], edit fields[name])
+    some(:position(at)) if edit value is :list(items) => put_id(id, route[1..], edit items[at])
+    none if value is :number(_) => value = id_value(id)
+    else => panic("renumbering changes only numbers, so a route still leads to one")
   }
 }
 

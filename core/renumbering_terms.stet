@@ -29,6 +29,39 @@ spec fn are_numbers(before: Value?, after: Value?) -> Bool {
   before is some(:number(_)) and after is some(:number(_))
 }
 
+// `after` is `before`, except that it may have another number at the end of the route.
+spec fn differ_in_a_number(route: [Turn], before: Value?, after: Value?) -> Bool {
+  decreases route.size
+
+  turn = route.first() else return are_numbers(before, after)
+  match (turn, before, after) {
+    (:field(name), some(:record(these)), some(:record(those))) => differ_in_a_number(
+      route[1..],
+      these.get(name),
+      those.get(name),
+    )
+      and every other: Text {
+        other == name or identical(these.get(other), those.get(other))
+      }
+    (:position(at), some(:list(these)), some(:list(those))) => these.size == those.size
+      and differ_in_a_number(route[1..], these.get(at), those.get(at))
+      and every other, item in these { other == at or identical(item, those[other]) }
+    else => false
+  }
+}
+
+proof fn follows_a_reference(
+  policies: Policies,
+  route: [Turn],
+  depth: Int,
+  before: Value?,
+  after: Value?,
+) {
+  require 0 <= depth <= route.size, is_declared(policies, route, depth)
+  require differ_in_a_number(route[depth..], before, after)
+  claim differ_only_in_ids(policies, before, after)
+}
+
 // Their copy is rewritten in several passes.
 proof fn passes_add_up(policies: Policies, first: Value?, second: Value?, third: Value?) {
   claim if differ_only_in_ids(policies, first, second)
