@@ -4,14 +4,12 @@ part keyed_lists, promises
 
 import ./conflicts { ConflictKind, Dispute }
 import ./identities {
-  Identity, Items, KeyField, Keying, has_identity, is_made_of, item_at, keyless_in,
+  Identity, Items, KeyField, Keying, Slot, has_identity, is_made_of, item_at, keyless_in,
 }
 import ./locations { Step }
 import ./matching { Lists }
 import ./ordering { Orders }
-import ./outcomes {
-  ItemOrder, Lead, Outcome, Part, are_apart, are_sound, has_places_for, keeps_key,
-}
+import ./outcomes { Contents, ItemOrder, Lead, Outcome, Part, are_apart, are_sound, keeps_key }
 import ./policies { Policies }
 import ./rulings { Ruling, can_match_items, policies_for_item, ruling, unit_ruling, whole_ruling }
 import ./sets

@@ -101,6 +101,7 @@ pub spec fn is_index_of(index: Index, version: Value?, keys: [Text]) -> Bool {
 // One version of a list. `slots` says where each of its items is kept, in the list's order.
 pub data Items { by_key: Index, keyless: List<Value>, slots: List<Slot> }
 
+// A position in one of two collections: the items that have keys, or those that have none.
 pub type Slot = by_key(Int) | keyless(Int)
 
 pub spec fn Items.are_slotted(self) -> Bool {

@@ -14,20 +14,24 @@ fn compare_items(
   claim if result is some(outcome) { outcome.is_sound() }
   claim (result is not none) == can_match_items(policies, keying, original, ours, theirs)
   claim if result is some(outcome) {
-    outcome is :list(parts, order)
+    outcome is :list(contents, _)
       and identical(
-        order.keyless,
+        contents.keyless,
         keyless_in(ours, keying.keys()) + keyless_in(theirs, keying.keys()),
       )
-      and items_keep_promises(parts, policies, keying.keys(), original, ours, theirs)
+      and items_keep_promises(contents.parts, policies, keying.keys(), original, ours, theirs)
   }
 
   lists = try Lists.matched(policies, keying, original, ours, theirs)
   items = lists.kept_items()
   spec versions = Versions { policies, original, ours, theirs }
-  parts = compare_each(policies, lists, items, proof_only(keying.keys()), proof_only(versions))
-  order = order_of(lists, items, parts)
-  Outcome.list(parts, Box.of(order))
+  contents = Contents {
+    parts: compare_each(policies, lists, items, proof_only(keying.keys()), proof_only(versions)),
+    keyless: copy lists.ours.keyless + lists.theirs.keyless,
+  }
+
+  order = order_of(lists, items, contents)
+  Outcome.list(contents, Box.of(order))
 }
 
 // Returns a part for each of `items`, in their order. The last two are only there for the claims.
@@ -90,29 +94,25 @@ fn compare_each(
   parts
 }
 
-// `parts` has what each of `items` came to.
-fn order_of(lists: Lists, items: Set<Identity>, parts: [Part]) -> ItemOrder {
+// `contents` has a part for each of `items`, and our items that have no key before theirs.
+fn order_of(lists: Lists, items: Set<Identity>, contents: Contents) -> ItemOrder {
   proved require lists.original.are_slotted()
     and lists.ours.are_slotted()
     and lists.theirs.are_slotted()
-  proved require parts.size == items.size
+  proved require contents.parts.size == items.size
+    and contents.keyless.size == lists.ours.keyless.size + lists.theirs.keyless.size
   proved require every item in items {
     lists.ours.by_key.has(item) or lists.theirs.by_key.has(item)
   }
 
-  claim identical(result.keyless, lists.ours.keyless + lists.theirs.keyless)
-  claim has_places_for(result.orders, parts, result.keyless)
+  claim contents.are_placed_by(result.orders)
   claim if result.lead is :disputed(dispute) { dispute.kind is :order }
 
-  keyless = copy lists.ours.keyless + lists.theirs.keyless
-  our_order = positions(lists.ours, items)
-  their_order = positions(lists.theirs, items, keyless_before: lists.ours.keyless.size)
-  prove every at in 0..parts.size { our_order.has(at) or their_order.has(at) }
   orders = Orders.of(
-    positions(lists.original, items),
-    our_order,
-    their_order,
-    at => at < parts.size and parts[at].outcome is :decided(none),
+    merged_slots(lists.original, items),
+    merged_slots(lists.ours, items),
+    merged_slots(lists.theirs, items, keyless_before: lists.ours.keyless.size),
+    slot => contents.is_deleted(slot),
   )
 
   lead: Lead = if orders.lead() is some(version) {
@@ -121,21 +121,26 @@ fn order_of(lists: Lists, items: Set<Identity>, parts: [Part]) -> ItemOrder {
     :disputed(order_dispute(orders, items))
   }
 
-  ItemOrder { orders, lead, keyless }
+  ItemOrder { orders, lead }
 }
 
-// Returns where each of a version's items is in `items`, in that version's order. Those that have
-// no key count on from the end of `items`, after any that another version has put there.
-fn positions(version: Items, items: Set<Identity>, keyless_before: Size = 0) -> Set<Int> {
+// Returns the slot that each of a version's items has in the merged list's contents, in that
+// version's order. `keyless_before` counts the items with no key that the other side put there.
+fn merged_slots(version: Items, items: Set<Identity>, keyless_before: Size = 0) -> Set<Slot> {
   proved require version.are_slotted()
-  spec start = items.size + keyless_before
-  claim every at in result {
-    0 <= at < items.size or start <= at < start + version.keyless.size
+  claim every slot in result {
+    match slot {
+      :by_key(at) => 0 <= at < items.size
+      :keyless(at) => keyless_before <= at < keyless_before + version.keyless.size
+    }
   }
 
-  claim every at in start..start + version.keyless.size { result.has(at) }
+  claim every at in keyless_before..keyless_before + version.keyless.size {
+    result.has(:keyless(at))
+  }
+
   claim every at in 0..items.size {
-    if version.by_key.has(items.key_at(at)) { result.has(at) }
+    if version.by_key.has(items.key_at(at)) { result.has(:by_key(at)) }
   }
 
   prove every at in 0..items.size {
@@ -145,12 +150,12 @@ fn positions(version: Items, items: Set<Identity>, keyless_before: Size = 0) -> 
   }
 
   Set.of(version.slots.filter_map(slot => match slot {
-    :by_key(at) => items.position(version.by_key.key_at(at))
-    :keyless(at) => some(items.size + keyless_before + at)
+    :by_key(at) => some(Slot.by_key(try items.position(version.by_key.key_at(at))))
+    :keyless(at) => some(Slot.keyless(keyless_before + at))
   }))
 }
 
-fn order_dispute(orders: Orders<Int>, items: Set<Identity>) -> Dispute {
+fn order_dispute(orders: Orders<Slot>, items: Set<Identity>) -> Dispute {
   Dispute {
     kind: :order,
     original: keys_in_order(orders.shared(:original), items),
@@ -159,6 +164,9 @@ fn order_dispute(orders: Orders<Int>, items: Set<Identity>) -> Dispute {
   }
 }
 
-fn keys_in_order(order: [Int], items: Set<Identity>) -> Value {
-  :list(order.map(at => identities.as_record(items.key_at(at))))
+fn keys_in_order(order: [Slot], items: Set<Identity>) -> Value {
+  :list(order.map(slot => {
+    :by_key(at) = slot else panic("an item with no key is only on one side")
+    identities.as_record(items.key_at(at))
+  }))
 }

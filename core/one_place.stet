@@ -1,9 +1,9 @@
 // What it means that settling a conflict changes only its own place, and why that's so.
 
 import ./conflicts { Choices, Conflict, Conflicts, are_accepted, are_filed }
-import ./identities { KeyField, first_with, has_identity, item_at }
+import ./identities { KeyField, Slot, first_with, has_identity, item_at }
 import ./locations { Step }
-import ./outcomes { Outcome, Part, are_listed, are_sound, build_in_order, builds_what_fits }
+import ./outcomes { Contents, Outcome, Part, are_listed, builds_what_fits }
 import ./tree_proofs { finds_each_item, identity_in, is_among }
 import ./values { Value, alike, field_at, items_in }
 
@@ -121,7 +121,7 @@ proof fn changes_one_place(
 
   claim differ_only_at(a, b, conflict, depth)
 
-  if outcome is (:record(parts) | :list(parts, _)) {
+  if outcome is (:record(parts) | :list(Contents { parts, .. }, _)) {
     spec next = conflict.steps.get(depth)
     prove every part in parts {
       some(part.step) == next or settlement.spares(part.outcome, place + [part.step])
@@ -138,7 +138,7 @@ proof fn changes_one_place(
           else 0
       ]
       prove conflict.steps[..depth + 1] == place + [step]
-      if outcome is :list(_, order) {
+      if outcome is :list(contents, order) {
         spec sequence =
           order.orders.arranged(order.leader(place, settlement.found, settlement.before))
         prove order.leader(place, settlement.found, settlement.before)
@@ -146,8 +146,7 @@ proof fn changes_one_place(
         prove every part in parts { part.step == step or outcomes.are_apart(part.step, step) }
         keeps_other_items(
           settlement,
-          parts,
-          order.keyless,
+          contents,
           next,
           sequence,
           sequence.size,
@@ -189,28 +188,29 @@ proof fn changes_one_place(
         alike(item_at(a, identity_in(part)), item_at(b, identity_in(part)))
       }
 
-      if outcome is :list(_, order) { have_the_same_parts(parts, order.keyless, a, b) }
+      if outcome is :list(contents, _) { have_the_same_parts(contents, a, b) }
     }
   }
 }
 
-proof fn have_the_same_parts(parts: [Part], keyless: [Value], a: Value?, b: Value?) {
+proof fn have_the_same_parts(contents: Contents, a: Value?, b: Value?) {
   require a is some(:list(_)),
     b is some(:list(_)),
-    is_made_from(a, parts, keyless),
-    is_made_from(b, parts, keyless)
-  require every part in parts {
+    is_made_from(a, contents),
+    is_made_from(b, contents)
+  require every part in contents.parts {
     alike(item_at(a, identity_in(part)), item_at(b, identity_in(part)))
   }
 
   claim have_same_items(a, b)
 }
 
-spec fn is_made_from(list: Value?, parts: [Part], keyless: [Value]) -> Bool {
-  (every item in keyless { is_among(item, items_in(list)) }) and every item in items_in(list) {
-    is_among(item, keyless)
-      or any part in parts { identical(item_at(list, identity_in(part)), some(item)) }
-  }
+spec fn is_made_from(list: Value?, contents: Contents) -> Bool {
+  (every item in contents.keyless { is_among(item, items_in(list)) })
+    and every item in items_in(list) {
+      is_among(item, contents.keyless)
+        or any part in contents.parts { identical(item_at(list, identity_in(part)), some(item)) }
+    }
 }
 
 proof fn spares_other_places(settlement: Settlement, outcome: Outcome, place: [Step]) {
@@ -218,7 +218,7 @@ proof fn spares_other_places(settlement: Settlement, outcome: Outcome, place: [S
   require outcome.is_sound(), outcome.is_listed(place, settlement.found)
   claim settlement.spares(outcome, place)
 
-  if outcome is (:record(parts) | :list(parts, _)) {
+  if outcome is (:record(parts) | :list(Contents { parts, .. }, _)) {
     prove every part in parts { settlement.spares(part.outcome, place + [part.step]) } by {
       spares_other_places(settlement, part.outcome, place + [part.step])
     }
@@ -229,13 +229,12 @@ proof fn spares_other_places(settlement: Settlement, outcome: Outcome, place: [S
         if settlement.turns(a, b, outcome, place) { alike(a, b) }
       }
     } by {
-      if outcome is :list(_, order) {
+      if outcome is :list(contents, order) {
         spec sequence =
           order.orders.arranged(order.leader(place, settlement.found, settlement.before))
         keeps_other_items(
           settlement,
-          parts,
-          order.keyless,
+          contents,
           none,
           sequence,
           sequence.size,
@@ -269,89 +268,42 @@ proof fn keeps_other_fields(
 
 proof fn keeps_other_items(
   settlement: Settlement,
-  parts: [Part],
-  keyless: [Value],
+  contents: Contents,
   step: Step?,
-  order: [Int],
+  order: [Slot],
   count: Int,
   these: [Value],
   those: [Value],
   place: [Step],
 ) {
-  require settlement.is_valid(), settlement.spares_others(parts, step, place)
-  require are_sound(parts), are_listed(parts, place, settlement.found)
-  require every item in keyless { not is_item(item, step) }
-  require every part in parts {
-    part.step is :item(_)
-      and if step is some(own) { part.step == own or outcomes.are_apart(part.step, own) }
+  spec found = settlement.found
+
+  require settlement.is_valid(), settlement.spares_others(contents.parts, step, place)
+  require contents.are_sound(), are_listed(contents.parts, place, found)
+  require every item in contents.keyless { not is_item(item, step) }
+  require every part in contents.parts {
+    if step is some(own) { part.step == own or outcomes.are_apart(part.step, own) }
   }
 
-  require build_in_order(
-    parts, keyless, order, count, these, place, settlement.found, settlement.before,
-  )
-  require build_in_order(
-    parts, keyless, order, count, those, place, settlement.found, settlement.after,
-  )
+  require contents.build_in_order(order, count, these, place, found, settlement.before)
+  require contents.build_in_order(order, count, those, place, found, settlement.after)
+
   claim are_alike(apart_from(these, step), apart_from(those, step))
+
   decreases count
 
   if count <= 0 { return }
-  if order[count - 1] >= parts.size {
-    spec (these_rest, those_rest) = (these[..these.size - 1], those[..those.size - 1])
-    keeps_other_items(
-      settlement,
-      parts,
-      keyless,
-      step,
-      order,
-      count - 1,
-      these_rest,
-      those_rest,
-      place,
-    )
-    return
-  }
-
-  spec part = parts[order[count - 1]]
   spec (this, these_before) =
-    last_built(parts, keyless, order, count, these, place, settlement.found, settlement.before)
+    contents.last_built(order, count, these, place, found, settlement.before)
   spec (that, those_before) =
-    last_built(parts, keyless, order, count, those, place, settlement.found, settlement.after)
-  keeps_other_items(
-    settlement,
-    parts,
-    keyless,
-    step,
-    order,
-    count - 1,
-    these_before,
-    those_before,
-    place,
-  )
-  builds_what_fits(part, this, place, settlement.found, settlement.before)
-  builds_what_fits(part, that, place, settlement.found, settlement.after)
-  prove settlement.turns(this, that, part.outcome, place + [part.step])
-}
-
-// What the last of these positions came to, and the items that came before it.
-spec fn last_built(
-  parts: [Part],
-  keyless: [Value],
-  order: [Int],
-  count: Int,
-  items: [Value],
-  place: [Step],
-  found: Conflicts,
-  choices: Choices,
-) -> (Value?, [Value]) {
-  if order.get(count - 1) is some(at)
-      and parts.get(at) is some(part)
-      and part.outcome.builds(none, place + [part.step], found, choices)
-      and build_in_order(parts, keyless, order, count - 1, items, place, found, choices) {
-    return (none, items)
+    contents.last_built(order, count, those, place, found, settlement.after)
+  keeps_other_items(settlement, contents, step, order, count - 1, these_before, those_before, place)
+  if order[count - 1] is :by_key(at) {
+    spec part = contents.parts[at]
+    builds_what_fits(part, this, place, found, settlement.before)
+    builds_what_fits(part, that, place, found, settlement.after)
+    prove settlement.turns(this, that, part.outcome, place + [part.step])
   }
-
-  (items.last(), items[..max(0, items.size - 1)])
 }
 
 // Each item of a built list is some part's, and is found by that part's identity.
@@ -366,24 +318,15 @@ proof fn finds_parts(
   require are_filed(found),
     are_accepted(choices, found),
     outcome.builds(tree, place, found, choices)
-  claim outcome is :list(parts, _) and every part in parts {
+  claim outcome is :list(contents, _) and every part in contents.parts {
     part.outcome.builds(item_at(tree, identity_in(part)), place + [part.step], found, choices)
   }
 
-  claim outcome is :list(parts, order) and is_made_from(tree, parts, order.keyless)
+  claim outcome is :list(contents, _) and is_made_from(tree, contents)
 
-  if outcome is :list(parts, order) {
+  if outcome is :list(contents, order) {
     spec sequence = order.orders.arranged(order.leader(place, found, choices))
-    prove every at, _ in order.keyless { sequence.has(parts.size + at) }
-    finds_each_item(
-      parts,
-      order.keyless,
-      sequence,
-      sequence.size,
-      items_in(tree),
-      place,
-      found,
-      choices,
-    )
+    prove every at, _ in contents.keyless { sequence.has(:keyless(at)) }
+    finds_each_item(contents, sequence, sequence.size, items_in(tree), place, found, choices)
   }
 }

@@ -7,8 +7,8 @@ pub spec fn Outcome.dispute_count(self) -> Int {
     :decided(_) => 0
     :disputed(_) => 1
     :record(parts) => parts.sum(part => part.outcome.dispute_count())
-    :list(parts, order) => {
-      parts.sum(part => part.outcome.dispute_count())
+    :list(contents, order) => {
+      contents.parts.sum(part => part.outcome.dispute_count())
         + if order.lead is :disputed(_) { 1 } else { 0 }
     }
   }
@@ -28,7 +28,7 @@ pub spec fn Outcome.is_listed(self, place: [Step], found: Conflicts) -> Bool {
     :decided(_) => true
     :disputed(dispute) => lists(found, place, dispute)
     :record(parts) => are_listed(parts, place, found)
-    :list(parts, order) => are_listed(parts, place, found)
+    :list(contents, order) => are_listed(contents.parts, place, found)
       and if order.lead is :disputed(dispute) { lists(found, place, dispute) }
   }
 }
@@ -44,7 +44,7 @@ pub spec fn Outcome.raises(self, conflict: Conflict, depth: Int) -> Bool {
     :decided(_) => false
     :disputed(dispute) => is_here and is_about(conflict, dispute)
     :record(parts) => one_raises(parts, conflict, depth)
-    :list(parts, order) => one_raises(parts, conflict, depth)
+    :list(contents, order) => one_raises(contents.parts, conflict, depth)
       or (is_here and order.lead is :disputed(dispute) and is_about(conflict, dispute))
   }
 }
@@ -65,7 +65,7 @@ proof fn stays_listed(outcome: Outcome, place: [Step], earlier: Conflicts, later
   require outcome.is_listed(place, earlier), extends(later, earlier)
   claim outcome.is_listed(place, later)
 
-  if outcome is (:record(parts) | :list(parts, _)) {
+  if outcome is (:record(parts) | :list(Contents { parts, .. }, _)) {
     prove every part in parts { part.outcome.is_listed(place + [part.step], later) } by {
       stays_listed(part.outcome, place + [part.step], earlier, later)
     }
@@ -78,10 +78,8 @@ pub spec fn Outcome.is_sound(self) -> Bool {
     :decided(_) => true
     :disputed(dispute) => dispute.kind is not :order
     :record(parts) => are_sound(parts) and every part in parts { part.step is not :item(_) }
-    :list(parts, order) => are_sound(parts)
-      and (every part in parts { part.step is :item(_) })
-      and belong_to_none(order.keyless, parts)
-      and has_places_for(order.orders, parts, order.keyless)
+    :list(contents, order) => contents.are_sound()
+      and contents.are_placed_by(order.orders)
       and if order.lead is :disputed(dispute) { dispute.kind is :order }
   }
 }
@@ -94,11 +92,10 @@ pub spec fn are_sound(parts: [Part]) -> Bool {
   }
 }
 
-pub spec fn belong_to_none(keyless: [Value], parts: [Part]) -> Bool {
-  every item in keyless {
-    every part in parts {
-      not (part.step is :item(identity) and has_identity(item, identity))
-    }
+// Each part is an item, and no item that has no key can be taken for one of them.
+pub spec fn Contents.are_sound(self) -> Bool {
+  are_sound(@parts) and every part in @parts {
+    part.step is :item(identity) and every item in @keyless { not has_identity(item, identity) }
   }
 }
 
@@ -130,17 +127,22 @@ pub spec fn keeps_key(parts: [Part], key: KeyField) -> Bool {
   }
 }
 
-// The order has each item that isn't deleted, and only positions that exist.
-pub spec fn has_places_for(orders: Orders<Int>, parts: [Part], keyless: [Value]) -> Bool {
-  (every at: Int {
-    if orders.ours.has(at) or orders.theirs.has(at) { 0 <= at < parts.size + keyless.size }
-  })
-    and (every at in parts.size..parts.size + keyless.size {
-      orders.ours.has(at) or orders.theirs.has(at)
-    })
-    and every at, part in parts {
-      part.outcome is :decided(none) or orders.ours.has(at) or orders.theirs.has(at)
+pub spec fn Contents.has(self, slot: Slot) -> Bool {
+  match slot {
+    :by_key(at) => 0 <= at < @parts.size
+    :keyless(at) => 0 <= at < @keyless.size
+  }
+}
+
+// The order has each item that isn't deleted, and only slots that exist.
+pub spec fn Contents.are_placed_by(self, orders: Orders<Slot>) -> Bool {
+  every slot: Slot {
+    if orders.ours.has(slot) or orders.theirs.has(slot) {
+      @has(slot)
+    } else {
+      not @has(slot) or (slot is :by_key(at) and @parts[at].outcome is :decided(none))
     }
+  }
 }
 
 // Whether `tree` is what the outcome comes to, with these choices.
@@ -158,13 +160,11 @@ pub spec fn Outcome.builds(
       and every name, _ in fields {
         any part in parts { part.step.covers(name) }
       }
-    :list(parts, order) => {
+    :list(contents, order) => {
       lead = order.leader(place, found, choices)
       tree is some(:list(items))
         and order.orders.arranged(lead) returns _
-        and build_in_order(
-          parts,
-          order.keyless,
+        and contents.build_in_order(
           order.orders.arranged(lead),
           order.orders.arranged(lead).size,
           items,
@@ -211,12 +211,26 @@ pub spec fn ItemOrder.leader(self, place: [Step], found: Conflicts, choices: Cho
   }
 }
 
-// `items` are what the parts at the first `count` positions come to, leaving out those that come to
-// nothing. A position past the parts has an item of `keyless`.
-pub spec fn build_in_order(
-  parts: [Part],
-  keyless: [Value],
-  order: [Int],
+// Whether `item` is what this slot comes to, with these choices.
+pub spec fn Contents.build_at(
+  self,
+  slot: Slot,
+  item: Value?,
+  place: [Step],
+  found: Conflicts,
+  choices: Choices,
+) -> Bool {
+  match slot {
+    :by_key(at) => 0 <= at < @parts.size
+      and @parts[at].outcome.builds(item, place + [@parts[at].step], found, choices)
+    :keyless(at) => 0 <= at < @keyless.size and identical(item, some(@keyless[at]))
+  }
+}
+
+// `items` are what the first `count` slots come to, leaving out those that come to nothing.
+pub spec fn Contents.build_in_order(
+  self,
+  order: [Slot],
   count: Int,
   items: [Value],
   place: [Step],
@@ -224,37 +238,31 @@ pub spec fn build_in_order(
   choices: Choices,
 ) -> Bool {
   if count <= 0 { return items.is_empty() }
-  at = order.get(count - 1) else return false
-  if keyless.get(at - parts.size) is some(added) {
-    return identical(items.last(), some(added))
-      and build_in_order(
-        parts,
-        keyless,
-        order,
-        count - 1,
-        items[..items.size - 1],
-        place,
-        found,
-        choices,
-      )
+  slot = order.get(count - 1) else return false
+  (@build_at(slot, none, place, found, choices)
+      and @build_in_order(order, count - 1, items, place, found, choices))
+    or (items.last() is some(item)
+      and @build_at(slot, item, place, found, choices)
+      and @build_in_order(order, count - 1, items[..items.size - 1], place, found, choices))
+}
+
+// What the last of those slots came to, and the items that came before it.
+pub spec fn Contents.last_built(
+  self,
+  order: [Slot],
+  count: Int,
+  items: [Value],
+  place: [Step],
+  found: Conflicts,
+  choices: Choices,
+) -> (Value?, [Value]) {
+  if order.get(count - 1) is some(slot)
+      and @build_at(slot, none, place, found, choices)
+      and @build_in_order(order, count - 1, items, place, found, choices) {
+    return (none, items)
   }
 
-  if not (0 <= at < parts.size) { return false }
-  inner = place + [parts[at].step]
-  (parts[at].outcome.builds(none, inner, found, choices)
-      and build_in_order(parts, keyless, order, count - 1, items, place, found, choices))
-    or (items.last() is some(item)
-      and parts[at].outcome.builds(item, inner, found, choices)
-      and build_in_order(
-        parts,
-        keyless,
-        order,
-        count - 1,
-        items[..items.size - 1],
-        place,
-        found,
-        choices,
-      ))
+  (items.last(), items[..max(0, items.size - 1)])
 }
 
 pub proof fn builds_what_fits(

@@ -4,7 +4,7 @@ part outcome_terms
 
 import ./conflicts { Choice, Choices, Conflict, Conflicts, Dispute }
 import ./conflicts { are_accepted, are_filed, conflict_at }
-import ./identities { KeyField, has_identity }
+import ./identities { KeyField, Slot, has_identity }
 import ./locations { Step }
 import ./ordering { Orders, Version }
 import ./values { Fields, Value, field_at, is_scalar }
@@ -14,13 +14,19 @@ pub type Outcome =
   | decided(Value?)
   | disputed(Dispute)
   | record(List<Part>)
-  | list(List<Part>, Box<ItemOrder>)
+  | list(Contents, Box<ItemOrder>)
 
 pub data Part { step: Step, outcome: Outcome }
 
-// The items in `orders` are positions in the list's parts, followed by `keyless`. Those are a
-// numbered list's new items that have no id yet, so no step leads to them.
-pub data ItemOrder { orders: Orders<Int>, lead: Lead, keyless: List<Value> }
+// A merged list's items, in no order. A Slot finds one by its key in `parts`, or else in `keyless`.
+// Those are a numbered list's new items that have no id yet, so no step leads to them.
+pub data Contents { parts: List<Part>, keyless: List<Value> }
+
+pub fn Contents.is_deleted(self, slot: Slot) -> Bool {
+  slot is :by_key(at) and @parts[at].outcome is :decided(none)
+}
+
+pub data ItemOrder { orders: Orders<Slot>, lead: Lead }
 
 pub type Lead = decided(Version) | disputed(Dispute)
 
@@ -38,9 +44,9 @@ pub fn Outcome.list_conflicts(self, edit steps: List<Step>, edit found: Conflict
     :decided(_) => {}
     :disputed(dispute) => file(dispute, steps, edit found)
     :record(parts) => list_conflicts_in(parts, edit steps, edit found)
-    :list(parts, order) => {
+    :list(contents, order) => {
       if order.lead is :disputed(dispute) { file(dispute, steps, edit found) }
-      list_conflicts_in(parts, edit steps, edit found)
+      list_conflicts_in(contents.parts, edit steps, edit found)
     }
   }
 }
@@ -103,14 +109,14 @@ pub fn Outcome.build(
     :decided(value) => value
     :disputed(dispute) => dispute.settled_by(choice_at(steps, choices))
     :record(parts) => Value.record(build_fields(parts, edit steps, choices, found))
-    :list(parts, order) => {
+    :list(contents, order) => {
       lead = match order.lead {
         :decided(version) => version
         :disputed(_) => lead_for(choice_at(steps, choices))
       }
 
       arranged = order.orders.arranged(lead)
-      Value.list(build_items(parts, order.keyless, arranged, edit steps, choices, found))
+      Value.list(build_items(contents, arranged, edit steps, choices, found))
     }
   }
 }
@@ -194,34 +200,33 @@ fn put_fields(edit fields: Fields, step: Step, take value: Value) {
   }
 }
 
-// `order` has the positions in the parts, followed by `keyless`.
 fn build_items(
-  parts: [Part],
-  keyless: [Value],
-  order: [Int],
+  contents: Contents,
+  order: [Slot],
   edit steps: List<Step>,
   choices: Choices,
   found: ProofOnly<Conflicts>,
 ) -> List<Value> {
-  proved require are_sound(parts)
-    and are_listed(parts, steps, found)
+  proved require are_sound(contents.parts)
+    and are_listed(contents.parts, steps, found)
     and are_filed(found)
     and are_accepted(choices, found)
-  proved require every at in order { 0 <= at < parts.size + keyless.size }
+  proved require every slot in order { contents.has(slot) }
   claim steps == old steps
-  claim build_in_order(parts, keyless, order, order.size, result, steps, found, choices)
+  claim contents.build_in_order(order, order.size, result, steps, found, choices)
 
   var items = List<Value>()
-  for done, at in order {
-    // The items so far are what the positions so far came to.
+  for done, slot in order {
+    // The items so far are what the slots so far came to.
     invariant steps == old steps
-      and build_in_order(parts, keyless, order, done, items, steps, found, choices)
+      and contents.build_in_order(order, done, items, steps, found, choices)
 
-    if at >= parts.size {
-      items.push(keyless[at - parts.size])
-    } else if parts[at].build(edit steps, choices, found) is some(item) {
-      items.push(item)
+    built = match slot {
+      :by_key(at) => contents.parts[at].build(edit steps, choices, found)
+      :keyless(at) => some(contents.keyless[at])
     }
+
+    if take built is some(item) { items.push(item) }
   }
 
   items

@@ -23,9 +23,16 @@ pub spec fn keeps_promises(
           fields_of(theirs),
         )
       }
-    :by_item(keys) => outcome is :list(parts, order)
-      and identical(order.keyless, keyless_in(ours, keys) + keyless_in(theirs, keys))
-      and items_keep_promises(parts, policies.for_merging_items(keys), keys, original, ours, theirs)
+    :by_item(keys) => outcome is :list(contents, _)
+      and identical(contents.keyless, keyless_in(ours, keys) + keyless_in(theirs, keys))
+      and items_keep_promises(
+        contents.parts,
+        policies.for_merging_items(keys),
+        keys,
+        original,
+        ours,
+        theirs,
+      )
     other => follows(outcome, other, original, ours, theirs)
   }
 }

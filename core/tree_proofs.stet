@@ -3,13 +3,11 @@
 import ./compare { field_keeps_promises, keeps_promises }
 import ./conflicts { Choices, Conflict, Conflicts, are_accepted, are_filed }
 import ./identities {
-  Identity, KeyField, first_with, has_identity, has_keys, is_made_of, item_at, keyless_in,
+  Identity, KeyField, Slot, first_with, has_identity, has_keys, is_made_of, item_at, keyless_in,
   have_one_key,
 }
 import ./locations { Step }
-import ./outcomes {
-  Outcome, Part, are_listed, are_sound, belong_to_none, build_in_order, builds_what_fits,
-}
+import ./outcomes { Contents, Outcome, Part, are_listed, builds_what_fits }
 import ./policies
 import ./trees { Versions, is_called_for, is_merged, is_unit_merged }
 import ./values { Value, field_at, fields_of }
@@ -28,7 +26,8 @@ pub proof fn raises_what_is_called_for(
   require is_outcome_of(outcome, versions), outcome.raises(conflict, depth)
   claim is_called_for(conflict, versions, depth)
 
-  if outcome is (:record(parts) | :list(parts, _)) and conflict.steps.get(depth) is some(step) {
+  if outcome is (:record(parts) | :list(Contents { parts, .. }, _))
+      and conflict.steps.get(depth) is some(step) {
     prove every part in parts {
       if part.step == step and part.outcome.raises(conflict, depth + 1) {
         is_called_for(conflict, versions, depth)
@@ -126,13 +125,14 @@ pub proof fn builds_what_is_ruled(
     }
   }
 
-  if outcome is :list(parts, order)
+  if outcome is :list(contents, order)
       and versions.ruling() is :by_item(keys)
       and tree is some(:list(items)) {
     spec sequence = order.orders.arranged(order.leader(place, found, choices))
-    finds_each_item(parts, order.keyless, sequence, sequence.size, items, place, found, choices)
+    spec parts = contents.parts
+    finds_each_item(contents, sequence, sequence.size, items, place, found, choices)
     prove every part in parts { part.step is :item(identity) and is_made_of(identity, keys) }
-    prove every item in order.keyless { not has_keys(item, keys) }
+    prove every item in contents.keyless { not has_keys(item, keys) }
     prove every item in items {
       if has_keys(item, keys) {
         any part in parts { has_identity(item, identity_in(part)) }
@@ -140,15 +140,13 @@ pub proof fn builds_what_is_ruled(
     }
 
     keys_stay_distinct(parts, items, keys)
-    keeps_keyless_items(
-      parts, order.keyless, sequence, sequence.size, items, keys, place, found, choices,
-    )
-    picks_each_once(order.keyless, sequence, parts.size)
-    prove is_permutation(keyless_in(tree, keys), order.keyless)
+    keeps_keyless_items(contents, sequence, sequence.size, items, keys, place, found, choices)
+    picks_each_once(contents.keyless, sequence)
+    prove is_permutation(keyless_in(tree, keys), contents.keyless)
     prove every at, part in parts {
       part.outcome.builds(item_at(tree, identity_in(part)), place + [part.step], found, choices)
     } by {
-      cases sequence.has(at)
+      cases sequence.has(:by_key(at))
     }
 
     prove every part in parts {
@@ -231,31 +229,31 @@ pub spec fn is_among(item: Value, items: [Value]) -> Bool {
 
 // Searching the built list for a part's identity finds what that part came to, and only that.
 pub proof fn finds_each_item(
-  parts: [Part],
-  keyless: [Value],
-  order: [Int],
+  contents: Contents,
+  order: [Slot],
   count: Int,
   items: [Value],
   place: [Step],
   found: Conflicts,
   choices: Choices,
 ) {
-  require are_sound(parts),
-    are_listed(parts, place, found),
-    every part in parts { part.step is :item(_) }
+  spec parts = contents.parts
+
+  require contents.are_sound(), are_listed(parts, place, found)
   require are_filed(found), are_accepted(choices, found)
-  require 0 <= count <= order.size, order.all_distinct(at => at), belong_to_none(keyless, parts)
-  require build_in_order(parts, keyless, order, count, items, place, found, choices)
+  require 0 <= count <= order.size, order.all_distinct(slot => slot)
+  require contents.build_in_order(order, count, items, place, found, choices)
+
   claim every item in items {
-    is_among(item, keyless) or any part in parts { has_identity(item, identity_in(part)) }
+    is_among(item, contents.keyless) or any part in parts { has_identity(item, identity_in(part)) }
   }
 
-  claim every at in order[..count] {
-    if keyless.get(at - parts.size) is some(item) { is_among(item, items) }
+  claim every at, item in contents.keyless {
+    if order[..count].has(:keyless(at)) { is_among(item, items) }
   }
 
   claim every at, part in parts {
-    if order[..count].has(at) {
+    if order[..count].has(:by_key(at)) {
       part.outcome.builds(first_with(items, identity_in(part)), place + [part.step], found, choices)
     } else {
       first_with(items, identity_in(part)) is none
@@ -274,33 +272,11 @@ pub proof fn finds_each_item(
   decreases count
 
   if count == 0 { return }
-  if order[count - 1] >= parts.size {
-    finds_each_item(
-      parts,
-      keyless,
-      order,
-      count - 1,
-      items[..items.size - 1],
-      place,
-      found,
-      choices,
-    )
-    return
-  }
-
-  spec last = parts[order[count - 1]]
-
-  if last.outcome.builds(none, place + [last.step], found, choices)
-      and build_in_order(parts, keyless, order, count - 1, items, place, found, choices) {
-    finds_each_item(parts, keyless, order, count - 1, items, place, found, choices)
-  } else {
-    spec before = items[..items.size - 1]
-    spec newest = items[items.size - 1]
-    finds_each_item(parts, keyless, order, count - 1, before, place, found, choices)
-    builds_what_fits(last, newest, place, found, choices)
-    prove every at, part in parts {
-      has_identity(newest, identity_in(part)) == (at == order[count - 1])
-    }
+  spec (last, before) = contents.last_built(order, count, items, place, found, choices)
+  finds_each_item(contents, order, count - 1, before, place, found, choices)
+  if order[count - 1] is :by_key(own) and last is some(newest) {
+    builds_what_fits(parts[own], newest, place, found, choices)
+    prove every at, part in parts { has_identity(newest, identity_in(part)) == (at == own) }
   }
 }
 
@@ -326,16 +302,19 @@ proof fn keys_stay_distinct(parts: [Part], items: [Value], keys: [Text]) {
   }
 }
 
-// The items that these positions pick out, if `keyless` begins at the position `start`.
-spec fn picked(keyless: [Value], order: [Int], start: Int) -> [Value] {
-  order.filter(at => at >= start).map(at => keyless.get(at - start) else Value.null)
+// The positions among the items with no key that these slots have, in their order.
+spec fn keyless_positions(order: [Slot]) -> [Int] {
+  order.filter(slot => slot is :keyless(_)).map(slot => if slot is :keyless(at) { at } else { 0 })
+}
+
+spec fn picked(keyless: [Value], order: [Slot]) -> [Value] {
+  keyless_positions(order).map(at => keyless.get(at) else Value.null)
 }
 
 // The built list's items that have no key are just those that the order picks.
 proof fn keeps_keyless_items(
-  parts: [Part],
-  keyless: [Value],
-  order: [Int],
+  contents: Contents,
+  order: [Slot],
   count: Int,
   items: [Value],
   keys: [Text],
@@ -343,29 +322,31 @@ proof fn keeps_keyless_items(
   found: Conflicts,
   choices: Choices,
 ) {
-  require are_sound(parts), are_listed(parts, place, found)
+  require contents.are_sound(), are_listed(contents.parts, place, found)
   require are_filed(found), are_accepted(choices, found)
-  require every part in parts { part.step is :item(identity) and is_made_of(identity, keys) }
-  require every item in keyless { not has_keys(item, keys) }
+  require every part in contents.parts { is_made_of(identity_in(part), keys) }
+  require every item in contents.keyless { not has_keys(item, keys) }
   require 0 <= count <= order.size
-  require build_in_order(parts, keyless, order, count, items, place, found, choices)
+  require contents.build_in_order(order, count, items, place, found, choices)
   claim identical(
     items.filter(item => not has_keys(item, keys)),
-    picked(keyless, order[..count], parts.size),
+    picked(contents.keyless, order[..count]),
   )
   decreases count
 
   if count == 0 { return }
-  spec last = parts.get(order[count - 1])
-  if last is not none
-      and build_in_order(parts, keyless, order, count - 1, items, place, found, choices) {
-    keeps_keyless_items(parts, keyless, order, count - 1, items, keys, place, found, choices)
-  } else {
-    spec before = items[..items.size - 1]
-    spec newest = items[items.size - 1]
-    keeps_keyless_items(parts, keyless, order, count - 1, before, keys, place, found, choices)
-    if last is some(part) { builds_what_fits(part, newest, place, found, choices) }
+  spec (last, before) = contents.last_built(order, count, items, place, found, choices)
+  keeps_keyless_items(contents, order, count - 1, before, keys, place, found, choices)
+  if order[count - 1] is :by_key(at) {
+    builds_what_fits(contents.parts[at], last, place, found, choices)
   }
+}
+
+proof fn counts_positions(order: [Slot], wanted: Int) {
+  require order.all_distinct(slot => slot)
+  claim keyless_positions(order).count_of(wanted) == if order.has(:keyless(wanted)) { 1 } else { 0 }
+
+  if not order.is_empty() { counts_positions(order[..order.size - 1], wanted) }
 }
 
 proof fn is_there_once(order: [Int], wanted: Int) {
@@ -375,30 +356,23 @@ proof fn is_there_once(order: [Int], wanted: Int) {
   if not order.is_empty() { is_there_once(order[..order.size - 1], wanted) }
 }
 
-proof fn picks_each_once(keyless: [Value], order: [Int], start: Int) {
-  spec end = start + keyless.size
+proof fn picks_each_once(keyless: [Value], order: [Slot]) {
+  require order.all_distinct(slot => slot)
+  require every at: Int { order.has(:keyless(at)) == (0 <= at < keyless.size) }
+  claim is_permutation(picked(keyless, order), keyless)
 
-  require order.all_distinct(at => at), every at in order { at < end }
-  require every at in start..end { order.has(at) }
-
-  claim is_permutation(picked(keyless, order, start), keyless)
-
-  spec positions = order.filter(at => at >= start)
-  prove positions.all_distinct(at => at)
+  spec positions = keyless_positions(order)
+  spec all = range_list(0, keyless.size)
 
   // Both lists have each position once, so they pick out the same items.
-  prove every at in positions + range_list(start, end) {
-    positions.count_of(at) == 1 and range_list(start, end).count_of(at) == 1
-  } by {
-    prove start <= at < end and range_list(start, end)[at - start] == at
-    is_there_once(range_list(start, end), at)
+  prove every at in positions + all { positions.count_of(at) == 1 and all.count_of(at) == 1 } by {
+    counts_positions(order, at)
+    prove 0 <= at < keyless.size and all[at] == at
+    is_there_once(all, at)
   }
 
-  prove is_permutation(positions, range_list(start, end))
-  prove identical(
-    range_list(start, end).map(at => keyless.get(at - start) else Value.null),
-    keyless,
-  )
+  prove is_permutation(positions, all)
+  prove identical(all.map(at => keyless.get(at) else Value.null), keyless)
 }
 
 // A numbered list has each new item that has an id, just as its side has it.
