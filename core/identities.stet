@@ -79,6 +79,7 @@ pub fn identity_of(item: Value, keys: [Text]) -> Identity? {
 
   :record(fields) = item else return none
   var identity = Identity()
+  identity.reserve(keys.size)
   for name in keys {
     value = try (try fields.get(name)).scalar()
     if value is :null { return none }
@@ -129,6 +130,8 @@ fn items_by_key(version: read Value?, keys: [Text]) -> Items? {
 
   items = try values.items_of(version)
   var by_identity = Index(), keyless = List<Value>(), slots = List<Slot>()
+  by_identity.reserve(items.size)
+  slots.reserve(items.size)
   for at, item in items {
     invariant slots.size == at
     invariant every i in 0..at {

@@ -55,6 +55,7 @@ fn compare_each(
 
   if_renamed = policies.for_renamed()
   var parts = List<Part>()
+  parts.reserve(items.size)
   for at in 0..items.size {
     invariant parts.size == at and every i in 0..at { parts[i].step == :item(items.key_at(i)) }
     invariant every part in parts { part.outcome.is_sound() and part.outcome.fits(part.step) }

@@ -1,7 +1,7 @@
 // Lines up the three versions of a keyed list, and says which of their items are the same ones.
 // Comparing and renumbering both go by this.
 
-import ./identities { Identity, Items, Keying }
+import ./identities { Identity, Items, KeyField, Keying }
 import ./policies { Policies }
 import ./rulings { both_deleted_an_item, can_match_items }
 import ./values { Value }
@@ -70,7 +70,7 @@ pub fn Lists.matched(
 }
 
 fn Lists.share_a_new_key(self) -> Bool {
-  @ours.by_key.any((item, _) => @theirs.by_key.has(item) and not @original.by_key.has(item))
+  @ours.by_key.any((item, _) => not @original.by_key.has(item) and @theirs.by_key.has(item))
 }
 
 fn Lists.both_have_keyless_items(self) -> Bool {
@@ -93,6 +93,6 @@ pub fn Lists.kept_items(self) -> Set<Identity> {
 
 // If both sides deleted an item, any that the original lacks may be that one under a new key. What
 // looks new inside it may then have been there before, so nothing there is added up or renumbered.
-pub fn Lists.may_be_renamed(self, item: Identity) -> Bool {
+pub fn Lists.may_be_renamed(self, item: [KeyField]) -> Bool {
   @has_lost_an_item and not @original.by_key.has(item)
 }

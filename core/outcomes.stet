@@ -216,17 +216,18 @@ fn build_items(
   claim contents.build_in_order(order, order.size, result, steps, found, choices)
 
   var items = List<Value>()
+  items.reserve(order.size)
   for done, slot in order {
     // The items so far are what the slots so far came to.
     invariant steps == old steps
       and contents.build_in_order(order, done, items, steps, found, choices)
 
-    built = match slot {
-      :by_key(at) => contents.parts[at].build(edit steps, choices, found)
-      :keyless(at) => some(contents.keyless[at])
+    match slot {
+      :by_key(at) => {
+        if contents.parts[at].build(edit steps, choices, found) is some(item) { items.push(item) }
+      }
+      :keyless(at) => items.push(contents.keyless[at])
     }
-
-    if take built is some(item) { items.push(item) }
   }
 
   items
@@ -256,6 +257,8 @@ fn Part.build(
   claim steps == old steps
   claim @outcome.builds(result, steps + [@step], found, choices) and @step.admits(result)
 
+  // Only a conflict needs its steps.
+  if @outcome is :decided(value) { return value }
   steps.push(@step)
   value = @outcome.build(edit steps, choices, found)
   _ = steps.pop()

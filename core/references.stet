@@ -90,14 +90,15 @@ fn gather(
       for at, member in members {
         id = id_of(member) else continue
         route.push(:position(at))
-        references.push(Reference { route, id, is_key_or_member })
+        references.push(Reference { route: copy route, id, is_key_or_member })
         _ = route.pop()
       }
     }
     else => {
       id = id_of(value) else return
       list = policies.referred_list() else return
-      found.get_or_insert(list, []).push(Reference { route, id, is_key_or_member: is_key })
+      found.get_or_insert(list, [])
+        .push(Reference { route: copy route, id, is_key_or_member: is_key })
     }
   }
 }

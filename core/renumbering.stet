@@ -99,6 +99,7 @@ fn Place.field(self, name: Str) -> Place? {
   claim if result is some(inner) { identical(inner.policies, @policies.for_field(name)) }
 
   ours = try fields_of(@ours).get(name)
+  if ours is not (:record(_) | :list(_)) { return none }
   if @policies.treatment() is not :usual or @policies.tied_with(name) is not none { return none }
   policies = @policies.for_field(name)
   if not policies.has_numbered_list() { return none }
@@ -206,7 +207,7 @@ fn Walk.enter_items(edit self, place: Place, edit theirs: Value) {
       if lists.may_be_renamed(identity) { continue }
       original = lists.original.by_key.get(identity)
       @steps.push(:item(identity))
-      @renumber_inner_lists(Place { policies, original, ours }, edit item)
+      @renumber_inner_lists(Place { policies: copy policies, original, ours }, edit item)
       _ = @steps.pop()
     }
   }
