@@ -1,6 +1,6 @@
 // Compares three versions of a value, and decides all that can be decided without asking.
 
-part keyed_lists, promises
+part keyed_lists, compare_terms
 
 import ./conflicts { ConflictKind, Dispute }
 import ./identities {
@@ -25,7 +25,7 @@ pub fn compare(
   ours: read Value?,
   theirs: read Value?,
 ) -> Outcome {
-  claim keeps_promises(result, policies, original, ours, theirs)
+  claim is_as_ruled(result, policies, original, ours, theirs)
   claim result.is_sound()
 
   if same(theirs, original) { return :decided(ours) }
@@ -50,7 +50,7 @@ fn combine(policies: Policies, original: read Value?, ours: Value, theirs: Value
   proved require not alike(theirs, original) and not alike(ours, original)
   proved require ours is not :null and theirs is not :null
   claim if result is some(outcome) {
-    keeps_promises(outcome, policies, original, ours, theirs) and outcome.is_sound()
+    is_as_ruled(outcome, policies, original, ours, theirs) and outcome.is_sound()
   } else {
     ruling(policies, original, ours, theirs) is :conflict(:misfit)
   }
@@ -116,7 +116,7 @@ fn compare_fields(
   theirs: Fields,
 ) -> List<Part> {
   claim covers_fields(result, policies, ours) and covers_fields(result, policies, theirs)
-  claim every part in result { field_keeps_promises(part, policies, original, ours, theirs) }
+  claim every part in result { field_is_as_ruled(part, policies, original, ours, theirs) }
   claim are_sound(result)
 
   steps = steps_into(policies, ours, theirs)
@@ -124,8 +124,8 @@ fn compare_fields(
   for at, step in steps {
     invariant parts.size == at and every i in 0..at { parts[i].step == steps[i] }
 
-    // This is the induction: each part gets its promises from `compare`, one level down.
-    invariant every part in parts { field_keeps_promises(part, policies, original, ours, theirs) }
+    // This is the induction: `compare` has made each part as ruled, one level down.
+    invariant every part in parts { field_is_as_ruled(part, policies, original, ours, theirs) }
     invariant every part in parts { part.outcome.is_sound() and part.outcome.fits(part.step) }
 
     outcome = match step {

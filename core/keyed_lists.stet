@@ -19,7 +19,7 @@ fn compare_items(
         contents.keyless,
         keyless_in(ours, keying.keys()) + keyless_in(theirs, keying.keys()),
       )
-      and items_keep_promises(contents.parts, policies, keying.keys(), original, ours, theirs)
+      and items_are_as_ruled(contents.parts, policies, keying.keys(), original, ours, theirs)
   }
 
   lists = try Lists.matched(policies, keying, original, ours, theirs)
@@ -48,7 +48,7 @@ fn compare_each(
   claim result.size == items.size
     and every at, part in result { part.step == :item(items.key_at(at)) }
   claim every part in result {
-    item_keeps_promises(part, policies, keys, list.original, list.ours, list.theirs)
+    item_is_as_ruled(part, policies, keys, list.original, list.ours, list.theirs)
   }
 
   claim are_sound(result)
@@ -60,7 +60,7 @@ fn compare_each(
     invariant parts.size == at and every i in 0..at { parts[i].step == :item(items.key_at(i)) }
     invariant every part in parts { part.outcome.is_sound() and part.outcome.fits(part.step) }
     invariant every part in parts {
-      item_keeps_promises(part, policies, keys, list.original, list.ours, list.theirs)
+      item_is_as_ruled(part, policies, keys, list.original, list.ours, list.theirs)
     }
 
     item = items.key_at(at)

@@ -1,6 +1,6 @@
 // Joins what's proved of comparing, listing and building into the promises of trees.stet.
 
-import ./compare { field_keeps_promises, keeps_promises }
+import ./compare { field_is_as_ruled, is_as_ruled }
 import ./conflicts { Choices, Conflict, Conflicts, are_accepted, are_filed }
 import ./identities {
   Identity, KeyField, Slot, first_with, has_identity, has_keys, is_made_of, item_at, keyless_in,
@@ -13,7 +13,7 @@ import ./trees { Versions, is_called_for, is_merged, is_unit_merged }
 import ./values { Value, field_at, fields_of }
 
 pub spec fn is_outcome_of(outcome: Outcome, versions: Versions) -> Bool {
-  keeps_promises(outcome, versions.policies, versions.original, versions.ours, versions.theirs)
+  is_as_ruled(outcome, versions.policies, versions.original, versions.ours, versions.theirs)
     and outcome.is_sound()
 }
 
@@ -209,7 +209,7 @@ proof fn builds_a_unit_whole(
   require part.step is :fields(_),
     tree is some(:record(fields)) and part.is_built_in(fields, place, found, choices),
     part.outcome.is_listed(place + [part.step], found)
-  require field_keeps_promises(
+  require field_is_as_ruled(
     part,
     record.policies,
     fields_of(record.original),

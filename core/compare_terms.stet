@@ -3,7 +3,7 @@
 part of compare
 
 // The outcome is as ruled at this place, and at every place inside it that the merge goes into.
-pub spec fn keeps_promises(
+pub spec fn is_as_ruled(
   outcome: Outcome,
   policies: Policies,
   original: Value?,
@@ -15,17 +15,11 @@ pub spec fn keeps_promises(
       and covers_fields(parts, policies, fields_of(ours))
       and covers_fields(parts, policies, fields_of(theirs))
       and every part in parts {
-        field_keeps_promises(
-          part,
-          policies,
-          fields_of(original),
-          fields_of(ours),
-          fields_of(theirs),
-        )
+        field_is_as_ruled(part, policies, fields_of(original), fields_of(ours), fields_of(theirs))
       }
     :by_item(keys) => outcome is :list(contents, _)
       and identical(contents.keyless, keyless_in(ours, keys) + keyless_in(theirs, keys))
-      and items_keep_promises(
+      and items_are_as_ruled(
         contents.parts,
         policies.for_merging_items(keys),
         keys,
@@ -70,7 +64,7 @@ spec fn covers_fields(parts: [Part], policies: Policies, fields: Fields) -> Bool
   }
 }
 
-pub spec fn field_keeps_promises(
+pub spec fn field_is_as_ruled(
   part: Part,
   policies: Policies,
   original: Fields,
@@ -78,7 +72,7 @@ pub spec fn field_keeps_promises(
   theirs: Fields,
 ) -> Bool {
   is_step_of(part.step, policies) and match part.step {
-    :field(name) => keeps_promises(
+    :field(name) => is_as_ruled(
       part.outcome,
       policies.for_field(name),
       original.get(name),
@@ -103,7 +97,7 @@ pub spec fn field_keeps_promises(
 }
 
 // `policies` are those for each item.
-spec fn items_keep_promises(
+spec fn items_are_as_ruled(
   parts: [Part],
   policies: Policies,
   keys: [Text],
@@ -112,7 +106,7 @@ spec fn items_keep_promises(
   theirs: Value?,
 ) -> Bool {
   covers_items(parts, keys, ours) and covers_items(parts, keys, theirs) and every part in parts {
-    item_keeps_promises(part, policies, keys, original, ours, theirs)
+    item_is_as_ruled(part, policies, keys, original, ours, theirs)
   }
 }
 
@@ -124,7 +118,7 @@ spec fn covers_items(parts: [Part], keys: [Text], version: Value?) -> Bool {
   }
 }
 
-spec fn item_keeps_promises(
+spec fn item_is_as_ruled(
   part: Part,
   policies: Policies,
   keys: [Text],
@@ -134,7 +128,7 @@ spec fn item_keeps_promises(
 ) -> Bool {
   part.step is :item(item)
     and is_made_of(item, keys)
-    and keeps_promises(
+    and is_as_ruled(
       part.outcome,
       policies_for_item(policies, item, keys, original, ours, theirs),
       item_at(original, item),
@@ -158,7 +152,7 @@ proof fn items_keep_their_keys(
   ours: Value?,
   theirs: Value?,
 ) {
-  require keeps_promises(outcome, policies, original, ours, theirs)
+  require is_as_ruled(outcome, policies, original, ours, theirs)
   require every key in identity { policies.is_key(key.name) }
   require Step.item(identity).admits(original),
     Step.item(identity).admits(ours),
