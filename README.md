@@ -138,7 +138,7 @@ The proofs compare the tree that `draft` and `finish` return with the three valu
 
 **If `renumbered()` lists anything, "theirs" below means their renumbered copy.** That's proved to differ from the one that you passed only in ids and declared references, but not to have the right numbers there. So it's only tested that renumbering never loses a change, brings back what was deleted or repeats a key.
 
-These rules are proved at any depth, but not separately for the parts of a value that's taken or reported whole, such as a unit or a list with no policy (core/rulings.stet and core/trees.stet):
+These rules are proved at any depth, but not separately for the parts of a value that's taken or reported whole, such as a unit or a list with no policy (core/rulings.stet and core/promises.stet):
 - Where only one side changed a value, the tree has that side's. Moving an item doesn't count as changing it.
 - If one side deleted a value or made it null, and the other changed it to anything else that isn't null, that's a conflict.
 - A unit, or a group of fields that travel together, is all from one side, stamps included, or else is one conflict. If the sides changed it differently, one side's is taken only if the other made the same edit or only stamped it again, and the side that's taken has each stamp that would win.

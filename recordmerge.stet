@@ -12,8 +12,8 @@ import ./core/one_place { Settlement, differ_only_at, settling_changes_one_place
 import ./core/outcomes { Outcome }
 import ./core/policies as policy_module
 import ./core/renumbering { differ_only_in_ids, renumber }
-import ./core/tree_proofs { builds_what_is_ruled, is_outcome_of, raises_what_is_called_for }
-import ./core/trees { Versions, is_called_for, is_merged }
+import ./core/promise_proofs { builds_what_is_ruled, is_outcome_of, raises_what_is_called_for }
+import ./core/promises { Versions, is_called_for, is_merged }
 import ./core/values
 
 pub type Value = values.Value

@@ -15,7 +15,7 @@ import ./rulings { Ruling, can_match_items, policies_for_item, ruling, unit_ruli
 import ./sets
 import ./stamps { is_later, supersedes }
 import ./tallies
-import ./trees { Versions }
+import ./promises { Versions }
 import ./values { Fields, Value, alike, field_at, fields_of, is_only, is_scalar, only, same }
 
 // A version is none if it has nothing at this place.

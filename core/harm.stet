@@ -6,7 +6,7 @@ import ./conflicts { Choices, Conflicts }
 import ./locations { Step }
 import ./policies { Policies }
 import ./stamps { can_compare, is_after, is_restamp_of, only_one_is_later }
-import ./trees { Versions, is_merged, is_unit_merged }
+import ./promises { Versions, is_merged, is_unit_merged }
 import ./values { Value, alike, field_at, is_gone, likeness_is_mutual }
 
 pub spec fn does_no_harm(tree: Value?, versions: Versions, found: Conflicts) -> Bool {

@@ -4,7 +4,7 @@ import ./conflicts { Choices, Conflict, Conflicts, are_accepted, are_filed }
 import ./identities { KeyField, Slot, first_with, has_identity, item_at }
 import ./locations { Step }
 import ./outcomes { Contents, Outcome, Part, are_listed, builds_what_fits }
-import ./tree_proofs { finds_each_item, identity_in, is_among }
+import ./promise_proofs { finds_each_item, identity_in, is_among }
 import ./values { Value, alike, field_at, items_in }
 
 // The trees are alike except where the conflict's steps lead, from this depth on.

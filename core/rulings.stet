@@ -141,27 +141,3 @@ pub spec fn Ruling.gives(
     :conflict(_) | :by_field | :by_item(_) => false
   }
 }
-
-// The rulings keep the spec's three promises, whatever the policies are.
-pub proof fn rulings_keep_the_promises(
-  policies: Policies,
-  original: Value?,
-  ours: Value?,
-  theirs: Value?,
-) {
-  spec ruled = ruling(policies, original, ours, theirs)
-
-  // A change that only one side made is taken.
-  claim if alike(theirs, original) { ruled is :take_ours }
-  claim if alike(ours, original) and not alike(theirs, original) { ruled is :take_theirs }
-
-  // Deleting what the other side edited is a conflict.
-  claim if not alike(ours, original)
-      and not alike(theirs, original)
-      and is_gone(ours) != is_gone(theirs) {
-    ruled is :conflict(_)
-  }
-
-  // A unit is never mixed.
-  claim if policies.treatment() is :unit { ruled is (:take_ours | :take_theirs | :conflict(_)) }
-}

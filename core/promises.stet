@@ -1,12 +1,74 @@
 // What a caller is promised about the merged tree and the conflicts, in terms of what they passed
 // in. Nothing here mentions how the merge is worked out. Only claims use this.
+//
+// The claims in recordmerge.stet say that the tree `is_merged`, which means that each place has
+// what rulings.stet rules for it, and that each conflict `is_called_for`. The first three proofs
+// here say what follows from that. Three more promises have files of their own:
+// - `does_no_harm`, in harm.stet, says without the rulings that nobody's work is lost.
+// - `differ_only_at`, in one_place.stet, says that settling a conflict changes nothing else.
+// - `differ_only_in_ids`, in renumbering_terms.stet, says what renumbering may change.
 
 import ./conflicts { Choices, Conflict, Conflicts, conflict_at }
 import ./identities { Identity, has_distinct_keys, is_made_of, item_at, keyless_in }
 import ./locations { Step }
 import ./policies { Policies }
 import ./rulings { Ruling, policies_for_item, ruling, unit_ruling }
-import ./values { Value, field_at, fields_of, height, is_only, only }
+import ./values { Value, alike, field_at, fields_of, height, is_gone, is_only, only }
+
+// The rulings keep the spec's three promises, whatever the policies are.
+pub proof fn rulings_keep_the_promises(
+  policies: Policies,
+  original: Value?,
+  ours: Value?,
+  theirs: Value?,
+) {
+  spec ruled = ruling(policies, original, ours, theirs)
+
+  // A change that only one side made is taken.
+  claim if alike(theirs, original) { ruled is :take_ours }
+  claim if alike(ours, original) and not alike(theirs, original) { ruled is :take_theirs }
+
+  // Deleting what the other side edited is a conflict.
+  claim if not alike(ours, original)
+      and not alike(theirs, original)
+      and is_gone(ours) != is_gone(theirs) {
+    ruled is :conflict(_)
+  }
+
+  // A unit is never mixed.
+  claim if policies.treatment() is :unit { ruled is (:take_ours | :take_theirs | :conflict(_)) }
+}
+
+// A numbered list has each new item that has an id, just as its side has it.
+pub proof fn new_items_stay_whole(
+  tree: Value?,
+  list: Versions,
+  item: Identity,
+  place: [Step],
+  found: Conflicts,
+  choices: Choices,
+) {
+  require list.policies.treatment() is :keyed(:by_number(_))
+  require list.ruling() is :by_item(keys) and is_made_of(item, keys)
+  require is_merged(tree, list, place, found, choices), item_at(list.original, item) is none
+  claim every side in [list.ours, list.theirs] {
+    item_at(side, item) is none or identical(item_at(tree, item), item_at(side, item))
+  }
+
+  // Only one side has it, so it's taken as any change of one side's is.
+  prove item_at(list.ours, item) is none or item_at(list.theirs, item) is none
+  prove is_merged(item_at(tree, item), list.at(:item(item)), place + [:item(item)], found, choices)
+}
+
+// If both sides changed an item's key from `before` to `after`, nothing in it is added up.
+pub proof fn renaming_adds_nothing_up(list: Versions, before: Identity, after: Identity) {
+  require list.ruling() is :by_item(keys) and is_made_of(before, keys) and is_made_of(after, keys)
+  require item_at(list.original, before) is not none, item_at(list.original, after) is none
+  require item_at(list.ours, before) is none, item_at(list.theirs, before) is none
+  claim every steps: List<Step> { not is_added_up(list.at(:item(after)), steps) } by {
+    adds_nothing_up_below(list.at(:item(after)), steps)
+  }
+}
 
 // One place's policies, and its three versions.
 pub spec data Versions { policies: Policies, original: Value?, ours: Value?, theirs: Value? }
@@ -148,4 +210,20 @@ pub spec fn is_called_for(conflict: Conflict, versions: Versions, depth: Int) ->
       and is_made_of(identity, keys)
       and is_called_for(conflict, versions.at(step), depth + 1)
   }
+}
+
+proof fn adds_nothing_up_below(versions: Versions, steps: [Step]) {
+  require versions.policies.may_be_renamed
+  claim not is_added_up(versions, steps)
+  decreases steps.size
+
+  if steps.first() is some(step) { adds_nothing_up_below(versions.at(step), steps[1..]) }
+}
+
+// Whether the place that these steps lead to gets the sum of the two sides' changes.
+spec fn is_added_up(versions: Versions, steps: [Step]) -> Bool {
+  decreases steps.size
+
+  step = steps.first() else return versions.ruling() is :add_changes
+  is_added_up(versions.at(step), steps[1..])
 }

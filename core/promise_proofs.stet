@@ -1,4 +1,4 @@
-// Joins what's proved of comparing, listing and building into the promises of trees.stet.
+// Joins what's proved of comparing, listing and building into what promises.stet promises.
 
 import ./compare { field_is_as_ruled, is_as_ruled }
 import ./conflicts { Choices, Conflict, Conflicts, are_accepted, are_filed }
@@ -9,7 +9,7 @@ import ./identities {
 import ./locations { Step }
 import ./outcomes { Contents, Outcome, Part, are_listed, builds_what_fits }
 import ./policies
-import ./trees { Versions, is_called_for, is_merged, is_unit_merged }
+import ./promises { Versions, is_called_for, is_merged, is_unit_merged }
 import ./values { Value, field_at, fields_of }
 
 pub spec fn is_outcome_of(outcome: Outcome, versions: Versions) -> Bool {
@@ -373,51 +373,4 @@ proof fn picks_each_once(keyless: [Value], order: [Slot]) {
 
   prove is_permutation(positions, all)
   prove identical(all.map(at => keyless.get(at) else Value.null), keyless)
-}
-
-// A numbered list has each new item that has an id, just as its side has it.
-pub proof fn new_items_stay_whole(
-  tree: Value?,
-  list: Versions,
-  item: Identity,
-  place: [Step],
-  found: Conflicts,
-  choices: Choices,
-) {
-  require list.policies.treatment() is :keyed(:by_number(_))
-  require list.ruling() is :by_item(keys) and is_made_of(item, keys)
-  require is_merged(tree, list, place, found, choices), item_at(list.original, item) is none
-  claim every side in [list.ours, list.theirs] {
-    item_at(side, item) is none or identical(item_at(tree, item), item_at(side, item))
-  }
-
-  // Only one side has it, so it's taken as any change of one side's is.
-  prove item_at(list.ours, item) is none or item_at(list.theirs, item) is none
-  prove is_merged(item_at(tree, item), list.at(:item(item)), place + [:item(item)], found, choices)
-}
-
-// If both sides changed an item's key from `before` to `after`, nothing in it is added up.
-pub proof fn renaming_adds_nothing_up(list: Versions, before: Identity, after: Identity) {
-  require list.ruling() is :by_item(keys) and is_made_of(before, keys) and is_made_of(after, keys)
-  require item_at(list.original, before) is not none, item_at(list.original, after) is none
-  require item_at(list.ours, before) is none, item_at(list.theirs, before) is none
-  claim every steps: List<Step> { not is_added_up(list.at(:item(after)), steps) } by {
-    adds_nothing_up_below(list.at(:item(after)), steps)
-  }
-}
-
-proof fn adds_nothing_up_below(versions: Versions, steps: [Step]) {
-  require versions.policies.may_be_renamed
-  claim not is_added_up(versions, steps)
-  decreases steps.size
-
-  if steps.first() is some(step) { adds_nothing_up_below(versions.at(step), steps[1..]) }
-}
-
-// Whether the place that these steps lead to gets the sum of the two sides' changes.
-spec fn is_added_up(versions: Versions, steps: [Step]) -> Bool {
-  decreases steps.size
-
-  step = steps.first() else return versions.ruling() is :add_changes
-  is_added_up(versions.at(step), steps[1..])
 }
