@@ -1,10 +1,10 @@
 // What it means that settling a conflict changes only its own place, and why that's so.
 
+import ./built_lists { finds_parts, identity_in, is_made_from }
 import ./conflicts { Choices, Conflict, Conflicts, are_accepted, are_filed }
-import ./identities { KeyField, Slot, first_with, has_identity, item_at }
+import ./identities { Slot, has_identity, item_at }
 import ./locations { Step }
 import ./outcomes { Contents, Outcome, Part, are_listed, builds_what_fits }
-import ./promise_proofs { finds_each_item, identity_in, is_among }
 import ./values { Value, alike, field_at, items_in }
 
 // The trees are alike except where the conflict's steps lead, from this depth on.
@@ -205,14 +205,6 @@ proof fn have_the_same_parts(contents: Contents, a: Value?, b: Value?) {
   claim have_same_items(a, b)
 }
 
-spec fn is_made_from(list: Value?, contents: Contents) -> Bool {
-  (every item in contents.keyless { is_among(item, items_in(list)) })
-    and every item in items_in(list) {
-      is_among(item, contents.keyless)
-        or any part in contents.parts { identical(item_at(list, identity_in(part)), some(item)) }
-    }
-}
-
 proof fn spares_other_places(settlement: Settlement, outcome: Outcome, place: [Step]) {
   require settlement.is_valid(), not place.is_prefix_of(settlement.conflict.steps)
   require outcome.is_sound(), outcome.is_listed(place, settlement.found)
@@ -303,30 +295,5 @@ proof fn keeps_other_items(
     builds_what_fits(part, this, place, found, settlement.before)
     builds_what_fits(part, that, place, found, settlement.after)
     prove settlement.turns(this, that, part.outcome, place + [part.step])
-  }
-}
-
-// Each item of a built list is some part's, and is found by that part's identity.
-proof fn finds_parts(
-  outcome: Outcome,
-  tree: Value?,
-  place: [Step],
-  found: Conflicts,
-  choices: Choices,
-) {
-  require outcome is :list(_, _), outcome.is_sound(), outcome.is_listed(place, found)
-  require are_filed(found),
-    are_accepted(choices, found),
-    outcome.builds(tree, place, found, choices)
-  claim outcome is :list(contents, _) and every part in contents.parts {
-    part.outcome.builds(item_at(tree, identity_in(part)), place + [part.step], found, choices)
-  }
-
-  claim outcome is :list(contents, _) and is_made_from(tree, contents)
-
-  if outcome is :list(contents, order) {
-    spec sequence = order.orders.arranged(order.leader(place, found, choices))
-    prove every at, _ in contents.keyless { sequence.has(:keyless(at)) }
-    finds_each_item(contents, sequence, sequence.size, items_in(tree), place, found, choices)
   }
 }
