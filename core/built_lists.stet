@@ -2,7 +2,8 @@
 
 import ./conflicts { Choices, Conflicts, are_accepted, are_filed }
 import ./identities {
-  KeyField, Slot, first_with, has_identity, has_keys, have_one_key, is_made_of, item_at,
+  KeyField, Slot, first_with, has_distinct_keys, has_identity, has_keys, have_one_key, is_made_of,
+  item_at, keyless_in,
 }
 import ./locations { Step }
 import ./outcomes { Contents, Outcome, Part, are_listed, builds_what_fits }
@@ -49,8 +50,37 @@ pub proof fn finds_parts(
   }
 }
 
+// A built list has no two items with one key, and has each item that has no key once.
+pub proof fn repeats_no_item(
+  outcome: Outcome,
+  tree: Value?,
+  keys: [Text],
+  place: [Step],
+  found: Conflicts,
+  choices: Choices,
+) {
+  require outcome.is_sound(), outcome.is_listed(place, found)
+  require are_filed(found),
+    are_accepted(choices, found),
+    outcome.builds(tree, place, found, choices)
+  require outcome is :list(contents, _)
+    and (every part in contents.parts { is_made_of(identity_in(part), keys) })
+    and every item in contents.keyless { not has_keys(item, keys) }
+  claim has_distinct_keys(tree, keys)
+  claim outcome is :list(contents, _) and is_permutation(keyless_in(tree, keys), contents.keyless)
+
+  if outcome is :list(contents, order) {
+    spec sequence = order.orders.arranged(order.leader(place, found, choices))
+    spec items = items_in(tree)
+    finds_each_item(contents, sequence, sequence.size, items, place, found, choices)
+    keys_stay_distinct(contents.parts, items, keys)
+    keeps_keyless_items(contents, sequence, sequence.size, items, keys, place, found, choices)
+    picks_each_once(contents.keyless, sequence)
+  }
+}
+
 // Searching the built list for a part's identity finds what that part came to, and only that.
-pub proof fn finds_each_item(
+proof fn finds_each_item(
   contents: Contents,
   order: [Slot],
   count: Int,
@@ -102,7 +132,7 @@ pub proof fn finds_each_item(
   }
 }
 
-pub proof fn keys_stay_distinct(parts: [Part], items: [Value], keys: [Text]) {
+proof fn keys_stay_distinct(parts: [Part], items: [Value], keys: [Text]) {
   require every part in parts { is_made_of(identity_in(part), keys) }
   require every item in items {
     if has_keys(item, keys) {
@@ -134,7 +164,7 @@ spec fn picked(keyless: [Value], order: [Slot]) -> [Value] {
 }
 
 // The built list's items that have no key are just those that the order picks.
-pub proof fn keeps_keyless_items(
+proof fn keeps_keyless_items(
   contents: Contents,
   order: [Slot],
   count: Int,
@@ -178,7 +208,7 @@ proof fn is_there_once(order: [Int], wanted: Int) {
   if not order.is_empty() { is_there_once(order[..order.size - 1], wanted) }
 }
 
-pub proof fn picks_each_once(keyless: [Value], order: [Slot]) {
+proof fn picks_each_once(keyless: [Value], order: [Slot]) {
   require order.all_distinct(slot => slot)
   require every at: Int { order.has(:keyless(at)) == (0 <= at < keyless.size) }
   claim is_permutation(picked(keyless, order), keyless)

@@ -129,19 +129,11 @@ fn order_of(lists: Lists, items: Set<Identity>, contents: Contents) -> ItemOrder
 // version's order. `keyless_before` counts the items with no key that the other side put there.
 fn merged_slots(version: Items, items: Set<Identity>, keyless_before: Size = 0) -> Set<Slot> {
   proved require version.are_slotted()
-  claim every slot in result {
-    match slot {
-      :by_key(at) => 0 <= at < items.size
+  claim every slot: Slot {
+    result.has(slot) == match slot {
+      :by_key(at) => 0 <= at < items.size and version.by_key.has(items.key_at(at))
       :keyless(at) => keyless_before <= at < keyless_before + version.keyless.size
     }
-  }
-
-  claim every at in keyless_before..keyless_before + version.keyless.size {
-    result.has(:keyless(at))
-  }
-
-  claim every at in 0..items.size {
-    if version.by_key.has(items.key_at(at)) { result.has(:by_key(at)) }
   }
 
   prove every at in 0..items.size {

@@ -3,7 +3,7 @@
 
 import ./identities { Identity, Items, KeyField, Keying }
 import ./policies { Policies }
-import ./rulings { both_deleted_an_item, can_match_items }
+import ./rulings { both_added_an_item, both_deleted_an_item, can_match_items }
 import ./values { Value }
 
 pub type Lists {
@@ -62,6 +62,7 @@ pub fn Lists.matched(
   claim if result is some(lists) { lists.are_those_of(keying.keys(), original, ours, theirs) }
 
   lists = try Lists.of(keying, original, ours, theirs)
+  prove lists.share_a_new_key() == both_added_an_item(keying.keys(), original, ours, theirs)
   if keying is :by_number(_) and lists.share_a_new_key() { return none }
 
   // Under a new key, an old item with no id looks like one that each side added.

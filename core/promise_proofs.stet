@@ -1,15 +1,13 @@
 // Joins what's proved of comparing, listing and building into what promises.stet promises.
 
-import ./built_lists {
-  finds_each_item, identity_in, keeps_keyless_items, keys_stay_distinct, picks_each_once,
-}
+import ./built_lists { finds_parts, identity_in, repeats_no_item }
 import ./compare { field_is_as_ruled, is_as_ruled }
 import ./conflicts { Choices, Conflict, Conflicts, are_accepted, are_filed }
-import ./identities { Identity, has_identity, has_keys, is_made_of, item_at, keyless_in }
+import ./identities { Identity, has_keys, is_made_of, item_at }
 import ./locations { Step }
 import ./outcomes { Contents, Outcome, Part }
 import ./policies
-import ./promises { Versions, is_called_for, is_merged, is_unit_merged }
+import ./promises { Versions, is_called_for, is_merged, is_unit_merged, value_at }
 import ./values { Value, field_at, fields_of }
 
 pub spec fn is_outcome_of(outcome: Outcome, versions: Versions) -> Bool {
@@ -40,6 +38,7 @@ pub proof fn raises_what_is_called_for(
   }
 }
 
+// This is the induction. The two lemmas below put a record or a list together from its parts.
 pub proof fn builds_what_is_ruled(
   outcome: Outcome,
   tree: Value?,
@@ -54,145 +53,144 @@ pub proof fn builds_what_is_ruled(
     outcome.builds(tree, place, found, choices)
   claim is_merged(tree, versions, place, found, choices)
 
-  if outcome is :record(parts) {
-    prove versions.ruling() is :by_field
+  if outcome is (:record(parts) | :list(Contents { parts, .. }, _)) {
+    if outcome is :list(_, _) { finds_parts(outcome, tree, place, found, choices) }
     prove every part in parts {
-      if part.step is :field(name) {
-        is_merged(
-          field_at(tree, name),
-          versions.at(:field(name)),
-          place + [:field(name)],
-          found,
-          choices,
-        )
-      }
+      part.step is :fields(_) or is_merged_at(part.step, tree, versions, place, found, choices)
     } by {
-      if part.step is :field(name) {
-        builds_what_is_ruled(
-          part.outcome,
-          field_at(tree, name),
-          versions.at(:field(name)),
-          place + [part.step],
-          found,
-          choices,
-        )
+      if part.step is not :fields(_) {
+        spec (inner, own) = (versions.at(part.step), value_at(tree, part.step))
+        prove is_outcome_of(part.outcome, inner)
+        builds_what_is_ruled(part.outcome, own, inner, place + [part.step], found, choices)
       }
     }
 
-    prove every part in parts {
-      if part.step is :fields(names) {
-        is_unit_merged(tree, versions, :fields(names), place, found, choices)
-      }
-    } by {
-      if part.step is :fields(_) {
-        builds_a_unit_whole(part, tree, versions, place, found, choices)
-      }
+    if outcome is :record(_) {
+      builds_a_record(parts, tree, versions, place, found, choices)
+    } else {
+      builds_a_list(outcome, tree, versions, place, found, choices)
     }
+  }
+}
 
-    prove every name: Text {
-      if versions.policies.tied_with(name) is none {
-        is_merged(
-          field_at(tree, name),
-          versions.at(:field(name)),
-          place + [:field(name)],
-          found,
-          choices,
-        )
-      }
-    } by {
-      if not parts.any(part => part.step == :field(name)) {
-        prove field_at(tree, name) is none
-          and field_at(versions.ours, name) is none
-          and field_at(versions.theirs, name) is none
-      }
+spec fn is_merged_at(
+  step: Step,
+  tree: Value?,
+  versions: Versions,
+  place: [Step],
+  found: Conflicts,
+  choices: Choices,
+) -> Bool {
+  is_merged(value_at(tree, step), versions.at(step), place + [step], found, choices)
+}
+
+// Each part's place is merged, unless it's a group. A group is taken whole, so it needs no
+// induction.
+spec fn are_merged(
+  parts: [Part],
+  tree: Value?,
+  versions: Versions,
+  place: [Step],
+  found: Conflicts,
+  choices: Choices,
+) -> Bool {
+  every part in parts {
+    part.step is :fields(_) or is_merged_at(part.step, tree, versions, place, found, choices)
+  }
+}
+
+proof fn builds_a_record(
+  parts: List<Part>,
+  tree: Value?,
+  record: Versions,
+  place: [Step],
+  found: Conflicts,
+  choices: Choices,
+) {
+  spec outcome = Outcome.record(parts)
+
+  require is_outcome_of(outcome, record), outcome.is_listed(place, found)
+  require outcome.builds(tree, place, found, choices)
+  require are_merged(parts, tree, record, place, found, choices)
+
+  claim is_merged(tree, record, place, found, choices)
+
+  prove record.ruling() is :by_field
+
+  // A field that has no part is on neither side, and isn't in the tree.
+  prove every name: Text {
+    parts.any(part => part.step.covers(name))
+      or (field_at(tree, name) is none
+        and field_at(record.ours, name) is none
+        and field_at(record.theirs, name) is none)
+  }
+
+  prove every name: Text {
+    if record.policies.tied_with(name) is none {
+      is_merged_at(:field(name), tree, record, place, found, choices)
     }
+  } by {
+    cases parts.any(part => part.step == :field(name))
+  }
 
-    prove every name: Text {
-      if versions.policies.tied_with(name) is some(names) {
-        is_unit_merged(tree, versions, :fields(names), place, found, choices)
-      }
-    } by {
-      if versions.policies.tied_with(name) is some(names)
-          and not parts.any(part => part.step == :fields(names)) {
-        prove every other in names {
-          field_at(tree, other) is none
-            and field_at(versions.ours, other) is none
-            and field_at(versions.theirs, other) is none
-        } by {
-          policies.ties_are_mutual(versions.policies, name, other)
-        }
+  prove every part in parts {
+    if part.step is :fields(_) {
+      is_unit_merged(tree, record, part.step, place, found, choices)
+    }
+  } by {
+    builds_a_unit_whole(part, tree, record, place, found, choices)
+  }
+
+  prove every name: Text {
+    if record.policies.tied_with(name) is some(names) {
+      is_unit_merged(tree, record, :fields(names), place, found, choices)
+    }
+  } by {
+    if record.policies.tied_with(name) is some(names)
+        and not parts.any(part => part.step == :fields(names)) {
+      prove every other in names { not parts.any(part => part.step.covers(other)) } by {
+        policies.ties_are_mutual(record.policies, name, other)
       }
     }
   }
+}
 
-  if outcome is :list(contents, order)
-      and versions.ruling() is :by_item(keys)
-      and tree is some(:list(items)) {
-    spec sequence = order.orders.arranged(order.leader(place, found, choices))
-    spec parts = contents.parts
-    finds_each_item(contents, sequence, sequence.size, items, place, found, choices)
-    prove every part in parts { part.step is :item(identity) and is_made_of(identity, keys) }
+proof fn builds_a_list(
+  outcome: Outcome,
+  tree: Value?,
+  list: Versions,
+  place: [Step],
+  found: Conflicts,
+  choices: Choices,
+) {
+  require is_outcome_of(outcome, list), outcome.is_listed(place, found)
+  require are_filed(found),
+    are_accepted(choices, found),
+    outcome.builds(tree, place, found, choices)
+  require outcome is :list(contents, _)
+    and are_merged(contents.parts, tree, list, place, found, choices)
+  claim is_merged(tree, list, place, found, choices)
+
+  prove list.ruling() is :by_item(_)
+
+  if outcome is :list(contents, _) and list.ruling() is :by_item(keys) {
+    prove every part in contents.parts { is_made_of(identity_in(part), keys) }
     prove every item in contents.keyless { not has_keys(item, keys) }
-    prove every item in items {
-      if has_keys(item, keys) {
-        any part in parts { has_identity(item, identity_in(part)) }
-      }
-    }
-
-    keys_stay_distinct(parts, items, keys)
-    keeps_keyless_items(contents, sequence, sequence.size, items, keys, place, found, choices)
-    picks_each_once(contents.keyless, sequence)
-    prove is_permutation(keyless_in(tree, keys), contents.keyless)
-    prove every at, part in parts {
-      part.outcome.builds(item_at(tree, identity_in(part)), place + [part.step], found, choices)
-    } by {
-      cases sequence.has(:by_key(at))
-    }
-
-    prove every part in parts {
-      if part.step is :item(identity) {
-        is_merged(
-          item_at(tree, identity),
-          versions.at(:item(identity)),
-          place + [:item(identity)],
-          found,
-          choices,
-        )
-      }
-    } by {
-      if part.step is :item(identity) {
-        prove identity_in(part) == identity and place + [part.step] == place + [:item(identity)]
-        prove is_outcome_of(part.outcome, versions.at(:item(identity)))
-        builds_what_is_ruled(
-          part.outcome,
-          item_at(tree, identity),
-          versions.at(:item(identity)),
-          place + [part.step],
-          found,
-          choices,
-        )
-      }
-    }
-
+    finds_parts(outcome, tree, place, found, choices)
+    repeats_no_item(outcome, tree, keys, place, found, choices)
     prove every identity: Identity {
       if is_made_of(identity, keys) {
-        is_merged(
-          item_at(tree, identity),
-          versions.at(:item(identity)),
-          place + [:item(identity)],
-          found,
-          choices,
-        )
+        is_merged_at(:item(identity), tree, list, place, found, choices)
       }
     } by {
-      if not parts.any(part => part.step == :item(identity)) {
-        prove every part in parts { outcomes.are_apart(part.step, :item(identity)) } by {
-          if part.step is :item(own) { compare.identities_are_apart(own, identity, keys) }
+      // An item that has no part is on neither side, and isn't in the tree.
+      if not contents.parts.any(part => part.step == :item(identity)) {
+        prove every part in contents.parts { outcomes.are_apart(part.step, :item(identity)) } by {
+          compare.identities_are_apart(identity_in(part), identity, keys)
         }
 
+        prove item_at(list.ours, identity) is none and item_at(list.theirs, identity) is none
         prove item_at(tree, identity) is none
-          and item_at(versions.ours, identity) is none
-          and item_at(versions.theirs, identity) is none
       }
     }
   }

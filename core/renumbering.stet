@@ -159,7 +159,7 @@ fn Walk.give_new_ids(edit self, place: Place, edit theirs: Value) {
   ) else return
   if new_ids.is_empty() { return }
 
-  // So is a list that doesn't suit its policy, and it's shown as they saved it.
+  // A list that doesn't suit its policy is a misfit too, so it stays as they saved it.
   if Lists.of(keying, place.original, place.ours, theirs) is none { return }
   if edit theirs is :list(items) {
     spec given = items
