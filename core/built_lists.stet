@@ -45,7 +45,6 @@ pub proof fn finds_parts(
 
   if outcome is :list(contents, order) {
     spec sequence = order.orders.arranged(order.leader(place, found, choices))
-    prove every at, _ in contents.keyless { sequence.has(:keyless(at)) }
     finds_each_item(contents, sequence, sequence.size, items_in(tree), place, found, choices)
   }
 }

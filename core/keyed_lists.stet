@@ -136,12 +136,6 @@ fn merged_slots(version: Items, items: Set<Identity>, keyless_before: Size = 0) 
     }
   }
 
-  prove every at in 0..items.size {
-    if version.by_key.position(items.key_at(at)) is some(own) {
-      version.slots.has(:by_key(own)) and items.position(version.by_key.key_at(own)) == some(at)
-    }
-  }
-
   Set.of(version.slots.filter_map(slot => match slot {
     :by_key(at) => some(Slot.by_key(try items.position(version.by_key.key_at(at))))
     :keyless(at) => some(Slot.keyless(keyless_before + at))

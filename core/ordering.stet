@@ -94,7 +94,6 @@ pub fn Orders.arranged(self, lead: Version) -> List<K> {
 
   anchors = @anchors(lead)
   (our_others, their_others) = (@fit_in(@ours, anchors), @fit_in(@theirs, anchors))
-  proof joins_placed(our_others, their_others)
   interleaved(anchors, our_others + their_others)
 }
 

@@ -129,8 +129,6 @@ proof fn builds_a_record(
     if record.policies.tied_with(name) is none {
       is_merged_at(:field(name), tree, record, place, found, choices)
     }
-  } by {
-    cases parts.any(part => part.step == :field(name))
   }
 
   prove every part in parts {

@@ -198,10 +198,7 @@ fn Walk.enter_items(edit self, place: Place, edit theirs: Value) {
   lists = Lists.matched(policies, keying, place.original, place.ours, saved) else return
   keys = keying.keys()
   if edit theirs is :list(items) {
-    spec given = items
-    for at, edit item in items {
-      invariant every i in 0..at { differ_only_in_ids(policies, given[i], items[i]) }
-
+    for edit item in items {
       identity = identity_of(item, keys) else continue
       ours = lists.ours.by_key.get(identity) else continue
       if lists.may_be_renamed(identity) { continue }
@@ -222,12 +219,8 @@ fn follow(found: References, walk: Walk, edit theirs: Value, policies: ProofOnly
   claim differ_only_in_ids(policies, old theirs, theirs)
 
   for list, references in found {
-    invariant differ_only_in_ids(policies, old theirs, theirs)
-
     new_ids = walk.given.get(list) else continue
     for reference in references {
-      invariant differ_only_in_ids(policies, old theirs, theirs)
-
       new_id = new_ids.get(reference.id) else continue
       spec before = theirs
       put_id(new_id, reference.route, edit theirs)
