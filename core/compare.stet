@@ -3,20 +3,18 @@
 part keyed_lists, compare_terms
 
 import ./conflicts { ConflictKind, Dispute }
-import ./identities {
-  Identity, Items, KeyField, Keying, Slot, has_identity, is_made_of, item_at, keyless_in,
-}
+import ./identities { Identity, Items, Keying, Slot, is_made_of, item_at, keyless_in }
 import ./locations { Step }
 import ./matching { Lists }
 import ./ordering { Orders }
 import ./outcomes { Contents, ItemOrder, Lead, Outcome, Part, are_apart, are_sound, keeps_key }
 import ./policies { Policies }
+import ./promises { Versions }
 import ./rulings { Ruling, can_match_items, policies_for_item, ruling, unit_ruling, whole_ruling }
 import ./sets
 import ./stamps { is_later, supersedes }
 import ./tallies
-import ./promises { Versions }
-import ./values { Fields, Value, alike, field_at, fields_of, is_only, is_scalar, only, same }
+import ./values { Fields, Value, alike, field_at, fields_of, is_only, only, same }
 
 // A version is none if it has nothing at this place.
 pub fn compare(

@@ -206,7 +206,7 @@ pub spec fn Keying.suits(self, original: Value?, ours: Value?, theirs: Value?) -
     and keyless_in(original, @keys()).is_empty()
 }
 
-pub spec fn Keying.suits_version(self, version: Value?) -> Bool {
+spec fn Keying.suits_version(self, version: Value?) -> Bool {
   match self {
     :by_fields(keys) => suits_keys(version, keys)
     :by_number(name) => has_distinct_keys(version, @keys())

@@ -15,7 +15,7 @@ pub data Reference { route: List<Turn>, id: Id, is_key_or_member: Bool }
 // A version's references, by the steps to the numbered list that their ids are from.
 pub type References = Map<List<Step>, List<Reference>>
 
-pub spec fn is_among(reference: Reference, found: References) -> Bool {
+spec fn is_found(reference: Reference, found: References) -> Bool {
   any _, references in found { references.has(reference) }
 }
 
@@ -58,7 +58,7 @@ fn gather(
   from value, route
   claim route == old route
   claim every reference: Reference {
-    if is_among(reference, found) and not is_among(reference, old found) {
+    if is_found(reference, found) and not is_found(reference, old found) {
       route.is_prefix_of(reference.route) and is_declared(policies, reference.route, route.size)
     }
   }
